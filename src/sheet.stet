@@ -1,0 +1,43 @@
+// Reads a CSV file that a person keeps in a spreadsheet, with its columns found by name.
+import csv
+import unicode
+import ./mistake { Mistake }
+import ./names
+
+pub type Row { pub readonly line: Int, cells: Map<Text, Text> }
+
+pub data Sheet { columns: List<Text>, rows: List<Row> }
+
+// Returns "" if the file has no such column.
+pub fn Row.cell(self, column: Str) -> Str { @cells.get(column) else "" }
+
+pub fn Row.required_cell(self, column: Str) -> Str {
+  if @cell(column).is_empty() { fail Mistake { line: @line, message: "the {column} is blank" } }
+  @cell(column)
+}
+
+// Leaves out blank rows, and trims each cell.
+pub fn parse(text: Str, required_columns: [Text]) -> Sheet {
+  sheet = parse_csv(text) catch e { fail Mistake { line: e.line, message: "{e.kind.message()}" } }
+  for column in required_columns {
+    if not sheet.columns.has(column) {
+      fail Mistake { line: 1, message: "there's no column named \"{column}\"" }
+    }
+  }
+
+  sheet
+}
+
+fn parse_csv(text: Str) -> Sheet {
+  // Only the header is asked, since a cell may be full of semicolons.
+  var reader = csv.named_reader(text, csv.guess_separator(text.cut('\n').0))
+  reader.rename_columns(name => names.tag_key(name))
+  var rows = List<Row>()
+  while reader.next() {
+    var cells = Map<Text, Text>()
+    for index, cell in reader.row { cells[reader.names[index]] = unicode.trim(cell) }
+    if cells.any((_, cell) => not cell.is_empty()) { rows.push(Row { line: reader.line, cells }) }
+  }
+
+  Sheet { columns: reader.names, rows }
+}

@@ -1,0 +1,51 @@
+// The editor's library of tagged tracks.
+import ./mistake { Mistake }
+import ./names
+import ./sheet { Row }
+
+pub const columns: List<Text> = ["id", "title", "artist", "guests", "song", "category", "mood"]
+pub const required_columns: List<Text> = ["id", "title", "artist", "category"]
+
+// The song, performers, category and moods are keys from the names module, so == compares them.
+pub data Track {
+  id: Text,
+  cells: List<Text>,  // What the editor wrote under each of `columns`.
+  song: Text,
+  performers: List<Text>,  // The lead artist, and then everyone else who is credited.
+  category: Text,
+  moods: List<Text>,
+}
+
+pub data Library { tracks: List<Track>, ignored_columns: List<Text> }
+
+pub fn Track.from_row(row: Row) -> Track {
+  title = row.required_cell("title")
+  Track {
+    id: row.required_cell("id"),
+    cells: columns.map(column => Text(row.cell(column))),
+    song: names.song_key(if row.cell("song").is_empty() { title } else { row.cell("song") }),
+    performers: names.performer_keys(row.required_cell("artist"), row.cell("guests"), title),
+    category: names.tag_key(row.required_cell("category")),
+    moods: moods_in(row.cell("mood")),
+  }
+}
+
+fn moods_in(cell: Str) -> List<Text> {
+  cell.split_in(ascii_set(";,")).map(mood => names.tag_key(mood)).filter(mood => mood != "")
+}
+
+pub fn parse(text: Str) -> Library {
+  file = sheet.parse(text, required_columns)
+  var tracks = List<Track>(), lines_by_id = Map<Text, Int>()
+  for row in file.rows {
+    track = Track.from_row(row)
+    if lines_by_id.get(track.id) is some(first) {
+      fail Mistake { line: row.line, message: "the id \"{track.id}\" is also on line {first}" }
+    }
+
+    lines_by_id[track.id] = row.line
+    tracks.push(track)
+  }
+
+  Library { tracks, ignored_columns: file.columns.filter(column => not columns.has(column)) }
+}
