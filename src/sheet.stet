@@ -12,7 +12,10 @@ pub data Sheet { columns: List<Text>, rows: List<Row> }
 pub fn Row.cell(self, column: Str) -> Str { @cells.get(column) else "" }
 
 pub fn Row.required_cell(self, column: Str) -> Str {
-  if @cell(column).is_empty() { fail Mistake { line: @line, message: "the {column} is blank" } }
+  if @cell(column).is_empty() {
+    fail Mistake { line: @line, message: "the {column} is blank" }
+  }
+
   @cell(column)
 }
 

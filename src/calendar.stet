@@ -1,0 +1,69 @@
+// Time on the wall clock, where every day has 24 hours, and the hours that repeat each week.
+import time { Date }
+
+pub const minutes_per_day = 24 * 60
+pub const hours_per_week = 7 * 24
+pub const day_names: List<Text> = ["mon", "tue", "wed", "thu", "fri", "sat", "sun"]
+
+// Minutes since 1970 began. The range is that of a Date, from the year 0 to 9999.
+pub type Minute = Int where -719_528 * 1440 <= it < 2_932_897 * 1440
+
+// Hours since the start of Monday.
+pub type WeekHour = Int where 0 <= it < hours_per_week
+
+pub fn start_of(date: Date) -> Minute { date.day_number() * minutes_per_day }
+
+pub fn date_of(minute: Minute) -> Date { Date.from_day_number(minute.floor_div(minutes_per_day)) }
+
+pub fn week_hour(minute: Minute) -> WeekHour {
+  // 1970 began on a Thursday.
+  (minute.floor_div(60) + 3 * 24).floor_mod(hours_per_week)
+}
+
+pub fn day_name(minute: Minute) -> Str { day_names[week_hour(minute) / 24] }
+
+// Returns a time such as "06:30".
+pub fn clock_text(minute: Minute) -> Text {
+  of_day = minute.floor_mod(minutes_per_day)
+  "{(of_day / 60).zero_pad(2)}:{(of_day % 60).zero_pad(2)}"
+}
+
+// Reads days and then hours, such as "mon-fri 06-10", "sat, sun" or "daily 22-02". Hours that run
+// past midnight end on the following day.
+pub fn parse_hours(text: Str) -> List<WeekHour>? {
+  (before, last) = text.cut_last(' ')
+  (days, (from, count)) = if last is some(word) and parse_hour_range(word) is some(range) {
+    (before, range)
+  } else {
+    (text, (0, 24))
+  }
+
+  var hours = List<WeekHour>()
+  for part in days.split(',') {
+    for day in try parse_days(part.trim()) {
+      for offset in 0..count {
+        hours.push_unique((day * 24 + from + offset) % hours_per_week)
+      }
+    }
+  }
+
+  hours
+}
+
+// Returns the first hour of a range such as "06-10", and how many hours it has.
+fn parse_hour_range(text: Str) -> (Int, Int)? {
+  (first, some(second)) = text.cut('-') else return none
+  from = try first.parse_digits(10)
+  to = try second.parse_digits(10)
+  if from > 23 or to > 24 or from == to { return none }
+  (from, if to > from { to - from } else { to + 24 - from })
+}
+
+// Returns the days in "daily", "mon" or "fri-mon", counting Monday as 0.
+fn parse_days(text: Str) -> List<Int>? {
+  if text == "daily" { return parse_days("mon-sun") }
+  (first, second) = text.cut('-')
+  from = try day_names.find(first)
+  to = try day_names.find(second else first)
+  List.filled_by((to - from).floor_mod(7) + 1, offset => (from + offset) % 7)
+}

@@ -1,0 +1,65 @@
+// The editor's pattern file, which says what categories each hour of the week plays.
+import time { Date }
+import ./calendar { Minute, hours_per_week }
+import ./mistake { Mistake }
+import ./names
+
+pub data Slot { minute: Minute, category: Text }
+
+pub type Pattern {
+  hours: List<List<Text>>,  // The categories for each hour from Monday on. An hour may have none.
+} where hours.size == hours_per_week
+
+// The first day of a week that ends before the calendar does.
+pub type StartDate = Date where it.plus_days(6) is not none, "is too late for a whole week"
+
+pub fn parse(text: Str) -> Pattern {
+  var hours = List.filled(hours_per_week, List<Text>())
+  for index, written in text.trim_prefix("\u{feff}").lines() {
+    line = index + 1
+    statement = names.tag_key(without_comment(written))
+    if statement.is_empty() { continue }
+    (head, some(body)) = statement.cut(':')
+      else fail Mistake { line, message: `expected a line such as "mon-fri 06-10: new, favorite"` }
+    covered = calendar.parse_hours(head.trim()) else fail Mistake {
+      line,
+      message: "expected days and hours such as \"mon-fri 06-10\", but found \"{head}\"",
+    }
+
+    categories = parse_categories(body, line)
+    for hour in covered { hours[hour] = categories }
+  }
+
+  if hours.all(hour => hour.is_empty()) {
+    fail Mistake { line: 1, message: `no hour has a pattern, such as "daily: new, favorite"` }
+  }
+
+  Pattern { hours }
+}
+
+fn without_comment(line: Str) -> Str {
+  if line.trim().starts_with("#") { "" } else { line.cut_text(" #").0 }
+}
+
+fn parse_categories(text: Str, line: Int) -> List<Text> {
+  categories = text.split(',').map(name => Text(name.trim()))
+  if categories.has("") {
+    fail Mistake { line, message: "a category's name is missing" }
+  }
+
+  categories
+}
+
+// Returns the week's slots in order. An hour's slots share it evenly.
+pub fn Pattern.slots(self, start: StartDate) -> List<Slot> {
+  var slots = List<Slot>()
+  for hour in 0..hours_per_week {
+    top = calendar.start_of(start) + hour * 60
+    categories = @hours[calendar.week_hour(top)]
+    for index, category in categories {
+      slots.push(Slot { minute: top + index * 60 / categories.size, category })
+    }
+  }
+
+  slots
+}

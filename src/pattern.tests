@@ -1,0 +1,31 @@
+const friday = Date { year: 2027, month: 1, day: 15 }
+
+fn slots_of(text: Str) -> List<Text> {
+  parse(text).slots(friday).map(slot => {
+    "{calendar.day_name(slot.minute)} {calendar.clock_text(slot.minute)} {slot.category}"
+  })
+}
+
+test "an hour's slots share it, and the week may start on any day" {
+  expect slots_of("Mon 6-7: New, Old  Gold, new # breakfast\n\n# weekend\nsat 23-1: new") == [
+    "sat 23:00 new",
+    "sun 00:00 new",
+    "mon 06:00 new",
+    "mon 06:20 old gold",
+    "mon 06:40 new",
+  ]
+}
+
+test "a later line replaces an earlier one in the hours that they share" {
+  expect slots_of("fri 6-9: a\nfri 7-8: b, c")
+    == ["fri 06:00 a", "fri 07:00 b", "fri 07:30 c", "fri 08:00 a"]
+}
+
+expect slots_of("\u{feff}daily: a, b, c, d, e, f, g\r\n").size == 7 * 168
+
+test "a mistake is reported with its line" {
+  line = each("daily a, b", "weekdays: a", "mon 6:00-9:00: a", "daily:", "daily: a,, b")
+  expect parse("daily: a\n{line}") fails Mistake { line: 2, .. }
+}
+
+expect parse("# nothing yet") fails Mistake { line: 1, .. }
