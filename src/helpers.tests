@@ -1,0 +1,28 @@
+// Small libraries and weeks for the tests.
+import time { Date }
+import ./tracks { Track }
+
+pub const monday = Date { year: 2027, month: 1, day: 11 }
+
+// Each row is "title,artist,category,mood,guests", and may leave out the last two. Ids count
+// from 1.
+pub fn library_text(rows: [Text]) -> Text {
+  var text = "id,title,artist,category,mood,guests\n"
+  for index, row in rows {
+    text.add("{index + 1},{row}{",".repeat(4 - row.count(","))}\n")
+  }
+
+  text
+}
+
+pub fn library_of(rows: [Text]) -> List<Track> {
+  (tracks.parse(library_text(rows)) catch e { panic("{e.message}") }).tracks
+}
+
+// Rows for `count` songs, each by an artist of its own.
+pub fn songs(category: Str, count: Int, mood: Str = "") -> List<Text> {
+  List.filled_by(
+    count,
+    n => "{category} {mood} song {n},{category} {mood} artist {n},{category},{mood}",
+  )
+}
