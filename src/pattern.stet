@@ -1,40 +1,67 @@
-// The editor's pattern file, which says what categories each hour of the week plays.
+// The editor's pattern file, which has the categories for each hour of the week, and the rules.
 import time { Date }
-import ./calendar { Minute, hours_per_week }
+import ./calendar { Minute, WeekHour, hours_per_week }
 import ./mistake { Mistake }
 import ./names
+import ./rule_words
+import ./rules { Rule }
 
 pub data Slot { minute: Minute, category: Text }
 
 pub type Pattern {
   hours: List<List<Text>>,  // The categories for each hour from Monday on. An hour may have none.
+  pub readonly rules: List<Rule>,  // Optional rules give way from first to last.
 } where hours.size == hours_per_week
 
 // The first day of a week that ends before the calendar does.
 pub type StartDate = Date where it.plus_days(6) is not none, "is too late for a whole week"
 
 pub fn parse(text: Str) -> Pattern {
-  var hours = List.filled(hours_per_week, List<Text>())
+  var hours = List.filled(hours_per_week, List<Text>()), stated = List<(Int, Rule)>()
   for index, written in text.trim_prefix("\u{feff}").lines() {
     line = index + 1
     statement = names.tag_key(without_comment(written))
     if statement.is_empty() { continue }
     (head, some(body)) = statement.cut(':')
       else fail Mistake { line, message: `expected a line such as "mon-fri 06-10: new, favorite"` }
-    covered = calendar.parse_hours(head.trim()) else fail Mistake {
-      line,
-      message: "expected days and hours such as \"mon-fri 06-10\", but found \"{head}\"",
+    match head.trim() {
+      "firm" => stated.push((line, parse_rule(body.trim(), is_firm: true, line: line)))
+      "optional" => stated.push((line, parse_rule(body.trim(), is_firm: false, line: line)))
+      else => {
+        covered = parse_hours(head.trim(), line)
+        categories = parse_categories(body, line)
+        for hour in covered { hours[hour] = categories }
+      }
     }
-
-    categories = parse_categories(body, line)
-    for hour in covered { hours[hour] = categories }
   }
 
   if hours.all(hour => hour.is_empty()) {
     fail Mistake { line: 1, message: `no hour has a pattern, such as "daily: new, favorite"` }
   }
 
-  Pattern { hours }
+  for (line, rule) in stated { check_categories(rule, hours, line) }
+  Pattern { hours, rules: stated.map(((_, rule)) => rule) }
+}
+
+fn parse_rule(text: Str, is_firm: Bool, line: Int) -> Rule {
+  demand = rule_words.parse(text) catch problem { fail Mistake { line, message: problem.message } }
+  Rule { text, is_firm, demand }
+}
+
+// A misspelled category would quietly switch its rule off.
+fn check_categories(rule: Rule, hours: [List<Text>], line: Int) {
+  :spacing(spacing) = rule.demand else return
+  for category in spacing.categories {
+    if not hours.any(hour => hour.has(category)) {
+      fail Mistake { line, message: "no hour plays the category \"{category}\"" }
+    }
+  }
+}
+
+fn parse_hours(text: Str, line: Int) -> List<WeekHour> {
+  expected = `"firm", "optional", or days and hours such as "mon-fri 06-10"`
+  calendar.parse_hours(text)
+    else fail Mistake { line, message: "expected {expected}, but found \"{text}\"" }
 }
 
 fn without_comment(line: Str) -> Str {

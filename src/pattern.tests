@@ -24,8 +24,26 @@ test "a later line replaces an earlier one in the hours that they share" {
 expect slots_of("\u{feff}daily: a, b, c, d, e, f, g\r\n").size == 7 * 168
 
 test "a mistake is reported with its line" {
-  line = each("daily a, b", "weekdays: a", "mon 6:00-9:00: a", "daily:", "daily: a,, b")
+  line = each(
+    "daily a, b",
+    "weekdays: a",
+    "mon 6:00-9:00: a",
+    "daily:",
+    "daily: a,, b",
+    "firm: be good",
+    "optional: song spacing 1h for b",
+  )
   expect parse("daily: a\n{line}") fails Mistake { line: 2, .. }
 }
 
 expect parse("# nothing yet") fails Mistake { line: 1, .. }
+
+test "rules keep the editor's order" {
+  pattern = parse("""
+    Optional: Repeat shift 2h over 2 days for A
+    firm:  artist  spacing 1h # never relaxed
+    daily: a
+    """)
+  expect pattern.rules.map(rule => (rule.text, rule.is_firm))
+    == [("repeat shift 2h over 2 days for a", false), ("artist spacing 1h", true)]
+}

@@ -1,0 +1,67 @@
+// Reads a rule from the editor's words, which are in lower case with single spaces.
+import ./calendar { minutes_per_day }
+import ./rules { Amount, Demand, Minutes, Spacing, Subject }
+
+pub table Problem | message: Str {
+  unknown_rule    | `expected "artist spacing", "song spacing", "repeat shift", "at most" or "no"`
+  bad_time        | `expected a time such as "45m", "2h" or "3d", with a number up to a million`
+  bad_shift       | `expected a rule such as "repeat shift 2h over 3 days"`
+  wide_shift      | "two times of day can't be more than 12h apart"
+  bad_run         | `expected a rule such as "at most 2 slow in a row"`
+  bad_ban         | `expected a rule such as "no loud after slow" or "no sad on mon-fri 06-09"`
+}
+
+pub fn parse(text: Str) -> Demand {
+  if text.strip_prefix("artist spacing ") is some(rest) { return parse_spacing(:artist, rest) }
+  if text.strip_prefix("song spacing ") is some(rest) { return parse_spacing(:song, rest) }
+  if text.strip_prefix("repeat shift ") is some(rest) { return parse_shift(rest) }
+  if text.strip_prefix("at most ") is some(rest) {
+    return parse_run(rest) else fail Problem.bad_run
+  }
+
+  if text.strip_prefix("no ") is some(rest) { return parse_ban(rest) else fail Problem.bad_ban }
+  fail Problem.unknown_rule
+}
+
+// Takes an ending such as " for new, favorite" off a rule.
+fn cut_categories(text: Str) -> (Str, List<Text>) {
+  (rule, some(list)) = text.cut_text(" for ") else return (text, [])
+  (rule, list.split(',').map(name => Text(name.trim())))
+}
+
+fn parse_spacing(of: Subject, text: Str) -> Demand {
+  (time, categories) = cut_categories(text)
+  minutes = parse_minutes(time) else fail Problem.bad_time
+  :spacing(Spacing { of, minutes, categories })
+}
+
+fn parse_shift(text: Str) -> Demand {
+  (rule, categories) = cut_categories(text)
+  [time, "over", count, "day" | "days"] = rule.words().list() else fail Problem.bad_shift
+  days = parse_amount(count) else fail Problem.bad_shift
+  minutes = parse_minutes(time) else fail Problem.bad_time
+  if minutes > minutes_per_day / 2 { fail Problem.wide_shift }
+  :spacing(Spacing { of: :time_of_day(days), minutes, categories })
+}
+
+fn parse_run(text: Str) -> Demand? {
+  (count, mood) = (try text.strip_suffix(" in a row")).cut(' ')
+  :longest_run(try mood, try parse_amount(count))
+}
+
+fn parse_ban(text: Str) -> Demand? {
+  if text.cut_text(" on ") is (mood, some(when)) and calendar.parse_hours(when) is some(hours) {
+    return :not_during(mood, hours)
+  }
+
+  (mood, previous_mood) = text.cut_text(" after ")
+  :not_after(mood, try previous_mood)
+}
+
+fn parse_amount(text: Str) -> Amount? { Amount.of(try text.parse_digits(10)) }
+
+fn parse_minutes(text: Str) -> Minutes? {
+  if text.strip_suffix("d") is some(days) { return (try parse_amount(days)) * minutes_per_day }
+  if text.strip_suffix("h") is some(hours) { return (try parse_amount(hours)) * 60 }
+  try parse_amount(try text.strip_suffix("m"))
+}
