@@ -3,10 +3,13 @@
 // that the board was made from.
 import ./calendar { Minute }
 import ./pattern { Slot }
+import ./rules { Demand, Spacing }
 import ./tracks { Track }
 
-// A track, with a number in place of its song.
-type Card { song: Int }
+pub const never_played = Int.max_value()
+
+// A track, with numbers in place of its song and performers.
+type Card { song: Int, performers: List<Int>, category: Text, moods: List<Text> }
 
 // The slots in which something plays, in order.
 type Plays { slots: List<Int> = [] }
@@ -17,6 +20,7 @@ pub type Board {
   pub readonly placed: List<Int?>,  // The track in each slot.
   by_track: List<Plays>,
   by_song: List<Plays>,
+  by_performer: List<Plays>,
 }
 
 fn Plays.count_before(self, slot: Int) -> Int { @slots.partition_point(other => other < slot) }
@@ -29,14 +33,21 @@ fn number_for(edit numbers: Map<Text, Int>, key: Str) -> Int {
 }
 
 pub fn Board.new(library: [Track], slots: [Slot]) -> Board {
-  var songs = Map<Text, Int>()
-  cards = library.map(track => Card { song: number_for(edit songs, track.song) })
+  var songs = Map<Text, Int>(), performers = Map<Text, Int>()
+  cards = library.map(track => Card {
+    song: number_for(edit songs, track.song),
+    performers: track.performers.map(performer => number_for(edit performers, performer)),
+    category: track.category,
+    moods: track.moods,
+  })
+
   Board {
     cards,
     minutes: slots.map(slot => slot.minute),
     placed: List<Int?>.filled(slots.size, none),
     by_track: List.filled(library.size, Plays {}),
     by_song: List.filled(songs.size, Plays {}),
+    by_performer: List.filled(performers.size, Plays {}),
   }
 }
 
@@ -46,21 +57,110 @@ pub fn Board.place(edit self, slot: Int, track: Int) {
   @placed[slot] = track
   @by_track[track].add(slot)
   @by_song[@cards[track].song].add(slot)
+  for performer in @cards[track].performers { @by_performer[performer].add(slot) }
 }
 
 // Says how long a track would have rested in this slot: the minutes to the nearest play of its
-// song, and then of this recording. One that has never played has rested longest.
+// song, and then of this recording. Either may be `never_played`.
 pub fn Board.rest(self, slot: Int, track: Int) -> (Int, Int) {
   (@nearest(@by_song[@cards[track].song], slot), @nearest(@by_track[track], slot))
 }
 
 fn Board.nearest(self, plays: Plays, slot: Int) -> Int {
   next = plays.count_before(slot)
-  var distance = Int.max_value()
+  var distance = never_played
   if plays.slots.get(next - 1) is some(other) { distance = @minutes[slot] - @minutes[other] }
   if plays.slots.get(next) is some(other) {
     distance = min(distance, @minutes[other] - @minutes[slot])
   }
 
   distance
+}
+
+// Says how far a rule would be bent if this track went in this vacant slot, which is 0 if it's
+// kept.
+pub fn Board.strain(self, demand: Demand, slot: Int, track: Int) -> Int {
+  var total = 0
+  @for_each_clash(demand, slot, track, (_, amount) => total += amount)
+  total
+}
+
+// Calls `found` with each slot that stands in the track's way, and the size of that clash: the
+// minutes that are missing for a spacing rule, and 1 otherwise. The size is the same from either
+// side. A ban on the hour is a clash with the slot itself.
+fn Board.for_each_clash(self, demand: Demand, slot: Int, track: Int, found: fn(Int, Int)) {
+  card = @cards[track]
+  match demand {
+    :spacing(spacing) => if spacing.of is :artist {
+      for performer in card.performers {
+        @for_each_too_close(spacing, slot, card, @by_performer[performer], found)
+      }
+    } else {
+      @for_each_too_close(spacing, slot, card, @by_song[card.song], found)
+    }
+    :not_during(mood, hours) => {
+      if card.moods.has(mood) and hours.has(calendar.week_hour(@minutes[slot])) { found(slot, 1) }
+    }
+    :not_after(mood, previous_mood) => {
+      if card.moods.has(mood) and @neighbor_with(previous_mood, slot, -1) is some(other) {
+        found(other, 1)
+      }
+
+      if card.moods.has(previous_mood) and @neighbor_with(mood, slot, 1) is some(other) {
+        found(other, 1)
+      }
+    }
+    :longest_run(mood, most) => if card.moods.has(mood) {
+      before = @run_length(mood, slot, -1, most)
+      after = @run_length(mood, slot, 1, most)
+
+      // Each stretch of one more than `most` that includes this slot is a clash.
+      for _ in most..=before + after {
+        found(@neighbor_with(mood, slot, if before > after { -1 } else { 1 }) else slot, 1)
+      }
+    }
+  }
+}
+
+fn Board.for_each_too_close(
+  self,
+  spacing: Spacing,
+  slot: Int,
+  card: Card,
+  plays: Plays,
+  found: fn(Int, Int),
+) {
+  now = @minutes[slot]
+  reach = spacing.reach()
+  first = plays.slots.partition_point(other => @minutes[other] <= now - reach)
+  for other in plays.slots[first..] {
+    if @minutes[other] >= now + reach { break }
+    shortfall = spacing.shortfall((@minutes[other] - now).abs())
+    if shortfall == 0 { continue }
+    if spacing.covers(card.category) or spacing.covers(@card_in(other).category) {
+      found(other, shortfall)
+    }
+  }
+}
+
+fn Board.card_in(self, slot: Int) -> read Card {
+  @cards[@placed[slot] else panic("the slot has a track")]
+}
+
+// Returns the slot that's heard just before (-1) or after (1) this one, if it has the mood.
+fn Board.neighbor_with(self, mood: Str, slot: Int, step: Int) -> Int? {
+  other = slot + step
+  if not 0 <= other < @placed.size { return none }
+  if @cards[try @placed[other]].moods.has(mood) { other } else { none }
+}
+
+// Counts the tracks in a row that have the mood, on one side of a slot, up to `most`.
+fn Board.run_length(self, mood: Str, slot: Int, step: Int, most: Int) -> Int {
+  var length = 0, end = slot
+  while length < most {
+    end = @neighbor_with(mood, end, step) else break
+    length += 1
+  }
+
+  length
 }

@@ -38,7 +38,7 @@ fn run(options: Options) -> Week {
   library = read_input(options.tracks, out, text => tracks.parse(text))
 
   slots = wanted.slots(options.start)
-  chosen = planner.plan(library.tracks, slots, seed: options.start.day_number())
+  chosen = planner.plan(library.tracks, slots, wanted.rules, seed: options.start.day_number())
   finished = Week.new(slots, chosen.map(choice => choice.map(track => library.tracks[track])))
 
   io.save_or_print(out, add => add(playlist.to_csv(finished))) catch e {

@@ -4,7 +4,8 @@ import ./pattern
 // Returns the title in each slot, or "-" for an empty one.
 fn titles(pattern_text: Str, rows: [Text], seed: Int = 0) -> List<Text> {
   library = library_of(rows)
-  plan(library, pattern.parse(pattern_text).slots(monday), seed).map(choice => {
+  wanted = pattern.parse(pattern_text)
+  plan(library, wanted.slots(monday), wanted.rules, seed).map(choice => {
     if choice is some(track) { library[track].cells[1] } else { "-" }
   })
 }
@@ -30,4 +31,43 @@ test "the seed sets the order of the first turn" {
   rows = songs("new", 20)
   expect titles("mon: new", rows, seed: 1) == titles("mon: new", rows, seed: 1)
   expect titles("mon: new", rows, seed: 1) != titles("mon: new", rows, seed: 2)
+}
+
+test "a guest's spacing holds across midnight" {
+  rows: List<Text> = ["A,Ann,late,,Bo", "B,Bo,early", "C,Cy,early"]
+  expect titles("mon 23-24: late\ntue 0-1: early\nfirm: artist spacing 2h", rows, each(0..8))
+    == ["A", "C"]
+}
+
+test "a slot stays empty rather than break a firm rule" {
+  rows: List<Text> = ["Rain,Ann,new", "Rain (Live),Bo,old"]
+  expect titles("mon 0-1: new, old\nfirm: song spacing 1h", rows) == ["Rain", "-"]
+}
+
+test "the optional rule that's listed first gives way first" {
+  rows: List<Text> = ["A,Ann,new,slow", "Same Artist,Ann,old", "Same Mood,Bo,old,slow"]
+  artist = "optional: artist spacing 1h"
+  mood = "optional: no slow after slow"
+  seed = each(0..8)
+  expect titles("mon 0-1: new, old\n{artist}\n{mood}", rows, seed) == ["A", "Same Artist"]
+  expect titles("mon 0-1: new, old\n{mood}\n{artist}", rows, seed) == ["A", "Same Mood"]
+}
+
+test "a rule that has to give way is bent as little as it can be" {
+  rows: List<Text> = ["A,Ann,a", "B,Bo,b", "Ann Again,Ann,c", "Bo Again,Bo,c"]
+  expect titles("mon 0-1: a, b, c\noptional: artist spacing 1h", rows, each(0..8))
+    == ["A", "B", "Ann Again"]
+}
+
+test "repeats move around the day, even if a plain rotation takes exactly a day" {
+  week = titles("daily: new\noptional: repeat shift 1h over 2 days", songs("new", 24))
+  for slot in 48..week.size {
+    expect week[slot] != week[slot - 24] and week[slot] != week[slot - 48]
+  }
+}
+
+test "a mood's run is kept short" {
+  rows = songs("new", 9, "slow") + ["Fast,Ann,new"]
+  week = titles("mon: new\nfirm: at most 2 slow in a row", rows)
+  for start in 0..week.size - 2 { expect week[start..start + 3].has("Fast") }
 }
