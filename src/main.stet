@@ -39,7 +39,8 @@ fn run(options: Options) -> Week {
 
   slots = wanted.slots(options.start)
   chosen = planner.plan(library.tracks, slots, wanted.rules, seed: options.start.day_number())
-  finished = Week.new(slots, chosen.map(choice => choice.map(track => library.tracks[track])))
+  finished =
+    Week.new(wanted.rules, slots, chosen.map(choice => choice.map(track => library.tracks[track])))
 
   io.save_or_print(out, add => add(playlist.to_csv(finished))) catch e {
     fail Failure.write_failed(e.unquoted())

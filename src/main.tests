@@ -21,10 +21,28 @@ test "the playlist has a row for each slot, even an empty one" with scenarios {
     result = run_command(plan_week)
     expect result.exit_code == 1 and result.stderr == "playlists: 1 slot left empty\n"
     expect read_file("week") == """
-      date,day,time,id,title,artist,guests,song,category,mood
-      2027-01-17,sun,23:00,1,Rain,Ann,Bo,,New,slow
-      2027-01-17,sun,23:20,2,Sun,Cy,,,old,
-      2027-01-17,sun,23:40,,,,,,gold,
+      date,day,time,id,title,artist,guests,song,category,mood,relaxed
+      2027-01-17,sun,23:00,1,Rain,Ann,Bo,,New,slow,
+      2027-01-17,sun,23:20,2,Sun,Cy,,,old,,
+      2027-01-17,sun,23:40,,,,,,gold,,
+
+      """
+  })
+}
+
+test "relaxed rules are listed beside the slot that needed them" with scenarios {
+  pattern_text = """
+    mon 23-01: new
+    optional: artist spacing 2h
+    optional: no slow after loud
+    optional: song spacing 61m
+    """
+  with_files(pattern_text, ["Rain,Ann,new"], () => {
+    expect run_command(plan_week).exit_code == 0
+    expect read_file("week") == """
+      date,day,time,id,title,artist,guests,song,category,mood,relaxed
+      2027-01-11,mon,23:00,1,Rain,Ann,,,new,,
+      2027-01-12,tue,00:00,1,Rain,Ann,,,new,,artist spacing 2h; song spacing 61m
 
       """
   })

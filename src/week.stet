@@ -1,16 +1,79 @@
-// A finished week.
+// A finished week. Nothing here trusts the planner: each track is checked against the rules as
+// it's added, and that check is also what finds the relaxed rules to list beside it.
 import ./pattern { Slot }
+import ./rules { Play, Rule, breaks, in_order, is_broken }
 import ./tracks { Track }
 
-// An entry with no track is a slot that couldn't be filled.
-pub data Entry { slot: Slot, track: Track? }
+// A slot and what it plays, with the optional rules that were relaxed for it. If `play` is none,
+// the slot couldn't be filled.
+pub data Entry { slot: Slot, play: Play?, relaxed: List<Rule> }
 
-pub type Week { pub readonly entries: List<Entry> }
+pub type Week {
+  pub readonly rules: List<Rule>,
+  pub readonly entries: List<Entry> = [],
+  heard: List<Play> = [],
+}
+  claim @heard == plays_in(@entries) and in_order(@heard)
 
-pub fn Week.new(slots: [Slot], chosen: [Track?]) -> Week {
-  require chosen.size == slots.size
+  // Each slot plays its own category at its own time.
+  claim every entry in @entries {
+    if entry.play is some(play) {
+      play.minute == entry.slot.minute and play.track.category == entry.slot.category
+    }
+  }
 
-  Week { entries: List.filled_by(slots.size, at => Entry { slot: slots[at], track: chosen[at] }) }
+  // A rule is listed beside a slot exactly if the slot's track breaks it.
+  claim every at, entry in @entries {
+    lists_what_it_breaks(entry, @rules, plays_in(@entries[..at]))
+  }
+
+  // A firm rule is never among them, so none is ever broken.
+  claim every entry in @entries, rule in entry.relaxed { not rule.is_firm }
+
+// A listener doesn't hear an empty slot, so the tracks on each side of it are neighbors.
+spec fn plays_in(entries: [Entry]) -> [Play] { entries.filter_map(entry => entry.play) }
+
+spec fn lists_what_it_breaks(entry: Entry, all: [Rule], heard: [Play]) -> Bool {
+  play = entry.play else return entry.relaxed.size == 0
+  entry.relaxed == all.filter(rule => breaks(rule.demand, heard, play))
 }
 
-pub fn Week.empty_count(self) -> Int { @entries.count(entry => entry.track is none) }
+// Panics if the chosen tracks break a firm rule or are in the wrong category, which is a bug.
+pub fn Week.new(take wanted: List<Rule>, slots: [Slot], chosen: [Track?]) -> Week {
+  require chosen.size == slots.size
+  claim result.rules == old wanted
+  claim result.entries.size == slots.size
+  claim every at, entry in result.entries {
+    entry.slot == slots[at] and entry.play?.track == chosen[at]
+  }
+
+  var week = Week { rules: wanted }
+  for at, slot in slots { week.add(slot, chosen[at]) }
+  week
+}
+
+fn Week.add(edit self, slot: Slot, choice: Track?) {
+  entry = if choice is some(track) {
+    @checked_entry(slot, track)
+  } else {
+    Entry { slot, play: none, relaxed: [] }
+  }
+
+  spec before = @entries
+  prove lists_what_it_breaks(entry, @rules, plays_in(before))
+  if entry.play is some(play) { @heard.push(play) }
+  @entries.push(entry)
+  prove every at in 0..=before.size { @entries[..at] == before[..at] }
+}
+
+fn Week.checked_entry(self, slot: Slot, track: Track) -> Entry {
+  if track.category != slot.category { panic("a track was planned outside its category") }
+  if @heard.last() is some(last) and last.minute > slot.minute { panic("slots are out of order") }
+
+  play = Play { minute: slot.minute, track }
+  relaxed = @rules.filter(rule => is_broken(rule.demand, @heard, play))
+  if relaxed.any(rule => rule.is_firm) { panic("the plan breaks a firm rule") }
+  Entry { slot, play, relaxed }
+}
+
+pub fn Week.empty_count(self) -> Int { @entries.count(entry => entry.play is none) }
