@@ -21,11 +21,14 @@ pub type Board {
   by_track: List<Plays>,
   by_song: List<Plays>,
   by_performer: List<Plays>,
+  are_gaps_closed: Bool = false,
 }
 
 fn Plays.count_before(self, slot: Int) -> Int { @slots.partition_point(other => other < slot) }
 
 fn Plays.add(edit self, slot: Int) { @slots.insert(@count_before(slot), slot) }
+
+fn Plays.remove(edit self, slot: Int) { _ = @slots.remove(@count_before(slot)) }
 
 fn number_for(edit numbers: Map<Text, Int>, key: Str) -> Int {
   next = numbers.size
@@ -60,6 +63,19 @@ pub fn Board.place(edit self, slot: Int, track: Int) {
   for performer in @cards[track].performers { @by_performer[performer].add(slot) }
 }
 
+// Empties a slot, and returns the track that it had.
+pub fn Board.lift(edit self, slot: Int) -> Int? {
+  track = try @placed[slot].take()
+  @by_track[track].remove(slot)
+  @by_song[@cards[track].song].remove(slot)
+  for performer in @cards[track].performers { @by_performer[performer].remove(slot) }
+  track
+}
+
+// Until now, a vacant slot was expected to get a track that would part its neighbors. From now on
+// it's taken to stay empty, so that they follow one another.
+pub fn Board.close_gaps(edit self) { @are_gaps_closed = true }
+
 // Says how long a track would have rested in this slot: the minutes to the nearest play of its
 // song, and then of this recording. Either may be `never_played`.
 pub fn Board.rest(self, slot: Int, track: Int) -> (Int, Int) {
@@ -83,6 +99,17 @@ pub fn Board.strain(self, demand: Demand, slot: Int, track: Int) -> Int {
   var total = 0
   @for_each_clash(demand, slot, track, (_, amount) => total += amount)
   total
+}
+
+// Returns the slots that keep a track out of this vacant one. That includes the slot itself if the
+// track is banned there.
+pub fn Board.blockers(self, demands: [Demand], slot: Int, track: Int) -> List<Int> {
+  var slots = List<Int>()
+  for demand in demands {
+    @for_each_clash(demand, slot, track, (other, _) => slots.push_unique(other))
+  }
+
+  slots
 }
 
 // Calls `found` with each slot that stands in the track's way, and the size of that clash: the
@@ -149,7 +176,8 @@ fn Board.card_in(self, slot: Int) -> read Card {
 
 // Returns the slot that's heard just before (-1) or after (1) this one, if it has the mood.
 fn Board.neighbor_with(self, mood: Str, slot: Int, step: Int) -> Int? {
-  other = slot + step
+  var other = slot + step
+  while @are_gaps_closed and 0 <= other < @placed.size and @placed[other] is none { other += step }
   if not 0 <= other < @placed.size { return none }
   if @cards[try @placed[other]].moods.has(mood) { other } else { none }
 }

@@ -1,9 +1,17 @@
 // Chooses a track for each slot.
+part repair
+
 import random
 import ./board { Board }
+import ./hardness { hardest_first }
 import ./pattern { Slot }
 import ./rules { Demand, Rule }
 import ./tracks { Track }
+
+const max_retries = 8
+
+// A week with more empty slots than this is short of tracks, and not of luck.
+const max_empty_for_retry = 300
 
 type Planner {
   board: Board,
@@ -11,6 +19,7 @@ type Planner {
   pools: Map<Text, List<Int>>,  // The tracks of each category that has a slot.
   firm: List<Demand>,
   optional: List<Demand>,  // The last to give way comes first.
+  rng: random.Rng,
 }
 
 // A track that keeps the firm rules in some slot. `strains` has a number for each optional rule, so
@@ -27,8 +36,28 @@ fn Choice.beats(self, other: Choice) -> Bool {
 // Returns the position in the library of each slot's track, or none if the slot has to stay empty.
 // The same seed gives the same week.
 pub fn plan(library: [Track], slots: [Slot], rules: [Rule], seed: Int) -> List<Int?> {
+  var best = attempt(library, slots, rules, seed, hardest_first(library, slots, rules))
+
+  // Slots that are filled out of order can leave spaces that no track fits, where a plain rotation
+  // would have gone round.
+  for retry in 1..=max_retries {
+    if not 0 < count_empty(best) <= max_empty_for_retry { break }
+    other = attempt(library, slots, rules, seed + retry, List.filled_by(slots.size, slot => slot))
+    if count_empty(other) < count_empty(best) { best = other }
+  }
+
+  best
+}
+
+fn count_empty(placed: [Int?]) -> Int { placed.count(track => track is none) }
+
+fn attempt(library: [Track], slots: [Slot], rules: [Rule], seed: Int, order: [Int]) -> List<Int?> {
   var planner = Planner.new(library, slots, rules, seed)
-  for slot in 0..slots.size { planner.fill(slot) }
+  for slot in order { planner.fill(slot) }
+  planner.repair(order)
+  planner.close_gaps()
+  planner.repair(order)
+  planner.settle(order)
   planner.board.placed
 }
 
@@ -47,6 +76,7 @@ fn Planner.new(library: [Track], slots: [Slot], rules: [Rule], seed: Int) -> Pla
     pools,
     firm: rules.filter(rule => rule.is_firm).map(rule => rule.demand),
     optional: rules.reversed().filter(rule => not rule.is_firm).map(rule => rule.demand),
+    rng,
   }
 }
 
@@ -56,6 +86,50 @@ fn Planner.pool(self, slot: Int) -> [Int] {
 
 fn Planner.fill(edit self, slot: Int) {
   if @best_choice(slot) is some(choice) { @board.place(slot, choice.track) }
+}
+
+// Tracks that meet across an empty slot may break a firm mood rule, and then one of them has to go.
+// One pass is enough, since a slot that's emptied can only cause a clash with a later one.
+fn Planner.close_gaps(edit self) {
+  @board.close_gaps()
+  for slot in 0..@slots.size {
+    track = @board.lift(slot) else continue
+    if @keeps_firm_rules(slot, track) { @board.place(slot, track) } else { @fill(slot) }
+  }
+}
+
+// A clash can often be avoided from its other side, by a slot that was filled first and had more to
+// choose from. This ends because each change fills a slot, or else lowers the week's total strain
+// on one rule without adding to that on any rule that gives way later.
+fn Planner.settle(edit self, order: [Int]) {
+  var has_changed = true
+  while has_changed {
+    has_changed = false
+
+    // Easy slots go first, as changing one does the least harm to the rotation.
+    for slot in reverse order {
+      if @improve(slot) { has_changed = true }
+    }
+  }
+}
+
+// Returns true if it found a better track for the slot.
+fn Planner.improve(edit self, slot: Int) -> Bool {
+  track = @board.lift(slot) else {
+    @fill(slot)
+    return @board.placed[slot] is not none
+  }
+
+  current = @choice_of(slot, track) else panic("a placed track keeps the firm rules")
+  if not current.keeps_every_rule()
+      and @best_choice(slot) is some(best)
+      and best.strains < current.strains {
+    @board.place(slot, best.track)
+    return true
+  }
+
+  @board.place(slot, track)
+  false
 }
 
 fn Planner.best_choice(self, slot: Int) -> Choice? {
@@ -77,10 +151,14 @@ fn Planner.best_choice(self, slot: Int) -> Choice? {
 
 // Returns none if the track would break a firm rule in this vacant slot.
 fn Planner.choice_of(self, slot: Int, track: Int) -> Choice? {
-  if @firm.any(demand => @board.strain(demand, slot, track) > 0) { return none }
+  if not @keeps_firm_rules(slot, track) { return none }
   Choice {
     track,
     strains: @optional.map(demand => @board.strain(demand, slot, track)),
     rest: @board.rest(slot, track),
   }
+}
+
+fn Planner.keeps_firm_rules(self, slot: Int, track: Int) -> Bool {
+  @firm.all(demand => @board.strain(demand, slot, track) == 0)
 }

@@ -71,3 +71,31 @@ test "a mood's run is kept short" {
   week = titles("mon: new\nfirm: at most 2 slow in a row", rows)
   for start in 0..week.size - 2 { expect week[start..start + 3].has("Fast") }
 }
+
+test "a thin category gets its artist before an easy slot can take it" {
+  rows: List<Text> = ["Old Ann,Ann,old", "Old Bo,Bo,old", "Only,Ann,new"]
+  expect titles("mon 0-1: old, new\nfirm: artist spacing 1h", rows, each(0..8))
+    == ["Old Bo", "Only"]
+}
+
+test "a rule isn't relaxed if an earlier slot can change instead" {
+  rows: List<Text> = ["A,Ann,a", "B,Bo,a", "C,Cy,b,,Ann", "D,Di,b,,Ann", "E,Ed,b,,Ann"]
+  expect titles("mon 0-1: a, b\noptional: artist spacing 1h", rows, each(0..8))[0] == "B"
+}
+
+test "a firm mood rule holds across an empty slot" {
+  rows: List<Text> = ["Slow,Ann,a,slow", "Loud,Bo,c,loud", "Soft,Cy,c"]
+  expect titles("mon 0-1: a, b, c\nfirm: no loud after slow", rows, each(0..8))
+    == ["Slow", "-", "Soft"]
+}
+
+test "tracks are moved to make room for a slot that firm rules have shut" {
+  rows: List<Text> = ["A,Ann,a", "B,Bo,a", "C,Cy,b,,Ann", "D,Di,b,,Ann", "E,Ed,b,,Ann"]
+  week = titles("mon 0-1: a, b\nfirm: artist spacing 1h", rows, each(0..8))
+  expect week[0] == "B" and week[1] != "-"
+}
+
+test "a category with just enough songs fills the week" {
+  pattern_text = "daily: new\nfirm: song spacing 6h\nfirm: no slow on daily 06-08"
+  expect not titles(pattern_text, songs("new", 4) + songs("new", 2, "slow"), each(0..4)).has("-")
+}

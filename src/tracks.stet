@@ -49,3 +49,10 @@ pub fn parse(text: Str) -> Library {
 
   Library { tracks, ignored_columns: file.columns.filter(column => not columns.has(column)) }
 }
+
+pub fn count_songs(tracks: [Track]) -> Int { Set.of(tracks.map(track => track.song)).size }
+
+// Counts lead artists only, since a guest doesn't make a track any easier to place.
+pub fn count_artists(tracks: [Track]) -> Int {
+  Set.of(tracks.map(track => track.performers[0])).size
+}

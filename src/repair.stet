@@ -1,0 +1,76 @@
+// Fills a slot that firm rules have shut, by pushing out the tracks that are in the way and then
+// filling their slots in turn.
+part of planner
+
+// These bound the search, since a category that's too thin has no answer to find.
+const max_pushes_per_slot = 200
+const max_wasted_pushes_per_category = 4000
+const max_tracks_pushed_at_once = 3
+
+// A track to force into a vacant slot, and the slots that would have to be emptied for it.
+type Push { track: Int, blockers: List<Int> }
+
+fn Planner.repair(edit self, order: [Int]) {
+  var wasted = Map<Text, Int>()
+  for slot in order {
+    edit spent = wasted.get_or_insert(@slots[slot].category, 0)
+    if @board.placed[slot] is none and spent < max_wasted_pushes_per_category {
+      spent += @make_room(slot)
+    }
+  }
+}
+
+// Either fills the slot and leaves no other empty in its place, or changes nothing. Returns the
+// number of pushes that it had to undo.
+fn Planner.make_room(edit self, slot: Int) -> Int {
+  var before = Map<Int, Int?>.of_pairs([(slot, none)]), vacant: List<Int> = [slot]
+  var pushes = 0, last_forced = slot
+  while vacant.pop() is some(next) {
+    @fill(next)
+    if @board.placed[next] is not none { continue }
+    offer = if pushes < max_pushes_per_slot { @gentlest_push(next, last_forced) } else { none }
+    push = offer else {
+      @restore(before)
+      return pushes
+    }
+
+    pushes += 1
+    for blocker in push.blockers {
+      _ = before.get_or_insert(blocker, @board.lift(blocker))
+      vacant.push(blocker)
+    }
+
+    // Shortening a mood's run on one side isn't always enough.
+    if @keeps_firm_rules(next, push.track) {
+      @board.place(next, push.track)
+    } else {
+      vacant.push(next)
+    }
+
+    last_forced = next
+  }
+
+  0
+}
+
+// Picks at random among the pushes that empty the fewest slots. Sparing the slot that was forced
+// last keeps two tracks from pushing each other out forever.
+fn Planner.gentlest_push(edit self, slot: Int, spared: Int) -> Push? {
+  var gentlest = List<Push>(), fewest = max_tracks_pushed_at_once
+  for track in @pool(slot) {
+    blockers = @board.blockers(@firm, slot, track)
+    if blockers.size > fewest or blockers.has(slot) or blockers.has(spared) { continue }
+    if blockers.size < fewest { gentlest.clear() }
+    fewest = blockers.size
+    gentlest.push(Push { track, blockers })
+  }
+
+  @rng.choice(gentlest)
+}
+
+fn Planner.restore(edit self, tracks_by_slot: Map<Int, Int?>) {
+  for slot, earlier in tracks_by_slot {
+    _ = @board.lift(slot)
+    if earlier is some(track) { @board.place(slot, track) }
+  }
+}
