@@ -1,5 +1,7 @@
 import ./helpers { library_of, monday, songs }
 import ./pattern
+import ./rules { Play, is_broken }
+import ./week { Week }
 
 // Returns the title in each slot, or "-" for an empty one.
 fn titles(pattern_text: Str, rows: [Text], seed: Int = 0) -> List<Text> {
@@ -98,4 +100,90 @@ test "tracks are moved to make room for a slot that firm rules have shut" {
 test "a category with just enough songs fills the week" {
   pattern_text = "daily: new\nfirm: song spacing 6h\nfirm: no slow on daily 06-08"
   expect not titles(pattern_text, songs("new", 4) + songs("new", 2, "slow"), each(0..4)).has("-")
+}
+
+// The rest compares the planner with a slow model, in worlds so small that rules often collide.
+type Name = a | b | c | d
+type Group = x | y
+type Mood = slow | loud
+type SampleTrack { song: Name, artist: Name, guest: Name?, category: Group, mood: Mood? }
+
+table SampleRule | text: Str {
+  artist         | "artist spacing 40m"
+  artist_in      | "artist spacing 2h for x"
+  song           | "song spacing 1h"
+  song_in        | "song spacing 25h for y"
+  shift          | "repeat shift 30m over 2 days"
+  ban            | "no slow on tue 00-01"
+  sequence       | "no loud after slow"
+  never_two      | "no slow after slow"
+  run            | "at most 2 loud in a row"
+  never_loud     | "at most 0 loud in a row"
+}
+
+type SampleTracks = List<SampleTrack> where it.size <= 12
+type SampleRules = List<(SampleRule, Bool)> where it.size <= 5
+
+// Says whether the play at `at` has a part in breaking the rule, as the earlier play or the later.
+fn is_involved(demand: Demand, plays: [Play], at: Int) -> Bool {
+  earlier_count = match demand {
+    :spacing(_) => {
+      return (plays[..at].any(other => is_broken(demand, [other], plays[at]))
+        or plays[at + 1..].any(other => is_broken(demand, [plays[at]], other)))
+    }
+    :not_during(_, _) => 0
+    :not_after(_, _) => 1
+    :longest_run(_, most) => most
+  }
+
+  for last in at..min(at + earlier_count + 1, plays.size) {
+    if is_broken(demand, plays[..last], plays[last]) { return true }
+  }
+
+  false
+}
+
+// Returns how far down the editor's list a track would have to go in one slot, with the rest of the
+// week as it is: 0 if it keeps every rule, and none if it breaks a firm one.
+fn depth(wanted: [Rule], finished: Week, slot: Int, track: Track) -> Int? {
+  before = finished.entries[..slot].filter_map(entry => entry.play)
+  after = finished.entries[slot + 1..].filter_map(entry => entry.play)
+  plays = before + [Play { minute: finished.entries[slot].slot.minute, track }] + after
+  var deepest = 0
+  for index, rule in wanted {
+    if not is_involved(rule.demand, plays, before.size) { continue }
+    if rule.is_firm { return none }
+    deepest = index + 1
+  }
+
+  deepest
+}
+
+test "no slot is empty, or relaxes a later rule, if another track would do" (
+  samples: SampleTracks,
+  stated: SampleRules,
+  seed: u8,
+) {
+  library = library_of(samples.map(track => {
+    "{track.song},{track.artist},{track.category},{track.mood?.name else ""},{track.guest?.name else ""}"
+  }))
+
+  lines =
+    stated.map(((rule, is_firm)) => "{if is_firm { "firm" } else { "optional" }}: {rule.text}")
+  wanted = pattern.parse("mon-tue 23-01: x, y, x\n{lines.join("\n")}")
+  slots = wanted.slots(monday)
+  chosen = plan(library, slots, wanted.rules, seed)
+  finished = Week.new(wanted.rules, slots, chosen.map(at => at.map(track => library[track])))
+
+  for slot, entry in finished.entries {
+    possible = library
+      .filter(track => track.category == entry.slot.category)
+      .filter_map(track => depth(wanted.rules, finished, slot, track))
+    if entry.play is some(play) {
+      expect depth(wanted.rules, finished, slot, play.track) is some(used)
+        and used == possible.min()
+    } else {
+      expect possible.is_empty()
+    }
+  }
 }
