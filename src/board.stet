@@ -1,9 +1,9 @@
 // The week while it's being planned. Slots may be filled in any order, so each question about a
 // slot looks both before and after it. Tracks and slots are known by their positions in the lists
-// that the board was made from.
+// that the board was made from, and the plays of earlier weeks are in slots below 0.
 import ./calendar { Minute }
 import ./pattern { Slot }
-import ./rules { Demand, Spacing }
+import ./rules { Demand, Play, Spacing }
 import ./tracks { Track }
 
 pub const never_played = Int.max_value()
@@ -16,8 +16,9 @@ type Plays { slots: List<Int> = [] }
 
 pub type Board {
   cards: List<Card>,
-  minutes: List<Minute>,
-  pub readonly placed: List<Int?>,  // The track in each slot.
+  first_slot: Int,
+  minutes: List<Minute>,  // The time of each slot, from the first on.
+  placed: List<Int?>,     // The track in each.
   by_track: List<Plays>,
   by_song: List<Plays>,
   by_performer: List<Plays>,
@@ -35,29 +36,52 @@ fn number_for(edit numbers: Map<Text, Int>, key: Str) -> Int {
   numbers.get_or_insert(key, next)
 }
 
-pub fn Board.new(library: [Track], slots: [Slot]) -> Board {
+pub fn Board.new(library: [Track], history: [Play], slots: [Slot]) -> Board {
+  // A track from an earlier week may have left the library since.
+  var all = copy library
+  var numbers = Map.of(List.filled_by(library.size, at => at), at => (library[at].cells, at))
+  for play in history {
+    if numbers.get_or_insert(play.track.cells, all.size) == all.size { all.push(play.track) }
+  }
+
   var songs = Map<Text, Int>(), performers = Map<Text, Int>()
-  cards = library.map(track => Card {
+  cards = all.map(track => Card {
     song: number_for(edit songs, track.song),
     performers: track.performers.map(performer => number_for(edit performers, performer)),
     category: track.category,
     moods: track.moods,
   })
 
-  Board {
+  var board = Board {
     cards,
-    minutes: slots.map(slot => slot.minute),
-    placed: List<Int?>.filled(slots.size, none),
-    by_track: List.filled(library.size, Plays {}),
+    first_slot: -history.size,
+    minutes: history.map(play => play.minute) + slots.map(slot => slot.minute),
+    placed: List<Int?>.filled(history.size + slots.size, none),
+    by_track: List.filled(all.size, Plays {}),
     by_song: List.filled(songs.size, Plays {}),
     by_performer: List.filled(performers.size, Plays {}),
   }
+
+  for at, play in history {
+    board.place(
+      at - history.size,
+      numbers.get(play.track.cells) else panic("it was numbered above"),
+    )
+  }
+
+  board
 }
 
-pub fn Board.place(edit self, slot: Int, track: Int) {
-  require @placed[slot] is none
+fn Board.has_slot(self, slot: Int) -> Bool { 0 <= slot - @first_slot < @placed.size }
 
-  @placed[slot] = track
+fn Board.minute_of(self, slot: Int) -> Minute { @minutes[slot - @first_slot] }
+
+pub fn Board.track_in(self, slot: Int) -> Int? { @placed[slot - @first_slot] }
+
+pub fn Board.place(edit self, slot: Int, track: Int) {
+  require @track_in(slot) is none
+
+  @placed[slot - @first_slot] = track
   @by_track[track].add(slot)
   @by_song[@cards[track].song].add(slot)
   for performer in @cards[track].performers { @by_performer[performer].add(slot) }
@@ -65,7 +89,7 @@ pub fn Board.place(edit self, slot: Int, track: Int) {
 
 // Empties a slot, and returns the track that it had.
 pub fn Board.lift(edit self, slot: Int) -> Int? {
-  track = try @placed[slot].take()
+  track = try @placed[slot - @first_slot].take()
   @by_track[track].remove(slot)
   @by_song[@cards[track].song].remove(slot)
   for performer in @cards[track].performers { @by_performer[performer].remove(slot) }
@@ -85,9 +109,9 @@ pub fn Board.rest(self, slot: Int, track: Int) -> (Int, Int) {
 fn Board.nearest(self, plays: Plays, slot: Int) -> Int {
   next = plays.count_before(slot)
   var distance = never_played
-  if plays.slots.get(next - 1) is some(other) { distance = @minutes[slot] - @minutes[other] }
+  if plays.slots.get(next - 1) is some(other) { distance = @minute_of(slot) - @minute_of(other) }
   if plays.slots.get(next) is some(other) {
-    distance = min(distance, @minutes[other] - @minutes[slot])
+    distance = min(distance, @minute_of(other) - @minute_of(slot))
   }
 
   distance
@@ -126,7 +150,7 @@ fn Board.for_each_clash(self, demand: Demand, slot: Int, track: Int, found: fn(I
       @for_each_too_close(spacing, slot, card, @by_song[card.song], found)
     }
     :not_during(mood, hours) => {
-      if card.moods.has(mood) and hours.has(calendar.week_hour(@minutes[slot])) { found(slot, 1) }
+      if card.moods.has(mood) and hours.has(calendar.week_hour(@minute_of(slot))) { found(slot, 1) }
     }
     :not_after(mood, previous_mood) => {
       if card.moods.has(mood) and @neighbor_with(previous_mood, slot, -1) is some(other) {
@@ -157,12 +181,12 @@ fn Board.for_each_too_close(
   plays: Plays,
   found: fn(Int, Int),
 ) {
-  now = @minutes[slot]
+  now = @minute_of(slot)
   reach = spacing.reach()
-  first = plays.slots.partition_point(other => @minutes[other] <= now - reach)
+  first = plays.slots.partition_point(other => @minute_of(other) <= now - reach)
   for other in plays.slots[first..] {
-    if @minutes[other] >= now + reach { break }
-    shortfall = spacing.shortfall((@minutes[other] - now).abs())
+    if @minute_of(other) >= now + reach { break }
+    shortfall = spacing.shortfall((@minute_of(other) - now).abs())
     if shortfall == 0 { continue }
     if spacing.covers(card.category) or spacing.covers(@card_in(other).category) {
       found(other, shortfall)
@@ -171,15 +195,15 @@ fn Board.for_each_too_close(
 }
 
 fn Board.card_in(self, slot: Int) -> read Card {
-  @cards[@placed[slot] else panic("the slot has a track")]
+  @cards[@track_in(slot) else panic("the slot has a track")]
 }
 
 // Returns the slot that's heard just before (-1) or after (1) this one, if it has the mood.
 fn Board.neighbor_with(self, mood: Str, slot: Int, step: Int) -> Int? {
   var other = slot + step
-  while @are_gaps_closed and 0 <= other < @placed.size and @placed[other] is none { other += step }
-  if not 0 <= other < @placed.size { return none }
-  if @cards[try @placed[other]].moods.has(mood) { other } else { none }
+  while @are_gaps_closed and @has_slot(other) and @track_in(other) is none { other += step }
+  if not @has_slot(other) { return none }
+  if @cards[try @track_in(other)].moods.has(mood) { other } else { none }
 }
 
 // Counts the tracks in a row that have the mood, on one side of a slot, up to `most`.

@@ -28,6 +28,15 @@ pub fn clock_text(minute: Minute) -> Text {
   "{(of_day / 60).zero_pad(2)}:{(of_day % 60).zero_pad(2)}"
 }
 
+// Returns the minutes since midnight. A spreadsheet may have turned "06:30" into "6:30:00".
+pub fn parse_clock(text: Str) -> Int? {
+  ([hour_text, minute_text] | [hour_text, minute_text, "00"]) =
+    text.split(':').list() else return none
+  hour = try hour_text.parse_digits(10)
+  minute = try minute_text.parse_digits(10)
+  if hour < 24 and minute < 60 { hour * 60 + minute } else { none }
+}
+
 // Reads days and then hours, such as "mon-fri 06-10", "sat, sun" or "daily 22-02". Hours that run
 // past midnight end on the following day.
 pub fn parse_hours(text: Str) -> List<WeekHour>? {

@@ -16,3 +16,9 @@ test "days and hours that make no sense are refused" {
   text = each("", "06-10", "monday", "mon-", "mon,", "mon 6", "mon 6-6", "mon 24-2", "mon 6-25")
   expect parse_hours(text) is none
 }
+
+expect parse_clock("06:30") == 390 and parse_clock("6:30:00") == 390
+
+test "a time that makes no sense is refused" {
+  expect parse_clock(each("", "6", "24:00", "06:60", "6:30 PM", "-1:00")) is none
+}

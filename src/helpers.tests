@@ -1,5 +1,7 @@
 // Small libraries and weeks for the tests.
 import time { Date }
+import ./brief { Brief }
+import ./pattern
 import ./tracks { Track }
 
 pub const monday = Date { year: 2027, month: 1, day: 11 }
@@ -25,4 +27,9 @@ pub fn songs(category: Str, count: Int, mood: Str = "") -> List<Text> {
     count,
     n => "{category} {mood} song {n},{category} {mood} artist {n},{category},{mood}",
   )
+}
+
+pub fn brief_of(pattern_text: Str, rows: [Text]) -> Brief {
+  wanted = pattern.parse(pattern_text) catch e { panic("{e.message}") }
+  Brief { library: library_of(rows), history: [], slots: wanted.slots(monday), rules: wanted.rules }
 }

@@ -8,17 +8,24 @@ import ./planner
 import ./playlist
 import ./tracks
 import ./week { Week }
+import ./rules { Play }
+import ./brief { Brief }
 
 // Expands an hourly pattern of song categories into a week of playlists.
 data Options {
-  pattern: cli.File,  // the hourly patterns
-  tracks: cli.File,   // the tagged tracks, as CSV
-  start: StartDate,   // the week's first day, such as 2027-01-11
-  out: cli.File,      // where to write the playlists, as CSV
+  pattern: cli.File,      // the hourly patterns
+  tracks: cli.File,       // the tagged tracks, as CSV
+  start: StartDate,       // the week's first day, such as 2027-01-11
+  out: cli.File,          // where to write the playlists, as CSV
+  after: List<cli.File>,  // an earlier week's playlists to carry on from
 }
 
 Options is cli.Cli {
-  pattern as "PATTERN", tracks as "TRACKS", start as "--start DATE", out as "--out FILE"
+  pattern as "PATTERN",
+  tracks as "TRACKS",
+  start as "--start DATE",
+  out as "--out FILE",
+  after as "--after FILE"
 }
 
 // Each case holds the message for the user.
@@ -37,10 +44,22 @@ fn run(options: Options) -> Week {
   wanted = read_input(options.pattern, out, text => pattern.parse(text))
   library = read_input(options.tracks, out, text => tracks.parse(text))
 
-  slots = wanted.slots(options.start)
-  chosen = planner.plan(library.tracks, slots, wanted.rules, seed: options.start.day_number())
-  finished =
-    Week.new(wanted.rules, slots, chosen.map(choice => choice.map(track => library.tracks[track])))
+  var history = List<Play>()
+  for file in options.after {
+    history.append(
+      read_input(file, out, text => playlist.parse(text, library.tracks, options.start))
+    )
+  }
+
+  history.sort_by(play => play.minute)
+  brief = Brief {
+    library: library.tracks,
+    history,
+    slots: wanted.slots(options.start),
+    rules: wanted.rules,
+  }
+
+  finished = Week.new(brief, planner.plan(brief, seed: options.start.day_number()))
 
   io.save_or_print(out, add => add(playlist.to_csv(finished))) catch e {
     fail Failure.write_failed(e.unquoted())

@@ -2,7 +2,7 @@
 import server/scenarios {
   CommandResult, check_all_or_nothing, check_concurrent, read_file, run_command, write_file,
 }
-import ./helpers { library_text }
+import ./helpers { library_text, songs }
 
 const plan_week = "pattern tracks --start 2027-01-11 --out week"
 
@@ -45,6 +45,52 @@ test "relaxed rules are listed beside the slot that needed them" with scenarios 
       2027-01-12,tue,00:00,1,Rain,Ann,,,new,,artist spacing 2h; song spacing 61m
 
       """
+  })
+}
+
+const plan_next_week = "pattern tracks --start 2027-01-18 --after week --out next"
+
+fn column_in(path: Str, column: Int) -> List<Text> {
+  (read_file(path) else "").lines()[1..].map(line => Text(line.split(',').list()[column]))
+}
+
+test "the rotation carries on from the week before" with scenarios {
+  with_files("daily 06-07: new", songs("new", 10), () => {
+    expect run_command(plan_week).exit_code == 0 and run_command(plan_next_week).exit_code == 0
+    ids = column_in("week", 3) + column_in("next", 3)
+    expect Set.of(ids[..10]).size == 10 and ids[10..] == ids[..4]
+  })
+}
+
+test "artist spacing holds from one week into the next" with scenarios {
+  last_night = each(
+    "9,Gone From The Library,Cy,Ann,new",
+    "1,Another Song Had This Id,Ann,,new",
+    "3,Since Given A Guest,Di,,old",
+  )
+  rows: List<Text> = ["Rain,Bo,old", "Sun,Ann,new", "Since Given A Guest,Di,old,,Ann"]
+  with_files("mon 00-02: new\nfirm: artist spacing 1h", rows, () => {
+    write_file(
+      "week",
+      """
+        date,time,id,title,artist,guests,category
+        2027-01-17,23:30,{last_night}
+        2027-01-17,23:45,,,,,new
+        2027-01-17,23:00,1,Rain,Bo,,old
+        """,
+    )
+    expect run_command(plan_next_week).exit_code == 1
+    expect column_in("next", 4) == ["", "Sun"]
+  })
+}
+
+test "an earlier week can't overlap the new one, or be overwritten" with scenarios {
+  with_files("sun 06-07: new", ["Rain,Ann,new"], () => {
+    expect run_command(plan_week).exit_code == 0
+    expect run_command("pattern tracks --start 2027-01-17 --after week --out next")
+      == refused("week, line 2: this play isn't before the week of 2027-01-17")
+    expect run_command("pattern tracks --start 2027-01-18 --after week --out week")
+      == refused("--out would overwrite week")
   })
 }
 

@@ -3,10 +3,10 @@ part repair
 
 import random
 import ./board { Board }
+import ./brief { Brief }
 import ./hardness { hardest_first }
 import ./pattern { Slot }
-import ./rules { Demand, Rule }
-import ./tracks { Track }
+import ./rules { Demand }
 
 const max_retries = 8
 
@@ -35,14 +35,14 @@ fn Choice.beats(self, other: Choice) -> Bool {
 
 // Returns the position in the library of each slot's track, or none if the slot has to stay empty.
 // The same seed gives the same week.
-pub fn plan(library: [Track], slots: [Slot], rules: [Rule], seed: Int) -> List<Int?> {
-  var best = attempt(library, slots, rules, seed, hardest_first(library, slots, rules))
+pub fn plan(brief: Brief, seed: Int) -> List<Int?> {
+  var best = attempt(brief, seed, hardest_first(brief.library, brief.slots, brief.rules))
 
   // Slots that are filled out of order can leave spaces that no track fits, where a plain rotation
   // would have gone round.
   for retry in 1..=max_retries {
     if not 0 < count_empty(best) <= max_empty_for_retry { break }
-    other = attempt(library, slots, rules, seed + retry, List.filled_by(slots.size, slot => slot))
+    other = attempt(brief, seed + retry, List.filled_by(brief.slots.size, slot => slot))
     if count_empty(other) < count_empty(best) { best = other }
   }
 
@@ -51,19 +51,19 @@ pub fn plan(library: [Track], slots: [Slot], rules: [Rule], seed: Int) -> List<I
 
 fn count_empty(placed: [Int?]) -> Int { placed.count(track => track is none) }
 
-fn attempt(library: [Track], slots: [Slot], rules: [Rule], seed: Int, order: [Int]) -> List<Int?> {
-  var planner = Planner.new(library, slots, rules, seed)
+fn attempt(brief: Brief, seed: Int, order: [Int]) -> List<Int?> {
+  var planner = Planner.new(brief, seed)
   for slot in order { planner.fill(slot) }
   planner.repair(order)
   planner.close_gaps()
   planner.repair(order)
   planner.settle(order)
-  planner.board.placed
+  List.filled_by(brief.slots.size, slot => planner.board.track_in(slot))
 }
 
-fn Planner.new(library: [Track], slots: [Slot], rules: [Rule], seed: Int) -> Planner {
-  var pools = Map.of(slots, slot => (slot.category, List<Int>()))
-  for number, track in library {
+fn Planner.new(brief: Brief, seed: Int) -> Planner {
+  var pools = Map.of(brief.slots, slot => (slot.category, List<Int>()))
+  for number, track in brief.library {
     if edit pools.get(track.category) is some(pool) { pool.push(number) }
   }
 
@@ -71,11 +71,11 @@ fn Planner.new(library: [Track], slots: [Slot], rules: [Rule], seed: Int) -> Pla
   var rng = random.new(seed)
   for _, edit pool in pools { rng.shuffle(edit pool) }
   Planner {
-    board: Board.new(library, slots),
-    slots,
+    board: Board.new(brief.library, brief.history, brief.slots),
+    slots: brief.slots,
     pools,
-    firm: rules.filter(rule => rule.is_firm).map(rule => rule.demand),
-    optional: rules.reversed().filter(rule => not rule.is_firm).map(rule => rule.demand),
+    firm: brief.rules.filter(rule => rule.is_firm).map(rule => rule.demand),
+    optional: brief.rules.reversed().filter(rule => not rule.is_firm).map(rule => rule.demand),
     rng,
   }
 }
@@ -117,7 +117,7 @@ fn Planner.settle(edit self, order: [Int]) {
 fn Planner.improve(edit self, slot: Int) -> Bool {
   track = @board.lift(slot) else {
     @fill(slot)
-    return @board.placed[slot] is not none
+    return @board.track_in(slot) is not none
   }
 
   current = @choice_of(slot, track) else panic("a placed track keeps the firm rules")

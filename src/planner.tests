@@ -1,15 +1,13 @@
-import ./helpers { library_of, monday, songs }
-import ./pattern
+import ./calendar
+import ./helpers { brief_of, library_of, monday, songs }
 import ./rules { Play, is_broken }
+import ./tracks { Track }
 import ./week { Week }
 
 // Returns the title in each slot, or "-" for an empty one.
 fn titles(pattern_text: Str, rows: [Text], seed: Int = 0) -> List<Text> {
-  library = library_of(rows)
-  wanted = pattern.parse(pattern_text)
-  plan(library, wanted.slots(monday), wanted.rules, seed).map(choice => {
-    if choice is some(track) { library[track].cells[1] } else { "-" }
-  })
+  brief = brief_of(pattern_text, rows)
+  Week.new(brief, plan(brief, seed)).entries.map(entry => Text(entry.play?.track.title() else "-"))
 }
 
 test "every song of a category plays before any plays again" {
@@ -124,6 +122,13 @@ table SampleRule | text: Str {
 type SampleTracks = List<SampleTrack> where it.size <= 12
 type SampleRules = List<(SampleRule, Bool)> where it.size <= 5
 
+fn rows_of(samples: [SampleTrack]) -> List<Text> {
+  samples.map(track => {
+    tags = "{track.mood?.name else ""},{track.guest?.name else ""}"
+    "{track.song},{track.artist},{track.category},{tags}"
+  })
+}
+
 // Says whether the play at `at` has a part in breaking the rule, as the earlier play or the later.
 fn is_involved(demand: Demand, plays: [Play], at: Int) -> Bool {
   earlier_count = match demand {
@@ -145,12 +150,12 @@ fn is_involved(demand: Demand, plays: [Play], at: Int) -> Bool {
 
 // Returns how far down the editor's list a track would have to go in one slot, with the rest of the
 // week as it is: 0 if it keeps every rule, and none if it breaks a firm one.
-fn depth(wanted: [Rule], finished: Week, slot: Int, track: Track) -> Int? {
-  before = finished.entries[..slot].filter_map(entry => entry.play)
+fn depth(finished: Week, slot: Int, track: Track) -> Int? {
+  before = finished.history + finished.entries[..slot].filter_map(entry => entry.play)
   after = finished.entries[slot + 1..].filter_map(entry => entry.play)
   plays = before + [Play { minute: finished.entries[slot].slot.minute, track }] + after
   var deepest = 0
-  for index, rule in wanted {
+  for index, rule in finished.rules {
     if not is_involved(rule.demand, plays, before.size) { continue }
     if rule.is_firm { return none }
     deepest = index + 1
@@ -161,27 +166,25 @@ fn depth(wanted: [Rule], finished: Week, slot: Int, track: Track) -> Int? {
 
 test "no slot is empty, or relaxes a later rule, if another track would do" (
   samples: SampleTracks,
+  earlier: SampleTracks,
   stated: SampleRules,
   seed: u8,
 ) {
-  library = library_of(samples.map(track => {
-    "{track.song},{track.artist},{track.category},{track.mood?.name else ""},{track.guest?.name else ""}"
-  }))
-
   lines =
     stated.map(((rule, is_firm)) => "{if is_firm { "firm" } else { "optional" }}: {rule.text}")
-  wanted = pattern.parse("mon-tue 23-01: x, y, x\n{lines.join("\n")}")
-  slots = wanted.slots(monday)
-  chosen = plan(library, slots, wanted.rules, seed)
-  finished = Week.new(wanted.rules, slots, chosen.map(at => at.map(track => library[track])))
+  var brief =
+    brief_of("mon-tue 23-01: x, y, x\nmon 0-1: x, y\n{lines.join("\n")}", rows_of(samples))
+  for at, track in library_of(rows_of(earlier)) {
+    brief.history.push(Play { minute: calendar.start_of(monday) - 10 * (earlier.size - at), track })
+  }
 
+  finished = Week.new(brief, plan(brief, seed))
   for slot, entry in finished.entries {
-    possible = library
+    possible = brief.library
       .filter(track => track.category == entry.slot.category)
-      .filter_map(track => depth(wanted.rules, finished, slot, track))
+      .filter_map(track => depth(finished, slot, track))
     if entry.play is some(play) {
-      expect depth(wanted.rules, finished, slot, play.track) is some(used)
-        and used == possible.min()
+      expect depth(finished, slot, play.track) is some(used) and used == possible.min()
     } else {
       expect possible.is_empty()
     }

@@ -1,7 +1,12 @@
 // The playlist file, which is CSV with a row for each slot of the week.
 import csv
-import ./calendar
-import ./tracks
+import time { Date }
+import ./calendar { Minute }
+import ./mistake { Mistake }
+import ./names
+import ./rules { Play }
+import ./sheet { Row }
+import ./tracks { Track }
 import ./week { Entry, Week }
 
 const time_columns: List<Text> = ["date", "day", "time"]
@@ -26,4 +31,42 @@ pub fn to_csv(finished: Week) -> Text {
 fn track_cells(entry: Entry) -> List<Text> {
   if entry.play is some(play) { return play.track.cells }
   tracks.columns.map(column => if column == "category" { entry.slot.category } else { "" })
+}
+
+// Reads the plays in an earlier week's playlist, which all have to be before `start`.
+pub fn parse(text: Str, library: [Track], start: Date) -> List<Play> {
+  positions = Map.of(List.filled_by(library.size, at => at), at => (library[at].id, at))
+  var plays = List<Play>()
+  for row in sheet.parse(text, tracks.required_columns + ["date", "time"]).rows {
+    is_empty_slot = ["id", "title", "artist"].all(column => row.cell(column).is_empty())
+    if is_empty_slot { continue }
+    minute = minute_in(row)
+    if minute >= calendar.start_of(start) {
+      fail Mistake { line: row.line, message: "this play isn't before the week of {start}" }
+    }
+
+    // The library may have better tags by now, unless it has given the id to another song.
+    logged = Track.from_row(row)
+    track = if positions.get(logged.id) is some(at) and has_same_title(library[at], logged) {
+      library[at]
+    } else {
+      logged
+    }
+
+    plays.push(Play { minute, track })
+  }
+
+  plays
+}
+
+fn has_same_title(first: Track, second: Track) -> Bool {
+  names.song_key(first.title()) == names.song_key(second.title())
+}
+
+fn minute_in(row: Row) -> Minute {
+  date = Date.parse(row.cell("date"))
+    else fail Mistake { line: row.line, message: "expected a date such as 2027-01-11" }
+  of_day = calendar.parse_clock(row.cell("time"))
+    else fail Mistake { line: row.line, message: "expected a time such as 06:30" }
+  calendar.start_of(date) + of_day
 }

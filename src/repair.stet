@@ -14,7 +14,7 @@ fn Planner.repair(edit self, order: [Int]) {
   var wasted = Map<Text, Int>()
   for slot in order {
     edit spent = wasted.get_or_insert(@slots[slot].category, 0)
-    if @board.placed[slot] is none and spent < max_wasted_pushes_per_category {
+    if @board.track_in(slot) is none and spent < max_wasted_pushes_per_category {
       spent += @make_room(slot)
     }
   }
@@ -27,7 +27,7 @@ fn Planner.make_room(edit self, slot: Int) -> Int {
   var pushes = 0, last_forced = slot
   while vacant.pop() is some(next) {
     @fill(next)
-    if @board.placed[next] is not none { continue }
+    if @board.track_in(next) is not none { continue }
     offer = if pushes < max_pushes_per_slot { @gentlest_push(next, last_forced) } else { none }
     push = offer else {
       @restore(before)
@@ -59,7 +59,10 @@ fn Planner.gentlest_push(edit self, slot: Int, spared: Int) -> Push? {
   var gentlest = List<Push>(), fewest = max_tracks_pushed_at_once
   for track in @pool(slot) {
     blockers = @board.blockers(@firm, slot, track)
-    if blockers.size > fewest or blockers.has(slot) or blockers.has(spared) { continue }
+
+    // Neither an earlier week nor a ban on this slot can be pushed aside.
+    is_stuck = blockers.any(other => other < 0 or other == slot or other == spared)
+    if is_stuck or blockers.size > fewest { continue }
     if blockers.size < fewest { gentlest.clear() }
     fewest = blockers.size
     gentlest.push(Push { track, blockers })

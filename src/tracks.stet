@@ -18,6 +18,8 @@ pub data Track {
 
 pub data Library { tracks: List<Track>, ignored_columns: List<Text> }
 
+pub fn Track.title(self) -> Str { @cells[1] }
+
 pub fn Track.from_row(row: Row) -> Track {
   title = row.required_cell("title")
   Track {

@@ -1,5 +1,6 @@
 // A finished week. Nothing here trusts the planner: each track is checked against the rules as
 // it's added, and that check is also what finds the relaxed rules to list beside it.
+import ./brief { Brief }
 import ./pattern { Slot }
 import ./rules { Play, Rule, breaks, in_order, is_broken }
 import ./tracks { Track }
@@ -10,10 +11,11 @@ pub data Entry { slot: Slot, play: Play?, relaxed: List<Rule> }
 
 pub type Week {
   pub readonly rules: List<Rule>,
+  pub readonly history: List<Play>,
   pub readonly entries: List<Entry> = [],
-  heard: List<Play> = [],
+  heard: List<Play>,
 }
-  claim @heard == plays_in(@entries) and in_order(@heard)
+  claim @heard == @history + plays_in(@entries) and in_order(@heard)
 
   // Each slot plays its own category at its own time.
   claim every entry in @entries {
@@ -24,7 +26,7 @@ pub type Week {
 
   // A rule is listed beside a slot exactly if the slot's track breaks it.
   claim every at, entry in @entries {
-    lists_what_it_breaks(entry, @rules, plays_in(@entries[..at]))
+    lists_what_it_breaks(entry, @rules, @history + plays_in(@entries[..at]))
   }
 
   // A firm rule is never among them, so none is ever broken.
@@ -38,17 +40,23 @@ spec fn lists_what_it_breaks(entry: Entry, all: [Rule], heard: [Play]) -> Bool {
   entry.relaxed == all.filter(rule => breaks(rule.demand, heard, play))
 }
 
-// Panics if the chosen tracks break a firm rule or are in the wrong category, which is a bug.
-pub fn Week.new(take wanted: List<Rule>, slots: [Slot], chosen: [Track?]) -> Week {
-  require chosen.size == slots.size
-  claim result.rules == old wanted
-  claim result.entries.size == slots.size
-  claim every at, entry in result.entries {
-    entry.slot == slots[at] and entry.play?.track == chosen[at]
+// `chosen` has the position in the library of each slot's track. Panics if one of them breaks a
+// firm rule or is in the wrong category, which is a bug.
+pub fn Week.new(brief: Brief, chosen: [Int?]) -> Week {
+  require chosen.size == brief.slots.size
+  require every at in 1..brief.history.size {
+    brief.history[at - 1].minute <= brief.history[at].minute
   }
 
-  var week = Week { rules: wanted }
-  for at, slot in slots { week.add(slot, chosen[at]) }
+  claim result.rules == brief.rules and result.history == brief.history
+  claim result.entries.size == brief.slots.size
+  claim every at, entry in result.entries { entry.slot == brief.slots[at] }
+
+  var week = Week { rules: brief.rules, history: brief.history, heard: brief.history }
+  for at, slot in brief.slots {
+    week.add(slot, chosen[at].map(track => brief.library[track]))
+  }
+
   week
 }
 
@@ -60,7 +68,7 @@ fn Week.add(edit self, slot: Slot, choice: Track?) {
   }
 
   spec before = @entries
-  prove lists_what_it_breaks(entry, @rules, plays_in(before))
+  prove lists_what_it_breaks(entry, @rules, @history + plays_in(before))
   if entry.play is some(play) { @heard.push(play) }
   @entries.push(entry)
   prove every at in 0..=before.size { @entries[..at] == before[..at] }
