@@ -56,7 +56,7 @@ fn run(options: Options) -> Week {
     library: library.tracks,
     history,
     slots: wanted.slots(options.start),
-    rules: wanted.rules,
+    rules: wanted.default_rules() + wanted.rules,
   }
 
   finished = Week.new(brief, planner.plan(brief, seed: options.start.day_number()))

@@ -54,6 +54,14 @@ fn column_in(path: Str, column: Int) -> List<Text> {
   (read_file(path) else "").lines()[1..].map(line => Text(line.split(',').list()[column]))
 }
 
+test "the same song doesn't open every morning, even with no rules" with scenarios {
+  with_files("daily 06-10: new", songs("new", 4), () => {
+    expect run_command(plan_week).exit_code == 0
+    ids = column_in("week", 3)
+    for slot in 4..ids.size { expect ids[slot] != ids[slot - 4] }
+  })
+}
+
 test "the rotation carries on from the week before" with scenarios {
   with_files("daily 06-07: new", songs("new", 10), () => {
     expect run_command(plan_week).exit_code == 0 and run_command(plan_next_week).exit_code == 0

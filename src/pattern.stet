@@ -90,3 +90,22 @@ pub fn Pattern.slots(self, start: StartDate) -> List<Slot> {
 
   slots
 }
+
+// Artists are spaced and repeats are moved even if the editor has no rule for them. These give way
+// before any of the editor's rules.
+pub fn Pattern.default_rules(self) -> List<Rule> {
+  subjects =
+    @rules.filter_map(rule => if rule.demand is :spacing(spacing) { spacing.of } else { none })
+  var defaults = List<Rule>()
+  if not subjects.any(subject => subject is :time_of_day(_)) {
+    defaults.push(default_rule("repeat shift 1h over 2 days"))
+  }
+
+  if not subjects.has(:artist) { defaults.push(default_rule("artist spacing 1h")) }
+  defaults
+}
+
+fn default_rule(text: Str) -> Rule {
+  demand = rule_words.parse(text) catch _ { panic("a default rule is well formed") }
+  Rule { text, is_firm: false, demand }
+}

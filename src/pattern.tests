@@ -47,3 +47,11 @@ test "rules keep the editor's order" {
   expect pattern.rules.map(rule => (rule.text, rule.is_firm))
     == [("repeat shift 2h over 2 days for a", false), ("artist spacing 1h", true)]
 }
+
+fn defaults_for(rule: Str) -> List<Text> {
+  parse("daily: a\n{rule}").default_rules().map(default => default.text)
+}
+
+expect defaults_for("firm: song spacing 1h") == ["repeat shift 1h over 2 days", "artist spacing 1h"]
+expect defaults_for("firm: artist spacing 0m") == ["repeat shift 1h over 2 days"]
+expect defaults_for("optional: repeat shift 2h over 1 day") == ["artist spacing 1h"]
