@@ -3,6 +3,7 @@ import cli
 import io
 import system
 import ./mistake { Mistake }
+import ./note
 import ./pattern { StartDate }
 import ./planner
 import ./playlist
@@ -11,9 +12,10 @@ import ./week { Week }
 import ./rules { Play }
 import ./brief { Brief }
 
-// Expands an hourly pattern of song categories into a week of playlists.
+// Expands an hourly pattern of song categories into a week of playlists, and prints a note on
+// which categories are too thin.
 data Options {
-  pattern: cli.File,      // the hourly patterns
+  pattern: cli.File,      // the hourly patterns and the rules
   tracks: cli.File,       // the tagged tracks, as CSV
   start: StartDate,       // the week's first day, such as 2027-01-11
   out: cli.File,          // where to write the playlists, as CSV
@@ -61,8 +63,9 @@ fn run(options: Options) -> Week {
 
   finished = Week.new(brief, planner.plan(brief, seed: options.start.day_number()))
 
-  io.save_or_print(out, add => add(playlist.to_csv(finished))) catch e {
-    fail Failure.write_failed(e.unquoted())
+  io.save(out, playlist.to_csv(finished)) catch e { fail Failure.write_failed(e.unquoted()) }
+  io.write_stdout(note.write(brief, finished, options.start, library.ignored_columns)) catch e {
+    fail Failure.write_failed("the playlists were saved, but the note was lost: {e.unquoted()}")
   }
 
   finished

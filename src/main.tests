@@ -20,6 +20,7 @@ test "the playlist has a row for each slot, even an empty one" with scenarios {
   with_files("sun 23-24: new, old, gold", ["Rain,Ann,New,slow,Bo", "Sun,Cy,old"], () => {
     result = run_command(plan_week)
     expect result.exit_code == 1 and result.stderr == "playlists: 1 slot left empty\n"
+    expect result.stdout.contains("Too thin: gold")
     expect read_file("week") == """
       date,day,time,id,title,artist,guests,song,category,mood,relaxed
       2027-01-17,sun,23:00,1,Rain,Ann,Bo,,New,slow,

@@ -1,0 +1,117 @@
+// The note for the editor, which says which categories are too thin.
+import printf
+import time { Date }
+import unicode { Align }
+import ./brief { Brief }
+import ./calendar { minutes_per_day }
+import ./rules { Demand }
+import ./supply { Supply }
+import ./week { Week }
+
+pub fn write(brief: Brief, finished: Week, start: Date, ignored_columns: [Text]) -> Text {
+  supplies = supply.measure(brief, finished)
+  thin = supplies.filter(stock => stock.is_too_thin())
+  relaxed = supplies.sum(stock => stock.relaxed_slots)
+
+  var note = "Week of {start}: {finished.entries.size.with_noun("slot", "slots")}, "
+  note.add("{finished.empty_count()} empty, {relaxed} with a relaxed rule.\n\n")
+  note.add(table_of(supplies))
+  if thin.is_empty() { note.add("\nNo category is too thin.\n") }
+  for stock in thin {
+    note.add(section("Too thin: {stock.category}", findings(stock)))
+  }
+
+  remarks = input_remarks(brief, supplies, ignored_columns) + history_remarks(brief, start)
+  if not remarks.is_empty() { note.add(section("Worth checking", remarks)) }
+  note
+}
+
+fn section(title: Str, lines: [Text]) -> Text {
+  var text = "\n{printf.replace_control_chars(title)}\n"
+  for line in lines { text.add("- {printf.replace_control_chars(line)}\n") }
+  text
+}
+
+fn table_of(supplies: [Supply]) -> Text {
+  var rows: List<List<Text>> = [
+    ["Category", "Songs", "Artists", "Slots", "Most plays", "Unplayed", "Relaxed", "Empty"],
+  ]
+  for stock in supplies {
+    counts = [
+      stock.songs,
+      stock.artists,
+      stock.slots,
+      stock.most_plays,
+      stock.unplayed_songs,
+      stock.relaxed_slots,
+      stock.empty_slots.size,
+    ]
+    rows.push([stock.category] + counts.map(count => "{count}"))
+  }
+
+  unicode.format_table(rows, [Align.left] + List.filled(rows[0].size - 1, Align.right))
+}
+
+fn findings(thin: Supply) -> List<Text> {
+  if thin.songs == 0 { return ["It has no tracks, so its slots are all empty."] }
+
+  var lines = List<Text>()
+  if thin.empty_slots.first() is some(first) {
+    lines.push(
+      "No track kept the firm rules in {thin.empty_slots.size} of its slots, starting at "
+        + "{calendar.clock_text(first)} on {calendar.date_of(first)}."
+    )
+  }
+
+  for rule, count in thin.slots_by_relaxed_rule {
+    lines.push("\"{rule}\" was relaxed in {count} of its slots.")
+  }
+
+  for shortage in thin.shortages {
+    lines.push(
+      "\"{shortage.rule}\" needs at least {shortage.needed} {shortage.kind}s, "
+        + "and it has {shortage.available}."
+    )
+  }
+
+  lines
+}
+
+// These are often misspellings, which would otherwise switch a rule off unnoticed.
+fn input_remarks(brief: Brief, supplies: [Supply], ignored_columns: [Text]) -> List<Text> {
+  var remarks = List<Text>()
+  for rule in brief.rules {
+    for mood in moods_in(rule.demand) {
+      if not brief.library.any(track => track.moods.has(mood)) {
+        remarks.push_unique("No track has the mood \"{mood}\", which \"{rule.text}\" names.")
+      }
+    }
+  }
+
+  for category in Set.of(brief.library.map(track => track.category)) {
+    if not supplies.any(used => used.category == category) {
+      remarks.push("No hour plays the category \"{category}\".")
+    }
+  }
+
+  for column in ignored_columns {
+    if not column.is_empty() { remarks.push("The tracks' column \"{column}\" isn't used.") }
+  }
+
+  remarks
+}
+
+fn moods_in(demand: Demand) -> List<Text> {
+  match demand {
+    :spacing(_) => []
+    :not_during(mood, _) | :longest_run(mood, _) => [mood]
+    :not_after(mood, previous_mood) => [mood, previous_mood]
+  }
+}
+
+fn history_remarks(brief: Brief, start: Date) -> List<Text> {
+  last = brief.history.last()
+    else return ["Nothing is known of the week before, so pass its playlists with --after."]
+  if last.minute >= calendar.start_of(start) - minutes_per_day { return [] }
+  ["The playlists given with --after end on {calendar.date_of(last.minute)}."]
+}
