@@ -85,3 +85,27 @@ fn Week.checked_entry(self, slot: Slot, track: Track) -> Entry {
 }
 
 pub fn Week.empty_count(self) -> Int { @entries.count(entry => entry.play is none) }
+
+// What a listener can count on, worded without the rules' own definitions. Take any play of the
+// week and any that was heard before it, even in an earlier week. If a performer or a song comes
+// back too soon, or a song at the same time the next day, then the rule against that is an optional
+// one, and is listed beside the slot.
+pub proof fn no_repeat_goes_unreported(week: Week, at: Size, earlier: Play, rule: Rule) {
+  require at < week.entries.size and week.rules.has(rule)
+  require week.history.has(earlier) or any before in 0..at { week.entries[before].play == earlier }
+  claim if week.entries[at].play is some(later) and is_noticed(rule, earlier, later) {
+    not rule.is_firm and week.entries[at].relaxed.has(rule)
+  }
+}
+
+spec fn is_noticed(rule: Rule, earlier: Play, later: Play) -> Bool {
+  :spacing(spacing) = rule.demand else return false
+  gap = later.minute - earlier.minute
+  is_same_song = earlier.track.song == later.track.song
+  spacing.categories.size == 0 and match spacing.of {
+    :artist => gap < spacing.minutes
+      and any name in later.track.performers { earlier.track.performers.has(name) }
+    :song => gap < spacing.minutes and is_same_song
+    :time_of_day(days) => days > 0 and is_same_song and (gap - 24 * 60).abs() < spacing.minutes
+  }
+}
