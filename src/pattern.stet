@@ -4,7 +4,7 @@ import ./calendar { Minute, WeekHour, hours_per_week }
 import ./mistake { Mistake }
 import ./names
 import ./rule_words
-import ./rules { Rule }
+import ./rules { Rule, Subject }
 
 pub data Slot { minute: Minute, category: Text }
 
@@ -91,21 +91,23 @@ pub fn Pattern.slots(self, start: StartDate) -> List<Slot> {
   slots
 }
 
-// Artists are spaced and repeats are moved even if the editor has no rule for them. These give way
-// before any of the editor's rules.
+// Artists are spaced and repeats are moved even in categories that the editor has no such rule for.
+// These rules give way before any of the editor's.
 pub fn Pattern.default_rules(self) -> List<Rule> {
-  subjects =
-    @rules.filter_map(rule => if rule.demand is :spacing(spacing) { spacing.of } else { none })
-  var defaults = List<Rule>()
-  if not subjects.any(subject => subject is :time_of_day(_)) {
-    defaults.push(default_rule("repeat shift 1h over 2 days"))
-  }
-
-  if not subjects.has(:artist) { defaults.push(default_rule("artist spacing 1h")) }
-  defaults
+  shift = @default_rule("repeat shift 1h over 2 days", subject => subject is :time_of_day(_))
+  artist = @default_rule("artist spacing 1h", subject => subject is :artist)
+  [shift, artist].filter_map(rule => rule)
 }
 
-fn default_rule(text: Str) -> Rule {
+fn Pattern.default_rule(self, words: Str, is_alike: fn(Subject) -> Bool) -> Rule? {
+  categories = Set.of(@hours.flat_map(hour => hour)).keys()
+  uncovered = categories.filter(category => not @rules.any(rule => {
+    rule.demand is :spacing(spacing) and is_alike(spacing.of) and spacing.covers(category)
+  }))
+
+  if uncovered.is_empty() { return none }
+
+  text = if uncovered == categories { Text(words) } else { "{words} for {uncovered.join(", ")}" }
   demand = rule_words.parse(text) catch _ { panic("a default rule is well formed") }
   Rule { text, is_firm: false, demand }
 }

@@ -49,9 +49,12 @@ test "rules keep the editor's order" {
 }
 
 fn defaults_for(rule: Str) -> List<Text> {
-  parse("daily: a\n{rule}").default_rules().map(default => default.text)
+  parse("daily: a, b, c\n{rule}").default_rules().map(default => default.text)
 }
 
 expect defaults_for("firm: song spacing 1h") == ["repeat shift 1h over 2 days", "artist spacing 1h"]
 expect defaults_for("firm: artist spacing 0m") == ["repeat shift 1h over 2 days"]
 expect defaults_for("optional: repeat shift 2h over 1 day") == ["artist spacing 1h"]
+
+expect defaults_for("optional: repeat shift 2h over 1 day for b")
+  == ["repeat shift 1h over 2 days for a, c", "artist spacing 1h"]
