@@ -35,7 +35,7 @@ pub fn performer_keys(artist: Str, guests: Str, title: Str) -> List<Text> {
 // Cuts a title at its brackets and spaced dashes, which gives its name and then its endings. A
 // bracket at the very start, as in "(Just Like) Rain", is part of the name.
 fn title_parts(title: Str) -> List<Text> {
-  var marked = text_search.fold(unicode.trim(title)).replace("[", "(")
+  var marked = fold(unicode.trim(title)).replace("[", "(")
   for dash in [" - ", " – ", " — "] { marked = marked.replace(dash, "(") }
   marked.trim_prefix("(").split('(').map(part => Text(part))
 }
@@ -47,8 +47,8 @@ fn credits_in_title(title: Str) -> List<Text> {
     words = unicode.words(part)
     if words.find_where(word => guest_words.has(plain_word(word))) is some(at) {
       credits.push(words[at + 1..].join(" "))
-    } else if index > 0 and words.first() == "with" {
-      credits.push(words[1..].join(" "))
+    } else if index > 0 and words.find_where(word => word == "with") is some(at) {
+      credits.push(words[at + 1..].join(" "))
     }
   }
 
@@ -58,8 +58,7 @@ fn credits_in_title(title: Str) -> List<Text> {
 // Splits a credit such as "Ann, Bo & The Cats feat. Di" into its performers.
 fn keys_in_credit(credit: Str) -> List<Text> {
   var keys = List<Text>()
-  folded = text_search.fold(credit)
-  for piece in unicode.split_where(folded, char => separators.chars.has(char)) {
+  for piece in unicode.split_where(fold(credit), char => separators.chars.has(char)) {
     for name in plain_words(piece).split_where(word => joining_words.has(word)) {
       // "x" joins two names, but by itself it is one.
       if name.size == 1 and name[0] == "x" { keys.push("x") }
@@ -75,13 +74,21 @@ fn keys_in_credit(credit: Str) -> List<Text> {
   keys
 }
 
+// Evens out case, accents, full-width brackets and abbreviations that run into the next name.
+fn fold(text: Str) -> Text {
+  folded = text_search.fold(unicode.nfkc(text))
+  spaced = folded.replace("feat.", "feat. ").replace("ft.", "ft. ")
+  spaced.replace(" w/", " with ").replace("(w/", "(with ")
+}
+
 fn plain_words(text: Str) -> List<Text> { unicode.words(text).map(word => plain_word(word)) }
 
-// Drops a word's punctuation, unless that's all it has.
+// Drops a word's punctuation and invisible characters, unless that's all it has.
 fn plain_word(word: Str) -> Text {
   var plain = ""
   for char in word.chars {
-    if not unicode.is_punctuation_or_symbol(char) { plain.push_char(char) }
+    if unicode.is_punctuation_or_symbol(char) or unicode.is_default_ignorable(char) { continue }
+    plain.push_char(char)
   }
 
   if plain.is_empty() { word } else { plain }

@@ -7,6 +7,8 @@ test "recordings of a song share its key" {
     "Don't Go - Radio Edit",
     "Don't Go – Acoustic (Live)",
     "Don't Go feat. Ann",
+    "Don't Go（Live）",
+    "Do\u{301}n't\u{a0}Go\u{200b}",
     "Dón't Go (with Ann)",
   )
   expect song_key(title) == "dontgo"
@@ -26,6 +28,9 @@ test "a guest counts wherever the credit is written" {
     ("Ann feat. Bo Lee", "", "Rain"),
     ("Ann (ft. Bo Lee)", "", "Rain"),
     ("Ann & Bo Lee", "", "Rain"),
+    ("Ann feat.Bo Lee", "", "Rain"),
+    ("Ann w/ Bo Lee", "", "Rain"),
+    ("Ann", "", "Rain (Duet with Bo Lee)"),
     ("Ann x Bo Lee", "", "Rain"),
     ("ANN; bo-lee", "Ann", "Rain"),
     ("Ann", "", "Rain (feat. Bo Lée) [Live]"),
