@@ -93,6 +93,15 @@ test "artist spacing holds from one week into the next" with scenarios {
   })
 }
 
+test "several earlier weeks may be given, in any order" with scenarios {
+  with_files("mon 06-07: new", songs("new", 3), () => {
+    expect run_command(plan_week).exit_code == 0 and run_command(plan_next_week).exit_code == 0
+    third = "pattern tracks --start 2027-01-25 --after next --after week --out third"
+    expect run_command(third).exit_code == 0
+    expect Set.of(column_in("week", 3) + column_in("next", 3) + column_in("third", 3)).size == 3
+  })
+}
+
 test "an earlier week can't overlap the new one, or be overwritten" with scenarios {
   with_files("sun 06-07: new", ["Rain,Ann,new"], () => {
     expect run_command(plan_week).exit_code == 0
@@ -135,5 +144,37 @@ test "whatever fails, the playlist is the old one or the new one" with scenarios
 test "two runs at once act as if one ran after the other" with scenarios {
   with_files("mon 0-1: new", ["Rain,Ann,new"], () => {
     check_concurrent(plan_week, "pattern tracks --start 2027-01-18 --out week")
+  })
+}
+
+table Input | name: Str {
+  pattern   | "pattern"
+  tracks    | "tracks"
+  history   | "week"
+}
+
+// Changes one byte of a valid file, or cuts the file off there.
+test "damaged input is refused or planned, and never crashes" (
+  input: Input,
+  position: u16,
+  new_byte: u8?,
+) with scenarios {
+  pattern_text = """
+    sun-mon 23-01: a, b
+    firm: artist spacing 1h for a
+    firm: no sad on mon 00-01
+    optional: repeat shift 2h over 9 days
+    optional: at most 1 sad in a row
+    """
+  with_files(pattern_text, ["Rain (ft. Bo),Ann,a,sad", "Sun,Bo & X,a", "Snow,Cy,b,,Di"], () => {
+    expect run_command(plan_week).exit_code != 2
+    var bytes = (read_file(input.name) else panic("it was written")).into_bytes()
+    index = Int(position) % bytes.size
+    if new_byte is some(byte) { bytes[index] = byte } else { bytes.truncate(index) }
+    write_file(input.name, bytes)
+
+    exit_code = run_command(plan_next_week).exit_code
+    expect exit_code is 0 | 1 | 2
+    expect (exit_code == 2) == (read_file("next") is none)
   })
 }

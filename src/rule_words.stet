@@ -46,16 +46,21 @@ fn parse_shift(text: Str) -> Demand {
 
 fn parse_run(text: Str) -> Demand? {
   (count, mood) = (try text.strip_suffix(" in a row")).cut(' ')
-  :longest_run(try mood, try parse_amount(count))
+  :longest_run(try parse_mood(try mood), try parse_amount(count))
 }
 
 fn parse_ban(text: Str) -> Demand? {
   if text.cut_text(" on ") is (mood, some(when)) and calendar.parse_hours(when) is some(hours) {
-    return :not_during(mood, hours)
+    return :not_during(try parse_mood(mood), hours)
   }
 
   (mood, previous_mood) = text.cut_text(" after ")
-  :not_after(mood, try previous_mood)
+  :not_after(try parse_mood(mood), try parse_mood(try previous_mood))
+}
+
+// A rule names one mood in each place. A list would match no track, and so would do nothing.
+fn parse_mood(text: Str) -> Text? {
+  if text.has(',') or text.has(';') { none } else { text }
 }
 
 fn parse_amount(text: Str) -> Amount? { Amount.of(try text.parse_digits(10)) }

@@ -19,6 +19,8 @@ test "a rule that can't be understood is refused" {
     ("repeat shift 2h", Problem.bad_shift),
     ("repeat shift 721m over 2 days", Problem.wide_shift),
     ("at most 2 in a row", Problem.bad_run),
+    ("no sad, angry on mon", Problem.bad_ban),
+    ("at most 2 sad; angry in a row", Problem.bad_run),
     ("no sad on weekdays", Problem.bad_ban),
   )
   expect parse(text) fails problem
