@@ -20,3 +20,25 @@
 5. Optional rules give way in the editor's order, and only when the slot has no better track.
 6. Every slot of the pattern is in the playlist, and holds only a track of its own category.
 7. Songs take turns, and the same one doesn't greet me every morning.
+
+## Other rules that a user would notice
+- The same files and start date always give the same week.
+- The hardest slots are those with the fewest songs or lead artists to choose from, once the hour's
+  banned moods are left out. If that order leaves up to 300 slots empty, the week is also tried in
+  order of time, and the try with the fewest empty slots is kept.
+- Rules come before rotation. Among the tracks that suit the rules best, the song that has rested
+  longest plays, so a song whose artist is always on may not get a turn. The note counts those as unplayed.
+- A spacing rule that has to give way is bent by as few minutes as possible, even if that relaxes a
+  rule that's listed above it.
+- A rule with `for` applies when either of the two plays is in one of its categories.
+- For mood rules, tracks on each side of an empty slot or a silent hour follow one another.
+- Names of performers and songs ignore case, accents and punctuation. A credit is split at commas,
+  "&", "and", "with", "x" and the like, so "Ann & The Cats" is spaced from both "Ann" and "Cats".
+- A play from an earlier week takes the library's current tags if its id and title still match, and
+  otherwise those in its own row. One on or after the start date is refused.
+- A category is too thin if any of its slots is empty or has a relaxed rule.
+- A `for` that names a category that no hour plays is refused. A mood that no track has, a category
+  that no hour plays and an unknown column are pointed out in the note.
+- Every day has 24 hours, so a change of the clocks is ignored.
+- Cells are copied to the playlists as they are, with no marks to stop a spreadsheet reading a formula.
+- `--out` replaces an existing file, all at once, but never one of the inputs.
