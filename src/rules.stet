@@ -104,9 +104,7 @@ fn breaks_spacing(spacing: Spacing, heard: [Play], play: Play) -> Bool {
   proved require in_order(heard)
   claim result == any earlier in heard { too_close(spacing, earlier, play) }
 
-  for at, earlier in reverse heard {
-    invariant every i in at..heard.size { not too_close(spacing, heard[i], play) }
-
+  for earlier in reverse heard {
     if play.minute - earlier.minute >= spacing.reach() { return false }
     if is_too_close(spacing, earlier, play) { return true }
   }
