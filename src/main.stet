@@ -30,6 +30,18 @@ Options is cli.Cli {
   after as "--after FILE"
 }
 
+// The only thing that's ever saved is the CSV of a checked week.
+claim never uses files except [io.read_text, io.is_same_file, io.save]
+
+claim before io.save(_, contents) {
+  last playlist.to_csv returned text and contents == text.bytes
+}
+
+// That week was checked against the editor's rules, with any others giving way first.
+claim before playlist.to_csv(finished) {
+  last pattern.parse returned wanted and pattern.ends_with_rules(finished.rules, wanted)
+}
+
 // Each case holds the message for the user.
 type Failure = bad_input(Text) | write_failed(Text)
 
@@ -58,7 +70,7 @@ fn run(options: Options) -> Week {
     library: library.tracks,
     history,
     slots: wanted.slots(options.start),
-    rules: wanted.default_rules() + wanted.rules,
+    rules: wanted.all_rules(),
   }
 
   finished = Week.new(brief, planner.plan(brief, seed: options.start.day_number()))

@@ -63,6 +63,26 @@ test "the same song doesn't open every morning, even with no rules" with scenari
   })
 }
 
+test "a default rule gives way before any of the editor's" with scenarios {
+  (hours, rival, relaxed) = each(
+    ("mon 0-1: new, old", "Sun,Ann,old", "artist spacing 1h"),
+    ("mon 0-1: new\ntue 0-1: old", "Rain,Cy,old", "repeat shift 1h over 2 days"),
+  )
+  rows: List<Text> = ["Rain,Ann,new,slow", rival, "Snow,Bo,old,slow"]
+  with_files("{hours}\noptional: no slow after slow", rows, () => {
+    expect run_command(plan_week).exit_code == 0
+    expect column_in("week", 3) == ["1", "2"] and column_in("week", 10) == ["", relaxed]
+  })
+}
+
+test "the default repeat shift gives way before the default artist spacing" with scenarios {
+  rows: List<Text> = ["Rain,Bo,a", "Sun,Ann,b", "Rain,Cy,c", "Snow,Ann,c"]
+  with_files("mon 0-1: a\ntue 0-1: b, c", rows, () => {
+    expect run_command(plan_week).exit_code == 0
+    expect column_in("week", 10) == ["", "", "repeat shift 1h over 2 days"]
+  })
+}
+
 test "the rotation carries on from the week before" with scenarios {
   with_files("daily 06-07: new", songs("new", 10), () => {
     expect run_command(plan_week).exit_code == 0 and run_command(plan_next_week).exit_code == 0

@@ -91,9 +91,21 @@ pub fn Pattern.slots(self, start: StartDate) -> List<Slot> {
   slots
 }
 
+// Returns the rules that the week is planned by, in the order in which they give way.
+pub fn Pattern.all_rules(self) -> List<Rule> {
+  claim ends_with_rules(result, self)
+
+  @default_rules() + @rules
+}
+
+// The editor's rules are all there, in order, and any others are optional and give way first.
+pub spec fn ends_with_rules(all: [Rule], wanted: Pattern) -> Bool {
+  added = all.size - wanted.rules.size
+  added >= 0 and all[added..] == wanted.rules and every rule in all[..added] { not rule.is_firm }
+}
+
 // Artists are spaced and repeats are moved even in categories that the editor has no such rule for.
-// These rules give way before any of the editor's.
-pub fn Pattern.default_rules(self) -> List<Rule> {
+fn Pattern.default_rules(self) -> List<Rule> {
   shift = @default_rule("repeat shift 1h over 2 days", subject => subject is :time_of_day(_))
   artist = @default_rule("artist spacing 1h", subject => subject is :artist)
   [shift, artist].filter_map(rule => rule)
