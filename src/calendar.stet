@@ -20,6 +20,12 @@ pub fn week_hour(minute: Minute) -> WeekHour {
   (minute.floor_div(60) + 3 * 24).floor_mod(hours_per_week)
 }
 
+// The rules' definitions rely on `week_hour`, so this pins it down: it's 0 in the first hour of
+// Monday 5 January 1970, and counts each hour from there, forward or back, around the week.
+pub proof fn week_hour_follows_the_clock(minute: Minute, weeks: Int, hour: WeekHour) {
+  claim if 0 <= minute - ((4 + 7 * weeks) * 24 + hour) * 60 < 60 { week_hour(minute) == hour }
+}
+
 pub fn day_name(minute: Minute) -> Str { day_names[week_hour(minute) / 24] }
 
 // Returns a time such as "06:30".

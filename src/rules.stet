@@ -58,7 +58,7 @@ pub spec fn too_close(spacing: Spacing, earlier: Play, later: Play) -> Bool {
   }
 }
 
-spec fn is_near_day(gap: Int, day: Int, minutes: Int) -> Bool {
+pub spec fn is_near_day(gap: Int, day: Int, minutes: Int) -> Bool {
   day * 1440 - minutes < gap < day * 1440 + minutes
 }
 

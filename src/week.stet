@@ -1,5 +1,7 @@
 // A finished week. Nothing here trusts the planner: each track is checked against the rules as
 // it's added, and that check is also what finds the relaxed rules to list beside it.
+part promises
+
 import ./brief { Brief }
 import ./pattern { Slot }
 import ./rules { Play, Rule, breaks, in_order, is_broken }
@@ -51,6 +53,9 @@ pub fn Week.new(brief: Brief, chosen: [Int?]) -> Week {
   claim result.rules == brief.rules and result.history == brief.history
   claim result.entries.size == brief.slots.size
   claim every at, entry in result.entries { entry.slot == brief.slots[at] }
+  claim every at, entry in result.entries {
+    entry.play?.track == chosen[at].map(track => brief.library[track])
+  }
 
   var week = Week { rules: brief.rules, history: brief.history, heard: brief.history }
   for at, slot in brief.slots {
@@ -85,27 +90,3 @@ fn Week.checked_entry(self, slot: Slot, track: Track) -> Entry {
 }
 
 pub fn Week.empty_count(self) -> Int { @entries.count(entry => entry.play is none) }
-
-// What a listener can count on, worded without the rules' own definitions. Take any play of the
-// week and any that was heard before it, even in an earlier week. If a performer or a song comes
-// back too soon, or a song at the same time the next day, then the rule against that is an optional
-// one, and is listed beside the slot.
-pub proof fn no_repeat_goes_unreported(week: Week, at: Size, earlier: Play, rule: Rule) {
-  require at < week.entries.size and week.rules.has(rule)
-  require week.history.has(earlier) or any before in 0..at { week.entries[before].play == earlier }
-  claim if week.entries[at].play is some(later) and is_noticed(rule, earlier, later) {
-    not rule.is_firm and week.entries[at].relaxed.has(rule)
-  }
-}
-
-spec fn is_noticed(rule: Rule, earlier: Play, later: Play) -> Bool {
-  :spacing(spacing) = rule.demand else return false
-  gap = later.minute - earlier.minute
-  is_same_song = earlier.track.song == later.track.song
-  spacing.categories.size == 0 and match spacing.of {
-    :artist => gap < spacing.minutes
-      and any name in later.track.performers { earlier.track.performers.has(name) }
-    :song => gap < spacing.minutes and is_same_song
-    :time_of_day(days) => days > 0 and is_same_song and (gap - 24 * 60).abs() < spacing.minutes
-  }
-}
