@@ -16,6 +16,12 @@ test "every song of a category plays before any plays again" {
   for start in 0..=week.size - count { expect Set.of(week[start..start + count]).size == count }
 }
 
+test "a song that was placed first in a later slot has had its turn" {
+  pattern_text = "mon 0-6: new\nfirm: no slow on mon {each("2-3", "5-6")}"
+  week = titles(pattern_text, songs("new", 2) + songs("new", 4, "slow"), each(0..8))
+  expect Set.of(week).size == 6
+}
+
 test "a slot takes only its own category, or stays empty" {
   expect titles("mon 0-1: new, old, gold", ["A,Ann,old", "B,Bo,new", "C,Cy,spare"])
     == ["B", "A", "-"]
@@ -129,6 +135,18 @@ fn rows_of(samples: [SampleTrack]) -> List<Text> {
   })
 }
 
+fn sample_brief(samples: SampleTracks, earlier: SampleTracks, stated: SampleRules) -> Brief {
+  lines =
+    stated.map(((rule, is_firm)) => "{if is_firm { "firm" } else { "optional" }}: {rule.text}")
+  var brief =
+    brief_of("mon-tue 23-01: x, y, x\nmon 0-1: x, y\n{lines.join("\n")}", rows_of(samples))
+  for at, track in library_of(rows_of(earlier)) {
+    brief.history.push(Play { minute: calendar.start_of(monday) - 10 * (earlier.size - at), track })
+  }
+
+  brief
+}
+
 // Says whether the play at `at` has a part in breaking the rule, as the earlier play or the later.
 fn is_involved(demand: Demand, plays: [Play], at: Int) -> Bool {
   earlier_count = match demand {
@@ -170,14 +188,7 @@ test "no slot is empty, or relaxes a later rule, if another track would do" (
   stated: SampleRules,
   seed: u8,
 ) {
-  lines =
-    stated.map(((rule, is_firm)) => "{if is_firm { "firm" } else { "optional" }}: {rule.text}")
-  var brief =
-    brief_of("mon-tue 23-01: x, y, x\nmon 0-1: x, y\n{lines.join("\n")}", rows_of(samples))
-  for at, track in library_of(rows_of(earlier)) {
-    brief.history.push(Play { minute: calendar.start_of(monday) - 10 * (earlier.size - at), track })
-  }
-
+  brief = sample_brief(samples, earlier, stated)
   finished = Week.new(brief, plan(brief, seed))
   for slot, entry in finished.entries {
     possible = brief.library
@@ -187,6 +198,71 @@ test "no slot is empty, or relaxes a later rule, if another track would do" (
       expect depth(finished, slot, play.track) is some(used) and used == possible.min()
     } else {
       expect possible.is_empty()
+    }
+  }
+}
+
+// Returns the minutes to the nearest play of a track's song, and to the nearest of this recording.
+fn rest_among(plays: [Play], minute: Int, track: Track) -> (Int, Int) {
+  of_song = plays.filter(play => play.track.song == track.song)
+  of_recording = plays.filter(play => play.track == track)
+  (nearest_of(of_song, minute), nearest_of(of_recording, minute))
+}
+
+fn nearest_of(plays: [Play], minute: Int) -> Int {
+  plays.map(play => (play.minute - minute).abs()).min() else board.never_played
+}
+
+test "in whatever order slots are filled and refilled, the best rested track is taken" (
+  samples: SampleTracks,
+  earlier: SampleTracks,
+  stated: SampleRules,
+  seed: u8,
+) {
+  brief = sample_brief(samples, earlier, stated)
+  var planner = Planner.new(brief, seed), rng = random.new(seed)
+  var placed = List<Play?>.filled(brief.slots.size, none)
+  for _ in 0..2 * brief.slots.size {
+    slot = rng.below(brief.slots.size)
+    _ = planner.board.lift(slot)
+    placed[slot] = none
+
+    minute = brief.slots[slot].minute
+    others = brief.history + placed.filter_map(play => play)
+    choices = planner.pool(slot).filter_map(track => planner.choice_of(slot, track))
+    least_strain = choices.map(choice => choice.strains).min() else continue
+    longest_rest = choices
+      .filter(choice => choice.strains == least_strain)
+      .map(choice => rest_among(others, minute, brief.library[choice.track]))
+      .max()
+
+    planner.fill(slot)
+    track = brief.library[planner.board.track_in(slot) else panic("it had a choice")]
+    expect rest_among(others, minute, track) == longest_rest
+    placed[slot] = Play { minute, track }
+  }
+}
+
+type SongCount = Int where 0 <= it <= 8
+
+// A ban makes some hours harder than others, so those are filled first.
+test "no song plays twice while one that suits both of its slots is left out" (
+  plain: SongCount,
+  slow: SongCount,
+  loud: SongCount,
+  seed: u8,
+) {
+  pattern_text = "mon 0-12: new\nfirm: no slow on mon 4-7\noptional: no loud on mon 6-11"
+  brief = brief_of(
+    pattern_text,
+    songs("new", plain) + songs("new", slow, "slow") + songs("new", loud, "loud"),
+  )
+  finished = Week.new(brief, plan(brief, seed))
+  played = finished.entries.map(entry => entry.play?.track)
+  for track in brief.library.filter(track => not played.has(track)) {
+    var seen = Set<Text>()
+    for slot, rival in played {
+      if depth(finished, slot, track) == 0 { expect rival is some(other) and seen.add(other.song) }
     }
   }
 }
