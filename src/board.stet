@@ -143,8 +143,12 @@ fn Board.for_each_clash(self, demand: Demand, slot: Int, track: Int, found: fn(I
   card = @cards[track]
   match demand {
     :spacing(spacing) => if spacing.of is :artist {
-      for performer in card.performers {
-        @for_each_too_close(spacing, slot, card, @by_performer[performer], found)
+      for at, performer in card.performers {
+        @for_each_too_close(spacing, slot, card, @by_performer[performer], (other, shortfall) => {
+          // Two tracks clash once, however many performers they share.
+          is_counted = card.performers[..at].any(known => @card_in(other).performers.has(known))
+          if not is_counted { found(other, shortfall) }
+        })
       }
     } else {
       @for_each_too_close(spacing, slot, card, @by_song[card.song], found)

@@ -65,6 +65,12 @@ test "a rule that has to give way is bent as little as it can be" {
     == ["A", "B", "Ann Again"]
 }
 
+test "a clash is no worse for having several performers in it" {
+  rows: List<Text> = ["A,Ann & Bo & Cy,a", "B,Di,b", "Trio Again,Ann & Bo & Cy,c", "Di Again,Di,c"]
+  expect titles("mon 0-1: a, b, c\noptional: artist spacing 1h", rows, each(0..8))
+    == ["A", "B", "Trio Again"]
+}
+
 test "repeats move around the day, even if a plain rotation takes exactly a day" {
   week = titles("daily: new\noptional: repeat shift 1h over 2 days", songs("new", 24))
   for slot in 48..week.size {
@@ -147,34 +153,50 @@ fn sample_brief(samples: SampleTracks, earlier: SampleTracks, stated: SampleRule
   brief
 }
 
-// Says whether the play at `at` has a part in breaking the rule, as the earlier play or the later.
-fn is_involved(demand: Demand, plays: [Play], at: Int) -> Bool {
+// Adds up the minutes by which the play at `at` is too close to others, or counts its mood clashes.
+fn bend(demand: Demand, plays: [Play], at: Int) -> Int {
   earlier_count = match demand {
     :spacing(_) => {
-      return (plays[..at].any(other => is_broken(demand, [other], plays[at]))
-        or plays[at + 1..].any(other => is_broken(demand, [plays[at]], other)))
+      return (
+        plays[..at].sum(other => missing_minutes(demand, other, plays[at]))
+          + plays[at + 1..].sum(other => missing_minutes(demand, plays[at], other))
+      )
     }
     :not_during(_, _) => 0
     :not_after(_, _) => 1
     :longest_run(_, most) => most
   }
 
+  var clashes = 0
   for last in at..min(at + earlier_count + 1, plays.size) {
-    if is_broken(demand, plays[..last], plays[last]) { return true }
+    if is_broken(demand, plays[..last], plays[last]) { clashes += 1 }
   }
 
-  false
+  clashes
+}
+
+fn missing_minutes(demand: Demand, earlier: Play, later: Play) -> Int {
+  :spacing(spacing) = demand else return 0
+  if not is_broken(demand, [earlier], later) { return 0 }
+  gap = later.minute - earlier.minute
+  apart = if spacing.of is :time_of_day(_) { min(gap % 1440, 1440 - gap % 1440) } else { gap }
+  spacing.minutes - apart
+}
+
+// Returns all that would be heard with this track in the slot, and its position in that.
+fn plays_with(finished: Week, slot: Int, track: Track) -> (List<Play>, Int) {
+  before = finished.history + finished.entries[..slot].filter_map(entry => entry.play)
+  after = finished.entries[slot + 1..].filter_map(entry => entry.play)
+  (before + [Play { minute: finished.entries[slot].slot.minute, track }] + after, before.size)
 }
 
 // Returns how far down the editor's list a track would have to go in one slot, with the rest of the
 // week as it is: 0 if it keeps every rule, and none if it breaks a firm one.
 fn depth(finished: Week, slot: Int, track: Track) -> Int? {
-  before = finished.history + finished.entries[..slot].filter_map(entry => entry.play)
-  after = finished.entries[slot + 1..].filter_map(entry => entry.play)
-  plays = before + [Play { minute: finished.entries[slot].slot.minute, track }] + after
+  (plays, at) = plays_with(finished, slot, track)
   var deepest = 0
   for index, rule in finished.rules {
-    if not is_involved(rule.demand, plays, before.size) { continue }
+    if bend(rule.demand, plays, at) == 0 { continue }
     if rule.is_firm { return none }
     deepest = index + 1
   }
@@ -198,6 +220,30 @@ test "no slot is empty, or relaxes a later rule, if another track would do" (
       expect depth(finished, slot, play.track) is some(used) and used == possible.min()
     } else {
       expect possible.is_empty()
+    }
+  }
+}
+
+// Returns how far a track would bend each rule in one slot, starting with the last to give way.
+fn bends(finished: Week, slot: Int, track: Track) -> List<Int> {
+  (plays, at) = plays_with(finished, slot, track)
+  finished.rules.reversed().map(rule => bend(rule.demand, plays, at))
+}
+
+test "no other track would bend the rules less, taking the last to give way first" (
+  samples: SampleTracks,
+  earlier: SampleTracks,
+  stated: SampleRules,
+  seed: u8,
+) {
+  brief = sample_brief(samples, earlier, stated)
+  finished = Week.new(brief, plan(brief, seed))
+  for slot, entry in finished.entries {
+    play = entry.play else continue
+    for track in brief.library {
+      if track.category == entry.slot.category and depth(finished, slot, track) is not none {
+        expect bends(finished, slot, play.track) <= bends(finished, slot, track)
+      }
     }
   }
 }
