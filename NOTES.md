@@ -34,6 +34,8 @@
 - For mood rules, tracks on each side of an empty slot or a silent hour follow one another.
 - Names of performers and songs ignore case, accents and punctuation. A credit is split at commas,
   "&", "and", "with", "x" and the like, so "Ann & The Cats" is spaced from both "Ann" and "Cats".
+  Up to 8 pieces that only punctuation parts are also read as one name, so "AC/DC" is spaced from
+  "AC-DC", and "Ann, Lee" from "Ann Lee". The note counts lead artists by their first piece.
 - A play from an earlier week takes the library's current tags if its id and title still match, and
   otherwise those in its own row. One on or after the start date is refused.
 - A category is too thin if any of its slots is empty or has a relaxed rule.

@@ -113,6 +113,14 @@ test "artist spacing holds from one week into the next" with scenarios {
   })
 }
 
+test "artist spacing holds however a name is punctuated" with scenarios {
+  (first, second) = each(("Tyler, The Creator", "Tyler the Creator"), ("AC/DC", "AC-DC"))
+  with_files("mon 0-1: a, b\nfirm: artist spacing 1h", [], () => {
+    write_file("tracks", "id,title,artist,category\n1,Rain,\"{first}\",a\n2,Sun,{second},b\n")
+    expect run_command(plan_week).exit_code == 1
+  })
+}
+
 test "several earlier weeks may be given, in any order" with scenarios {
   with_files("mon 06-07: new", songs("new", 3), () => {
     expect run_command(plan_week).exit_code == 0 and run_command(plan_next_week).exit_code == 0

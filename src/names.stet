@@ -4,8 +4,11 @@ import text_search
 import unicode
 
 const guest_words: List<Text> = ["feat", "featuring", "ft"]
-const separators = "(),;&+/[]"
+const separators = "(),;&+/[]|×、"
 const joining_words: List<Text> = guest_words + ["and", "with", "vs"]
+
+// This keeps a long list of guests from having a key for each of its stretches.
+const max_pieces_in_name = 8
 
 // Returns the key for a category or a mood, which ignores only case and extra spaces.
 pub fn tag_key(name: Str) -> Text { unicode.words(unicode.name_key(name)).join(" ") }
@@ -22,20 +25,17 @@ pub fn song_key(title: Str) -> Text {
   name.join("")
 }
 
-// Returns a key for each performer on a track, starting with the lead artist.
+// Returns keys for the performers on a track, starting with the lead artist's. A performer may have
+// several, and two tracks share a performer if they share any key.
 pub fn performer_keys(artist: Str, guests: Str, title: Str) -> List<Text> {
-  var keys = List<Text>()
-  for credit in [Text(artist), Text(guests)] + credits_in_title(title) {
-    for key in keys_in_credit(credit) { keys.push_unique(key) }
-  }
-
-  keys
+  credits = [Text(artist), Text(guests)] + credits_in_title(title)
+  Set.of(credits.flat_map(credit => keys_in_credit(credit))).keys()
 }
 
 // Cuts a title at its brackets and spaced dashes, which gives its name and then its endings. A
 // bracket at the very start, as in "(Just Like) Rain", is part of the name.
 fn title_parts(title: Str) -> List<Text> {
-  var marked = fold(unicode.trim(title)).replace("[", "(")
+  var marked = spell_out_with(fold(unicode.trim(title))).replace("[", "(")
   for dash in [" - ", " – ", " — "] { marked = marked.replace(dash, "(") }
   marked.trim_prefix("(").split('(').map(part => Text(part))
 }
@@ -57,39 +57,84 @@ fn credits_in_title(title: Str) -> List<Text> {
 
 // Splits a credit such as "Ann, Bo & The Cats feat. Di" into its performers.
 fn keys_in_credit(credit: Str) -> List<Text> {
-  var keys = List<Text>()
-  for piece in unicode.split_where(fold(credit), char => separators.chars.has(char)) {
-    for name in plain_words(piece).split_where(word => joining_words.has(word)) {
-      // "x" joins two names, but by itself it is one.
-      if name.size == 1 and name[0] == "x" { keys.push("x") }
-      for words in name.split_where(word => word == "x") {
-        key = words.filter(word => word != "the").join("")
-        if not key.is_empty() { keys.push(key) }
-      }
-    }
-  }
+  folded = fold(credit)
+  var keys = keys_in_pieces(spell_out_with(folded))
 
-  // A name such as "The The" has nothing left by now.
-  if keys.is_empty() and not tag_key(credit).is_empty() { keys.push(tag_key(credit)) }
+  // "w/" may also be part of a name.
+  if folded.contains("w/") { keys.append(keys_in_pieces(folded.replace("w/", "w"))) }
+
+  // A name such as "And" or "+" has nothing left by now.
+  if keys.is_empty() and not tag_key(credit).is_empty() { keys.push(plain_words(folded).join("")) }
   keys
 }
 
-// Evens out case, accents, full-width brackets and abbreviations that run into the next name.
-fn fold(text: Str) -> Text {
-  folded = text_search.fold(unicode.nfkc(text))
-  spaced = folded.replace("feat.", "feat. ").replace("ft.", "ft. ")
-  spaced.replace(" w/", " with ").replace("(w/", "(with ")
+// A separator may be part of a name, as in "AC/DC", so the pieces on each side of one get a key
+// together as well as apart.
+fn keys_in_pieces(credit: Str) -> List<Text> {
+  pieces =
+    unicode.split_where(credit, char => separators.chars.has(char)).filter(piece => piece != "")
+
+  var keys = List<Text>()
+  for count in 1..=min(pieces.size, max_pieces_in_name) {
+    for first in 0..=pieces.size - count {
+      // Punctuation may be inside a word, as in "D.M.X.", or between two, as in "The-Dream".
+      joined = plain_words(pieces[first..first + count].join(""))
+      parted = parted_words(pieces[first..first + count].join(" "))
+      keys.append(keys_in_words(joined))
+      if parted != joined { keys.append(keys_in_words(parted)) }
+    }
+  }
+
+  keys
 }
+
+fn keys_in_words(words: [Text]) -> List<Text> {
+  var keys = List<Text>()
+  for name in words.split_where(word => joining_words.has(word)) {
+    // "x" joins two names, but by itself it is one.
+    if performer_key(name) == "x" { keys.push("x") }
+    for part in name.split_where(word => word == "x") {
+      if performer_key(part) is some(key) { keys.push(key) }
+    }
+  }
+
+  keys
+}
+
+// Leaves out "the", except from "The The". By itself it's only the end of "Cats, The".
+fn performer_key(words: [Text]) -> Text? {
+  rest = words.filter(word => word != "the")
+  if not rest.is_empty() { return spelled_together(rest) }
+  if words.size > 1 { words.join(" ") } else { none }
+}
+
+// Leaves out words that are only punctuation, unless the whole name is, as with "!!!".
+fn spelled_together(words: [Text]) -> Text { plain_word(words.join("")) }
+
+// Evens out case, accents, full-width brackets and abbreviations that run into the next name, and
+// drops invisible characters.
+fn fold(text: Str) -> Text {
+  visible = unicode.split_where(text, char => unicode.is_default_ignorable(char)).join("")
+  text_search.fold(unicode.nfkc(visible)).replace("feat.", "feat. ").replace("ft.", "ft. ")
+}
+
+fn spell_out_with(text: Str) -> Text { text.replace(" w/", " with ").replace("(w/", "(with ") }
 
 fn plain_words(text: Str) -> List<Text> { unicode.words(text).map(word => plain_word(word)) }
 
-// Drops a word's punctuation and invisible characters, unless that's all it has.
+// Drops a word's punctuation, unless that's all it has.
 fn plain_word(word: Str) -> Text {
   var plain = ""
   for char in word.chars {
-    if unicode.is_punctuation_or_symbol(char) or unicode.is_default_ignorable(char) { continue }
-    plain.push_char(char)
+    if not unicode.is_punctuation_or_symbol(char) { plain.push_char(char) }
   }
 
   if plain.is_empty() { word } else { plain }
 }
+
+// Returns the words that are left if punctuation parts them as a space does.
+fn parted_words(text: Str) -> List<Text> {
+  unicode.split_where(text, is_gap).filter(word => word != "").map(word => Text(word))
+}
+
+fn is_gap(char: Char) -> Bool { char.is_space() or unicode.is_punctuation_or_symbol(char) }

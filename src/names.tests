@@ -1,3 +1,5 @@
+import random { Rng }
+
 test "recordings of a song share its key" {
   title = each(
     "Don't Go",
@@ -27,12 +29,9 @@ test "a guest counts wherever the credit is written" {
     ("Ann", "Bo Lee", "Rain"),
     ("Ann feat. Bo Lee", "", "Rain"),
     ("Ann (ft. Bo Lee)", "", "Rain"),
-    ("Ann & Bo Lee", "", "Rain"),
     ("Ann feat.Bo Lee", "", "Rain"),
-    ("Ann w/ Bo Lee", "", "Rain"),
     ("Ann", "", "Rain (Duet with Bo Lee)"),
     ("Ann x Bo Lee", "", "Rain"),
-    ("ANN; bo-lee", "Ann", "Rain"),
     ("Ann", "", "Rain (feat. Bo Lée) [Live]"),
     ("Ann", "", "Rain featuring Bo Lee - Live"),
     ("Ann", "", "Rain (with Bo Lee)"),
@@ -40,8 +39,13 @@ test "a guest counts wherever the credit is written" {
   expect performer_keys(artist, guests, title) == ["ann", "bolee"]
 }
 
+// Where only punctuation parts two names, they may also be one.
+expect performer_keys("Ann & Bo Lee", "", "Rain") == ["ann", "bolee", "annbolee"]
+expect performer_keys("ANN; bo-lee", "Ann", "Rain") == ["ann", "bolee", "annbolee"]
+expect performer_keys("Ann w/ Bo Lee", "", "Rain") == ["ann", "bolee", "annwbolee"]
+
 expect performer_keys("Ann", "Bo; Cy, and Di", "Rain (feat. Ed & Flo)")
-  == ["ann", "bo", "cy", "di", "ed", "flo"]
+  == ["ann", "bo", "cy", "di", "bocy", "ed", "flo", "edflo"]
 
 expect performer_keys("Ann", "", "With You") == ["ann"]
 expect performer_keys("Cats, The", "The Cats", "Rain") == ["cats"]
@@ -52,4 +56,100 @@ test "guests and titles never hide the artist" (artist: Text, guests: Text, titl
   expect performer_keys(artist, "", "").all(key => keys.has(key))
   expect performer_keys(guests, "", "").all(key => keys.has(key))
   expect tag_key(artist).is_empty() or not keys.is_empty()
+}
+
+fn is_same_performer(first: Str, second: Str) -> Bool {
+  keys = performer_keys(second, "", "")
+  performer_keys(first, "", "").any(key => keys.has(key))
+}
+
+test "a performer is found under another punctuation, even among others" {
+  (first, second) = each(
+    ("Tyler the Creator", "Tyler, The Creator"),
+    ("AC-DC", "AC/DC"),
+    ("The-Dream", "The Dream"),
+    ("DMX", "D/M/X"),
+    ("Bo the Cat", "Bo t.he) (Cat"),
+    ("Bo WZ", "Bo W/Z"),
+    ("Lil-Nas-X", "Lil Nas X"),
+    ("Panic ! at the Disco", "Panic at the Disco"),
+    ("Blood Sweat Tears", "Blood, Sweat & Tears"),
+    ("The-The", "The The"),
+    ("The X", "X."),
+    ("Bo \u{200b}", "Bo"),
+    ("abcdefgh", "a/b/c/d/e/f/g/h"),
+  )
+  expect is_same_performer(first, second)
+  expect is_same_performer("Ann, {first} & Cy", "Di feat. {second}")
+}
+
+expect is_same_performer("Ann {each("×", "|", "、")} Bo", "Bo")
+expect not is_same_performer("Ann, Bo & The Cats", "Dogs, The feat. Annie")
+
+// The rest draws names, and ways to spell them. Few of the words are ordinary ones.
+table Word | plain: Str | fancy: Str {
+  ac       | "ac"       | "AC"
+  zoe      | "zoe"      | "Zoë"
+  bjork    | "bjork"    | "BJO\u{308}RK"
+  dont     | "dont"     | "Don’t"
+  number   | "52"       | "５２"
+  rain     | "雨"       | "雨\u{200b}"
+  the      | "the"      | "The"
+  x        | "x"        | "X"
+  also     | "and"      | "AND"
+  along    | "with"     | "With"
+}
+
+type Words = List<Word> where 1 <= it.size <= 4 and it.any(word => Int(word) < Int(Word.the))
+
+const marks = "!\"#$%&'()*+,-./:;<=>?@[\\]^_`\{|}~’“”–—…·、（）★"
+
+fn any_mark(edit rng: Rng) -> Text {
+  "{rng.choice(marks.char_list()) else panic("there are some")}"
+}
+
+// Writes each word in either style, with spaces or any punctuation between them.
+fn spell(words: [Word], edit rng: Rng) -> Text {
+  var text = ""
+  for at, word in words {
+    mark = any_mark(edit rng)
+    gaps: List<Text> = [" ", "\u{a0} ", mark, "{mark} ", " {mark}", " {mark} "]
+    if at > 0 { text.add(gaps[rng.below(gaps.size)]) }
+    text.add(if rng.below(2) == 0 { word.plain } else { word.fancy })
+  }
+
+  if rng.below(4) == 0 { text.add(any_mark(edit rng)) }
+  text
+}
+
+// Returns the keys of a track that credits the name somewhere, and perhaps the host too.
+fn keys_with(name: Str, host: Str, edit rng: Rng) -> List<Text> {
+  match rng.below(5) {
+    0 => performer_keys(name, "", "Rain")
+    1 => performer_keys("{name} & {host}", "", "Rain")
+    2 => performer_keys("{host} feat. {name}", "", "Rain")
+    3 => performer_keys("{host}, {name} with {host}", "", "Rain")
+    else => performer_keys(host, "{host}; {name}; {host}", "Rain")
+  }
+}
+
+test "spellings of a performer match each other, and no stranger" (words: Words, seed: u16) {
+  var rng = random.new(seed)
+  for _ in 0..20 {
+    first = keys_with(spell(words, edit rng), "Ann", edit rng)
+    second = keys_with(spell(words, edit rng), "Bo", edit rng)
+    expect first.any(key => second.has(key))
+    expect not keys_with("The Lil X and Cy", "Di", edit rng).any(key => first.has(key))
+  }
+}
+
+test "punctuation inside a performer's words makes no difference" (words: Words, seed: u16) {
+  var rng = random.new(seed)
+  plain = words.map(word => word.plain).join(" ")
+  for _ in 0..20 {
+    var chars = plain.char_list().map(char => "{char}")
+    for _ in 0..3 { chars.insert(rng.below(chars.size + 1), any_mark(edit rng)) }
+    keys = keys_with(chars.join(""), "Ann", edit rng)
+    expect keys_with(plain, "Bo", edit rng).any(key => keys.has(key))
+  }
 }

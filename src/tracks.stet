@@ -11,7 +11,7 @@ pub data Track {
   id: Text,
   cells: List<Text>,  // What the editor wrote under each of `columns`.
   song: Text,
-  performers: List<Text>,  // The lead artist, and then everyone else who is credited.
+  performers: List<Text>,  // Keys for the lead artist, and then for everyone else credited.
   category: Text,
   moods: List<Text>,
 }

@@ -11,7 +11,7 @@ test "a row becomes a track, whatever the order and case of the columns" {
       id: "7",
       cells: ["7", "Rain (Live)", "Ann", "Bo; Cy", "", "New", "Slow; Feel  Good"],
       song: "rain",
-      performers: ["ann", "bo", "cy"],
+      performers: ["ann", "bo", "cy", "bocy"],
       category: "new",
       moods: ["slow", "feel good"],
     },
