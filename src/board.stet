@@ -36,6 +36,22 @@ fn number_for(edit numbers: Map<Text, Int>, key: Str) -> Int {
   numbers.get_or_insert(key, next)
 }
 
+// A performer who only ever appears with one lead artist adds no clash to that artist's, and so
+// needn't be followed. Most of the keys that join two names are like that.
+fn drop_implied_performers(edit cards: [Card], count: Int) {
+  var leads = List<Int?>.filled(count, none), is_needed = List.filled(count, false)
+  for card in cards {
+    lead = card.performers[0]
+    is_needed[lead] = true
+    for performer in card.performers {
+      if leads[performer] is some(other) and other != lead { is_needed[performer] = true }
+      leads[performer] = lead
+    }
+  }
+
+  for edit card in cards { card.performers.retain(performer => is_needed[performer]) }
+}
+
 pub fn Board.new(library: [Track], history: [Play], slots: [Slot]) -> Board {
   // A track from an earlier week may have left the library since.
   var all = copy library
@@ -45,12 +61,14 @@ pub fn Board.new(library: [Track], history: [Play], slots: [Slot]) -> Board {
   }
 
   var songs = Map<Text, Int>(), performers = Map<Text, Int>()
-  cards = all.map(track => Card {
+  var cards = all.map(track => Card {
     song: number_for(edit songs, track.song),
     performers: track.performers.map(performer => number_for(edit performers, performer)),
     category: track.category,
     moods: track.moods,
   })
+
+  drop_implied_performers(edit cards, performers.size)
 
   var board = Board {
     cards,

@@ -126,7 +126,7 @@ fn plain_words(text: Str) -> List<Text> { unicode.words(text).map(word => plain_
 fn plain_word(word: Str) -> Text {
   var plain = ""
   for char in word.chars {
-    if not unicode.is_punctuation_or_symbol(char) { plain.push_char(char) }
+    if not is_mark(char) { plain.push_char(char) }
   }
 
   if plain.is_empty() { word } else { plain }
@@ -137,4 +137,9 @@ fn parted_words(text: Str) -> List<Text> {
   unicode.split_where(text, is_gap).filter(word => word != "").map(word => Text(word))
 }
 
-fn is_gap(char: Char) -> Bool { char.is_space() or unicode.is_punctuation_or_symbol(char) }
+fn is_gap(char: Char) -> Bool { char.is_space() or is_mark(char) }
+
+// The first test only saves looking up the commonest characters.
+fn is_mark(char: Char) -> Bool {
+  char is not 'a'..='z' | '0'..='9' and unicode.is_punctuation_or_symbol(char)
+}
