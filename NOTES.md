@@ -8,6 +8,8 @@
   still written. A track is never borrowed from another category.
 - **What makes two tracks one song?** The same title, apart from endings such as "(Live)", whoever
   performs it. So covers count, and the editor has to tell two unrelated songs of one name apart.
+  A bracket or a spaced dash after the first word always starts an ending, so "Rain (On Me)" is
+  "Rain", and only the `song` column can join it to "Rain On Me". It ends a title's credit too.
 - **Which slot "needed" a relaxed rule, when two plays are too close?** The later one, where a
   listener would notice.
 

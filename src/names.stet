@@ -5,6 +5,7 @@ import unicode
 
 const guest_words: List<Text> = ["feat", "featuring", "ft"]
 const separators = "(),;&+/[]|×、"
+const opening_marks = "( \"'“‘«"
 const joining_words: List<Text> = guest_words + ["and", "with", "vs"]
 
 // This keeps a long list of guests from having a key for each of its stretches.
@@ -22,7 +23,7 @@ pub fn song_key(title: Str) -> Text {
     words[..]
   }
 
-  name.join("")
+  spelled_together(name)
 }
 
 // Returns keys for the performers on a track, starting with the lead artist's. A performer may have
@@ -33,11 +34,28 @@ pub fn performer_keys(artist: Str, guests: Str, title: Str) -> List<Text> {
 }
 
 // Cuts a title at its brackets and spaced dashes, which gives its name and then its endings. A
-// bracket at the very start, as in "(Just Like) Rain", is part of the name.
+// bracket at the start, as in "(Just Like) Rain", is part of the name, even inside quotes.
 fn title_parts(title: Str) -> List<Text> {
-  var marked = spell_out_with(fold(unicode.trim(title))).replace("[", "(")
+  var marked = spell_out_with(unicode.words(fold(title)).join(" ").replace("[", "("))
   for dash in [" - ", " – ", " — "] { marked = marked.replace(dash, "(") }
-  marked.trim_prefix("(").split('(').map(part => Text(part))
+  (_, rest) = unicode.split_prefix_where(marked, char => opening_marks.chars.has(char))
+  rest.split('(').map(part => free_guest_words(part))
+}
+
+// Puts spaces around a guest word that punctuation joins to an earlier word, as in "Rain-feat. Bo".
+fn free_guest_words(text: Str) -> Text {
+  if not guest_words.any(word => text.contains(word)) { return text }
+
+  var spaced = "", rest = text
+  while not rest.is_empty() {
+    (gap, from_word) = unicode.split_prefix_where(rest, is_gap)
+    (word, after) = unicode.split_prefix_where(from_word, char => not is_gap(char))
+    is_guest_word = guest_words.has(word) and not spaced.is_empty()
+    spaced.add(if is_guest_word { "{gap} {word} " } else { "{gap}{word}" })
+    rest = if is_guest_word { after.trim_prefix(".") } else { after }
+  }
+
+  spaced
 }
 
 // Finds the guests in a title such as "Rain (with Ann)" or "Rain ft. Ann - Live".
@@ -47,7 +65,7 @@ fn credits_in_title(title: Str) -> List<Text> {
     words = unicode.words(part)
     if words.find_where(word => guest_words.has(plain_word(word))) is some(at) {
       credits.push(words[at + 1..].join(" "))
-    } else if index > 0 and words.find_where(word => word == "with") is some(at) {
+    } else if index > 0 and words.find_where(word => plain_word(word) == "with") is some(at) {
       credits.push(words[at + 1..].join(" "))
     }
   }
@@ -118,7 +136,9 @@ fn fold(text: Str) -> Text {
   text_search.fold(unicode.nfkc(visible)).replace("feat.", "feat. ").replace("ft.", "ft. ")
 }
 
-fn spell_out_with(text: Str) -> Text { text.replace(" w/", " with ").replace("(w/", "(with ") }
+fn spell_out_with(text: Str) -> Text {
+  text.replace(" w/", " with ").replace("(w/", "(with ").replace("[w/", "[with ")
+}
 
 fn plain_words(text: Str) -> List<Text> { unicode.words(text).map(word => plain_word(word)) }
 

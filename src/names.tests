@@ -12,10 +12,19 @@ test "recordings of a song share its key" {
     "Don't Go（Live）",
     "Do\u{301}n't\u{a0}Go\u{200b}",
     "Dón't Go (with Ann)",
+    "Don't Go !",
+    "Don't ... Go",
+    "Don't Go-feat. Ann",
+    "Don't Go\u{2028}-\tLive",
+    "“(Don't) Go”",
   )
   expect song_key(title) == "dontgo"
 }
 
+// Only the song column can tell that these are one song, as NOTES.md says.
+expect song_key("Rain (On Me)") != song_key("Rain On Me")
+
+expect song_key("...Featuring Rain") == song_key("Featuring Rain")
 expect song_key("Salt & Honey") == song_key("Salt and Honey")
 expect song_key("(Just Like) Rain (Live)") == song_key("Just Like Rain")
 
@@ -35,6 +44,9 @@ test "a guest counts wherever the credit is written" {
     ("Ann", "", "Rain (feat. Bo Lée) [Live]"),
     ("Ann", "", "Rain featuring Bo Lee - Live"),
     ("Ann", "", "Rain (with Bo Lee)"),
+    ("Ann", "", "Rain (With: Bo Lee)"),
+    ("Ann", "", "Rain [w/ Bo Lee]"),
+    ("Ann", "", "Rain,feat:Bo Lee"),
   )
   expect performer_keys(artist, guests, title) == ["ann", "bolee"]
 }
@@ -84,6 +96,8 @@ test "a performer is found under another punctuation, even among others" {
 }
 
 expect is_same_performer("Ann {each("×", "|", "、")} Bo", "Bo")
+expect performer_keys("Ann", "", "Rain (feat. !!!)") == ["ann", "!!!"]
+expect not is_same_performer("Ann [w/ Bo]", "Cy [w/ Di]")
 expect not is_same_performer("Ann, Bo & The Cats", "Dogs, The feat. Annie")
 
 // The rest draws names, and ways to spell them. Few of the words are ordinary ones.
@@ -151,5 +165,36 @@ test "punctuation inside a performer's words makes no difference" (words: Words,
     for _ in 0..3 { chars.insert(rng.below(chars.size + 1), any_mark(edit rng)) }
     keys = keys_with(chars.join(""), "Ann", edit rng)
     expect keys_with(plain, "Bo", edit rng).any(key => keys.has(key))
+  }
+}
+
+// In a title, a bracket or a spaced dash starts an ending, and "&" is "and".
+fn spell_in_title(words: [Word], edit rng: Rng) -> Text {
+  var text = spell(words, edit rng)
+  for mark in ["(", "[", "（", " - ", " – ", " — ", "&"] { text = text.replace(mark, ",") }
+  text
+}
+
+const endings: List<Text> = ["", " (Live)", "[2011 Remaster]", " - Demo", " ft. Bo", "-Feat.Bo"]
+
+test "spellings and recordings of a song share a key, which no other song has" (
+  words: Words,
+  other_words: Words,
+  seed: u16,
+) {
+  var rng = random.new(seed)
+  other = song_key(other_words.map(word => word.plain).join(" "))
+  for ending in endings {
+    key = song_key(spell_in_title(words, edit rng) + ending)
+    expect key == song_key(words.map(word => word.plain).join(""))
+    expect (key == other) == (words == other_words)
+  }
+}
+
+test "a guest in a title is found under any spelling" (words: Words, seed: u16) {
+  var rng = random.new(seed)
+  for (before, after) in [("Rain (feat. ", ")"), ("Rain [with ", "] - Live"), ("Rain, ft ", "")] {
+    keys = performer_keys("Ann", "", "{before}{spell_in_title(words, edit rng)}{after}")
+    expect keys_with(spell(words, edit rng), "Bo", edit rng).any(key => keys.has(key))
   }
 }
