@@ -55,8 +55,8 @@ fn read_input<T: Owned>(file: cli.File, out: Path, parse: fn(Str) -> T fails Mis
 
 fn run(options: Options) -> Week {
   out = options.out.path()
-  wanted = read_input(options.pattern, out, text => pattern.parse(text))
   library = read_input(options.tracks, out, text => tracks.parse(text))
+  wanted = read_input(options.pattern, out, text => pattern.parse(text, library.tracks))
 
   var history = List<Play>()
   for file in options.after {

@@ -147,12 +147,25 @@ fn refused(message: Str) -> CommandResult {
 test "bad input is refused, and nothing is written" with scenarios {
   with_files("daily: new", ["Rain,,new"], () => {
     expect run_command(plan_week) == refused("tracks, line 2: the artist is blank")
+    write_file("tracks", library_text(["Rain,Ann,new"]))
     expect run_command("gone tracks --start 2027-01-11 --out week")
       == refused("gone: no such file or folder")
     expect run_command("pattern tracks --start 2027-01-11 --out ./tracks")
       == refused("--out would overwrite tracks")
+    expect run_command("pattern tracks --start 2027-01-11 --out pattern")
+      == refused("--out would overwrite pattern")
     expect run_command("pattern tracks --start 9999-12-26 --out week").stderr.contains("too late")
     expect read_file("week") is none
+  })
+}
+
+test "a mood with a condition in it is refused, unless a track has it" with scenarios {
+  with_files("mon 0-1: new\nfirm: no sad after loud for new", ["Rain,Ann,new,sad;loud"], () => {
+    problem = `no track has the mood "loud for new", and a mood rule takes no further condition`
+    expect run_command(plan_week) == refused("pattern, line 2: {problem}")
+
+    write_file("tracks", library_text(["Rain,Ann,new,loud for new"]))
+    expect run_command(plan_week).exit_code == 0
   })
 }
 

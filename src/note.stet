@@ -4,7 +4,6 @@ import time { Date }
 import unicode { Align }
 import ./brief { Brief }
 import ./calendar { minutes_per_day }
-import ./rules { Demand }
 import ./supply { Supply }
 import ./week { Week }
 
@@ -81,7 +80,7 @@ fn findings(thin: Supply) -> List<Text> {
 fn input_remarks(brief: Brief, supplies: [Supply], ignored_columns: [Text]) -> List<Text> {
   var remarks = List<Text>()
   for rule in brief.rules {
-    for mood in moods_in(rule.demand) {
+    for mood in rule.demand.moods() {
       if not brief.library.any(track => track.moods.has(mood)) {
         remarks.push_unique("No track has the mood \"{mood}\", which \"{rule.text}\" names.")
       }
@@ -99,14 +98,6 @@ fn input_remarks(brief: Brief, supplies: [Supply], ignored_columns: [Text]) -> L
   }
 
   remarks
-}
-
-fn moods_in(demand: Demand) -> List<Text> {
-  match demand {
-    :spacing(_) => []
-    :not_during(mood, _) | :longest_run(mood, _) => [mood]
-    :not_after(mood, previous_mood) => [mood, previous_mood]
-  }
 }
 
 fn history_remarks(brief: Brief, start: Date) -> List<Text> {

@@ -5,6 +5,7 @@ import ./mistake { Mistake }
 import ./names
 import ./rule_words
 import ./rules { Rule, Subject }
+import ./tracks { Track }
 
 pub data Slot { minute: Minute, category: Text }
 
@@ -16,7 +17,8 @@ pub type Pattern {
 // The first day of a week that ends before the calendar does.
 pub type StartDate = Date where it.plus_days(6) is not none, "is too late for a whole week"
 
-pub fn parse(text: Str) -> Pattern {
+// The library is only asked which moods there are.
+pub fn parse(text: Str, library: [Track] = []) -> Pattern {
   var hours = List.filled(hours_per_week, List<Text>()), stated = List<(Int, Rule)>()
   for index, written in text.trim_prefix("\u{feff}").lines() {
     line = index + 1
@@ -39,7 +41,11 @@ pub fn parse(text: Str) -> Pattern {
     fail Mistake { line: 1, message: `no hour has a pattern, such as "daily: new, favorite"` }
   }
 
-  for (line, rule) in stated { check_categories(rule, hours, line) }
+  for (line, rule) in stated {
+    check_categories(rule, hours, line)
+    check_moods(rule, library, line)
+  }
+
   Pattern { hours, rules: stated.map(((_, rule)) => rule) }
 }
 
@@ -54,6 +60,16 @@ fn check_categories(rule: Rule, hours: [List<Text>], line: Int) {
   for category in spacing.categories {
     if not hours.any(hour => hour.has(category)) {
       fail Mistake { line, message: "no hour plays the category \"{category}\"" }
+    }
+  }
+}
+
+// So would a condition that was read as part of a mood. But a mood may really be "after hours".
+fn check_moods(rule: Rule, library: [Track], line: Int) {
+  for mood in rule.demand.moods() {
+    if rule_words.looks_like_condition(mood) and not library.any(track => track.moods.has(mood)) {
+      message = "no track has the mood \"{mood}\", and a mood rule takes no further condition"
+      fail Mistake { line, message }
     }
   }
 }

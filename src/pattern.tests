@@ -1,3 +1,6 @@
+import ./helpers { library_of }
+import ./rules { Demand }
+
 const friday = Date { year: 2027, month: 1, day: 15 }
 
 fn slots_of(text: Str) -> List<Text> {
@@ -37,6 +40,31 @@ test "a mistake is reported with its line" {
 }
 
 expect parse("# nothing yet") fails Mistake { line: 1, .. }
+
+test "a mood rule with a condition too many is refused, where it would forbid nothing" {
+  rule = each("no sad after calm", "no sad on mon", "at most 2 sad in a row")
+  condition = each("on mon 06-09", "for new", "after loud", "in a row", "or loud", "mon-fri")
+  library = library_of(["Rain,Ann,new,sad;calm;loud"])
+
+  // The condition goes at the end, and then just after the first mood.
+  text = each("{rule} {condition}", rule.replace("sad", "sad {condition}"))
+  expect parse("daily: new\n{each("firm", "optional")}: {text}", library) fails Mistake {
+    line: 2,
+    ..,
+  }
+}
+
+expect parse("daily: new\nfirm: no loud after 22:00") fails Mistake { line: 2, .. }
+
+test "a mood may have a rule's words in it, if a track has that mood" {
+  library = library_of(["Rain,Ann,new,After Hours;music for sleep"])
+  (text, demand) = each(
+    ("no after hours on mon 6-7", Demand.not_during("after hours", [6])),
+    ("no music for sleep after after hours", Demand.not_after("music for sleep", "after hours")),
+    ("no feel good after sad", Demand.not_after("feel good", "sad")),
+  )
+  expect parse("daily: new\nfirm: {text}", library).rules[0].demand == demand
+}
 
 test "rules keep the editor's order" {
   pattern = parse("""

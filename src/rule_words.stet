@@ -11,6 +11,12 @@ pub table Problem | message: Str {
   bad_ban         | `expected a rule such as "no loud after slow" or "no sad on mon-fri 06-09"`
 }
 
+// These are more likely to start a condition than to be part of a mood's name.
+const condition_words: List<Text> = [
+  "after", "and", "at", "before", "between", "during", "except", "for", "from", "in", "on", "or",
+  "over", "unless", "until", "when",
+]
+
 pub fn parse(text: Str) -> Demand {
   if text.strip_prefix("artist spacing ") is some(rest) { return parse_spacing(:artist, rest) }
   if text.strip_prefix("song spacing ") is some(rest) { return parse_spacing(:song, rest) }
@@ -61,6 +67,16 @@ fn parse_ban(text: Str) -> Demand? {
 // A rule names one mood in each place. A list would match no track, and so would do nothing.
 fn parse_mood(text: Str) -> Text? {
   if text.has(',') or text.has(';') { none } else { text }
+}
+
+// Says whether what was read as a mood holds a condition that no rule has, as with "loud for new"
+// in "no sad after loud for new", or "22:00" in "no loud after 22:00".
+pub fn looks_like_condition(mood: Str) -> Bool {
+  mood.words().any(word => {
+    condition_words.has(word)
+      or calendar.parse_hours(word) is not none
+      or calendar.parse_clock(word) is not none
+  })
 }
 
 fn parse_amount(text: Str) -> Amount? { Amount.of(try text.parse_digits(10)) }

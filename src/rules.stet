@@ -62,6 +62,14 @@ pub spec fn is_near_day(gap: Int, day: Int, minutes: Int) -> Bool {
   day * 1440 - minutes < gap < day * 1440 + minutes
 }
 
+pub fn Demand.moods(self) -> List<Text> {
+  match self {
+    :spacing(_) => []
+    :not_during(mood, _) | :longest_run(mood, _) => [mood]
+    :not_after(mood, previous_mood) => [mood, previous_mood]
+  }
+}
+
 pub fn Spacing.covers(self, category: Str) -> Bool {
   @categories.is_empty() or @categories.has(category)
 }
