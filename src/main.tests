@@ -1,8 +1,10 @@
 // These tests run the real main on a simulated machine.
+import csv
 import server/scenarios {
   CommandResult, check_all_or_nothing, check_concurrent, read_file, run_command, write_file,
 }
 import ./helpers { library_text, songs }
+import ./station { Heard, Station }
 
 const plan_week = "pattern tracks --start 2027-01-11 --out week"
 
@@ -217,5 +219,53 @@ test "damaged input is refused or planned, and never crashes" (
     exit_code = run_command(plan_next_week).exit_code
     expect exit_code is 0 | 1 | 2
     expect (exit_code == 2) == (read_file("next") is none)
+  })
+}
+
+// Plans a week, and compares all that was written with what the station expects of the tracks that
+// were chosen. Adds those to `heard`.
+fn check_week(made_up: Station, number: Int, options: Str, edit heard: List<Heard>) {
+  start = made_up.date_at(number * 7 * 1440)
+  result = run_command("pattern tracks --start {start} --out week{number}{options}")
+  rows = csv.rows(read_file("week{number}") else panic("{result.stderr}"), ',')[1..]
+  slots = made_up.slots(number)
+  wishes = made_up.all_wishes()
+  expect rows.size == slots.size
+
+  var thin = Set<Text>(), empty_count = 0, relaxed_count = 0
+  for at, (minute, category) in slots {
+    recording = made_up.library.first_where(recording => recording.cells[0] == rows[at][3]) else {
+      expect rows[at] == made_up.time_cells(minute) + ["", "", "", "", "", category, "", ""]
+      thin.add(category)
+      empty_count += 1
+      continue
+    }
+
+    now = Heard { minute, recording }
+    broken = wishes.filter(wish => made_up.is_broken(wish, heard, now))
+    relaxed = broken.map(wish => wish.words()).join("; ")
+    expect recording.category == category and not broken.any(wish => wish.is_firm)
+    expect rows[at] == made_up.time_cells(minute) + recording.cells + [relaxed]
+    heard.push(now)
+    if not broken.is_empty() {
+      thin.add(category)
+      relaxed_count += 1
+    }
+  }
+
+  expect result.exit_code == if empty_count == 0 { 0 } else { 1 }
+  lines = result.stdout.lines()
+  expect lines[0].ends_with(", {empty_count} empty, {relaxed_count} with a relaxed rule.")
+  expect Set.of(lines.filter_map(line => line.strip_prefix("Too thin: ")).map(name => Text(name)))
+    == thin
+}
+
+test "two weeks of a made-up station keep its pattern and its rules" (seed: u32) with scenarios {
+  made_up = Station.draw(seed)
+  with_files(made_up.pattern_file(), [], () => {
+    write_file("tracks", made_up.tracks_file())
+    var heard = List<Heard>()
+    check_week(made_up, 0, "", edit heard)
+    check_week(made_up, 1, " --after week0", edit heard)
   })
 }

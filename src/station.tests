@@ -1,0 +1,247 @@
+// A made-up music service, for testing the whole command. It writes the editor's two files, and
+// knows from README.md alone what they mean. It shares no code with the program.
+import random { Rng }
+import time { Date }
+
+const day_names: List<Text> = ["mon", "tue", "wed", "thu", "fri", "sat", "sun"]
+const categories: List<Text> = ["new", "old gold", "rare"]
+const moods: List<Text> = ["calm", "loud"]
+const people: List<Text> = ["Ann", "AC/DC", "The-Dream", "Zoë", "Cy", "Di", "Ed", "Flo"]
+const respelled: List<Text> = ["ANN", "AC-DC", "The Dream", "Zoe", "C.Y.", "Di!", "ed", "Flo"]
+
+// `cells` is the track's row, and the other fields are the truth behind it.
+pub data Recording {
+  cells: List<Text>,
+  song: Int,
+  people: List<Int>,
+  category: Text,
+  moods: List<Text>,
+}
+
+// Minutes count from the start of the first week.
+pub data Heard { minute: Int, recording: Recording }
+
+data Hours { first_day: Int, days: Int, first_hour: Int, hours: Int }
+
+type Meaning =
+  | artist(minutes: Int)
+  | song(minutes: Int)
+  | shift(minutes: Int, days: Int)
+  | ban(mood: Text, Hours)
+  | follow(mood: Text, previous: Text)
+  | run(mood: Text, most: Int)
+
+pub data Wish { is_firm: Bool, meaning: Meaning, only_for: List<Text> = [] }
+
+pub type Station {
+  pub readonly start: Date,
+  pub readonly library: List<Recording>,
+  lines: List<(Hours, List<Text>)>,
+  wishes: List<Wish>,
+}
+
+fn pick<T: Copy>(edit rng: Rng, items: [T]) -> T { items[rng.below(items.size)] }
+
+fn some_of(edit rng: Rng, items: [Text]) -> List<Text> {
+  rng.sample(items, rng.between(0, items.size))
+}
+
+pub fn Station.draw(seed: Int) -> Station {
+  var rng = random.new(seed)
+  lines = List.filled_by(rng.between(1, 3), _ => {
+    (
+      Hours.draw(edit rng),
+      List.filled_by(pick(edit rng, [1, 2, 3, 7]), _ => pick(edit rng, categories)),
+    )
+  })
+
+  var station = Station {
+    start: Date.from_day_number(pick(edit rng, [-10, 19_775, 20_810]) + rng.below(7)),
+    library: List.filled_by(rng.between(0, 16), id => Recording.draw(edit rng, id)),
+    lines,
+    wishes: [],
+  }
+
+  played = station.played_categories()
+  station.wishes = List.filled_by(rng.between(0, 5), _ => Wish.draw(edit rng, played))
+  station
+}
+
+fn Hours.draw(edit rng: Rng) -> Hours {
+  Hours {
+    first_day: rng.below(7),
+    days: rng.between(1, 4),
+    first_hour: pick(edit rng, [0, 6, 23]),
+    hours: rng.between(1, 2),
+  }
+}
+
+fn Recording.draw(edit rng: Rng, id: Int) -> Recording {
+  song = rng.below(10)
+  category = pick(edit rng, categories)
+  tags = some_of(edit rng, moods)
+  var on_it = rng.sample(List.filled_by(people.size, person => person), 2)
+  names = on_it.map(person => pick(edit rng, [people[person], respelled[person]]))
+  var title = pick(edit rng, ["Song {song}", "\"Song\", {song} (Live)", "=SONG\n{song} - Demo"])
+  var artist = names[0], guests = "", song_cell = ""
+  match rng.below(6) {
+    0 => guests = names[1]
+    1 => artist.add(" & {names[1]}")
+    2 => title.add(" (feat. {names[1]})")
+    3 => {
+      title = "Canción"
+      song_cell = "Song {song}"
+      on_it.truncate(1)
+    }
+    else => on_it.truncate(1)
+  }
+
+  mood_cell = tags.join(pick(edit rng, ["; ", ","]))
+  cells: List<Text> = ["{id}", title, artist, guests, song_cell, category.upper_ascii(), mood_cell]
+  Recording { cells, song, people: on_it, category, moods: tags }
+}
+
+fn Wish.draw(edit rng: Rng, played: [Text]) -> Wish {
+  minutes = pick(edit rng, [0, 9, 30, 61, 720])
+  mood = pick(edit rng, moods)
+  meaning: Meaning = match rng.below(6) {
+    0 => :artist(minutes)
+    1 => :song(minutes * pick(edit rng, [1, 14]))
+    2 => :shift(minutes, rng.between(1, 8))
+    3 => :ban(mood, Hours.draw(edit rng))
+    4 => :follow(mood, pick(edit rng, moods))
+    else => :run(mood, rng.below(4))
+  }
+
+  is_spacing = meaning is :artist(_) | :song(_) | :shift(_, _)
+  only_for = if is_spacing { some_of(edit rng, played) } else { List<Text>() }
+  Wish { is_firm: rng.below(3) == 0, meaning, only_for }
+}
+
+fn csv_line(cells: [Text]) -> Text {
+  cells.map(cell => "\"{cell.replace("\"", "\"\"")}\"").join(",") + "\n"
+}
+
+pub fn Station.tracks_file(self) -> Text {
+  "id,title,artist,guests,song,category,mood\n"
+    + @library.map(recording => csv_line(recording.cells)).join("")
+}
+
+pub fn Station.pattern_file(self) -> Text {
+  hours = @lines.map(((hours, slots)) => "{hours.words()}: {slots.join(", ")}")
+  rules = @wishes.map(wish => "{if wish.is_firm { "firm" } else { "optional" }}: {wish.words()}")
+  (hours + rules).join("\n")
+}
+
+fn Hours.words(self) -> Text {
+  last_day = day_names[(@first_day + @days - 1) % 7]
+  "{day_names[@first_day]}-{last_day} {@first_hour}-{(@first_hour + @hours) % 24}"
+}
+
+pub fn Wish.words(self) -> Text {
+  ending = if @only_for.is_empty() { "" } else { " for {@only_for.join(", ")}" }
+  match @meaning {
+    :artist(minutes) => "artist spacing {time_words(minutes)}{ending}"
+    :song(minutes) => "song spacing {time_words(minutes)}{ending}"
+    :shift(minutes, days) => "repeat shift {time_words(minutes)} over {days} days{ending}"
+    :ban(mood, hours) => "no {mood} on {hours.words()}"
+    :follow(mood, previous) => "no {mood} after {previous}"
+    :run(mood, most) => "at most {most} {mood} in a row"
+  }
+}
+
+fn time_words(minutes: Int) -> Text {
+  if minutes % 1440 == 0 { return "{minutes / 1440}d" }
+  if minutes % 60 == 0 { "{minutes / 60}h" } else { "{minutes}m" }
+}
+
+// `hour` counts from the start of a Monday.
+fn Hours.has(self, hour: Int) -> Bool {
+  for day in @first_day..@first_day + @days {
+    if (hour - day * 24 - @first_hour).floor_mod(7 * 24) < @hours { return true }
+  }
+
+  false
+}
+
+fn Station.hour_since_monday(self, minute: Int) -> Int { (@start.weekday() - 1) * 24 + minute / 60 }
+
+fn Station.categories_in(self, hour: Int) -> List<Text> {
+  (_, slots) = @lines.last_where(((hours, _)) => hours.has(hour)) else return []
+  slots
+}
+
+fn Station.played_categories(self) -> List<Text> {
+  Set.of(List.filled_by(7 * 24, hour => @categories_in(hour)).flat_map(slots => slots)).keys()
+}
+
+// Returns the minute and the category of each slot in a week. The first week is 0.
+pub fn Station.slots(self, week: Int) -> List<(Int, Text)> {
+  var slots = List<(Int, Text)>()
+  for top in week * 7 * 1440..(week + 1) * 7 * 1440 by 60 {
+    wanted = @categories_in(@hour_since_monday(top))
+    for at, category in wanted { slots.push((top + 60 * at / wanted.size, category)) }
+  }
+
+  slots
+}
+
+pub fn Station.date_at(self, minute: Int) -> Date {
+  @start.plus_days(minute / 1440) else panic("the calendar goes on")
+}
+
+pub fn Station.time_cells(self, minute: Int) -> List<Text> {
+  date = @date_at(minute)
+  clock = "{(minute / 60 % 24).zero_pad(2)}:{(minute % 60).zero_pad(2)}"
+  ["{date}", day_names[date.weekday() - 1], clock]
+}
+
+// Returns the default rules, and then the editor's.
+pub fn Station.all_wishes(self) -> List<Wish> {
+  shift = @default_wish(:shift(60, 2), meaning => meaning is :shift(_, _))
+  shift + @default_wish(:artist(60), meaning => meaning is :artist(_)) + @wishes
+}
+
+fn Station.default_wish(self, take meaning: Meaning, is_alike: fn(Meaning) -> Bool) -> List<Wish> {
+  played = @played_categories()
+  var left = copy played
+  for wish in @wishes {
+    if is_alike(wish.meaning) { left.retain(category => not wish.is_for(category)) }
+  }
+
+  if left.is_empty() { return [] }
+  [Wish { is_firm: false, meaning, only_for: if left == played { [] } else { left } }]
+}
+
+fn Wish.is_for(self, category: Str) -> Bool { @only_for.is_empty() or @only_for.has(category) }
+
+pub fn Station.is_broken(self, wish: Wish, before: [Heard], now: Heard) -> Bool {
+  tags = now.recording.moods
+  match wish.meaning {
+    :ban(mood, hours) => tags.has(mood) and hours.has(@hour_since_monday(now.minute))
+    :follow(mood, previous) => tags.has(mood) and run_at_end(before, previous) > 0
+    :run(mood, most) => tags.has(mood) and run_at_end(before, mood) >= most
+    else => before.any(earlier => wish.is_repeat(earlier, now))
+  }
+}
+
+fn run_at_end(before: [Heard], mood: Str) -> Int {
+  before.size - 1 - (before.find_last_where(heard => not heard.recording.moods.has(mood)) else -1)
+}
+
+fn Wish.is_repeat(self, earlier: Heard, now: Heard) -> Bool {
+  if not @is_for(earlier.recording.category) and not @is_for(now.recording.category) {
+    return false
+  }
+
+  gap = now.minute - earlier.minute
+  is_same_song = earlier.recording.song == now.recording.song
+  match @meaning {
+    :artist(minutes) =>
+      gap < minutes and earlier.recording.people.any(person => now.recording.people.has(person))
+    :song(minutes) => is_same_song and gap < minutes
+    :shift(minutes, days) => is_same_song
+      and List.filled_by(days, day => gap - (day + 1) * 1440).any(moved => moved.abs() < minutes)
+    else => false
+  }
+}
