@@ -42,6 +42,17 @@ claim before playlist.to_csv(finished) {
   last pattern.parse returned wanted and pattern.ends_with_rules(finished.rules, wanted)
 }
 
+// It has all the slots that the pattern gave, and all the plays that were read from earlier weeks.
+claim before playlist.to_csv(finished) {
+  last pattern.Pattern.slots returned slots and finished.entries.map(entry => entry.slot) == slots
+}
+
+claim before playlist.to_csv(finished) {
+  every playlist.parse(_, _, _) returned plays {
+    every play in plays { finished.history.has(play) }
+  }
+}
+
 // Each case holds the message for the user.
 type Failure = bad_input(Text) | write_failed(Text)
 
@@ -60,6 +71,10 @@ fn run(options: Options) -> Week {
 
   var history = List<Play>()
   for file in options.after {
+    invariant every playlist.parse(_, _, _) returned plays {
+      every play in plays { history.has(play) }
+    }
+
     history.append(
       read_input(file, out, text => playlist.parse(text, library.tracks, options.start))
     )

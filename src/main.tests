@@ -132,6 +132,19 @@ test "several earlier weeks may be given, in any order" with scenarios {
   })
 }
 
+test "a row of an earlier week that can't be placed is refused, and not skipped" with scenarios {
+  (row, problem) = each(
+    ("2027-01-18,00:00,1,Rain,Ann", "this play isn't before the week of 2027-01-18"),
+    ("17/01/2027,23:00,1,Rain,Ann", "expected a date such as 2027-01-11"),
+    ("2027-01-17,11 pm,1,Rain,Ann", "expected a time such as 06:30"),
+    ("2027-01-17,23:00,,Rain,Ann", "the id is blank"),
+  )
+  with_files("mon 0-1: new", ["Rain,Ann,new"], () => {
+    write_file("week", "date,time,id,title,artist,category\n{row},new\n")
+    expect run_command(plan_next_week) == refused("week, line 2: {problem}")
+  })
+}
+
 test "an earlier week can't overlap the new one, or be overwritten" with scenarios {
   with_files("sun 06-07: new", ["Rain,Ann,new"], () => {
     expect run_command(plan_week).exit_code == 0
