@@ -30,6 +30,8 @@
   order of time, and the try with the fewest empty slots is kept.
 - Rules come before rotation. Among the tracks that suit the rules best, the song that has rested
   longest plays, so a song whose artist is always on may not get a turn. The note counts those as unplayed.
+- A category that plays around the clock, with no more songs than an hour's slots, can be held in one
+  cycle by its spacing. The same song then opens each morning, with the repeat shift listed as relaxed.
 - A spacing rule that has to give way is bent by as few minutes as possible, even if that relaxes a
   rule that's listed above it.
 - A rule with `for` applies when either of the two plays is in one of its categories.

@@ -65,6 +65,33 @@ test "the same song doesn't open every morning, even with no rules" with scenari
   })
 }
 
+// The default shift looks back two days, so a thin category has to repeat one or the other.
+test "a song opens two mornings running only if that's listed, and never three" with scenarios {
+  hours = "daily {each("06-07", "06-10")}: {each("new", "new, new, new", "new, old, new, old")}"
+  rows = songs("new", each(2, 3, 4, 6, 8, 12)) + songs("old", 5)
+  with_files(hours, rows, () => {
+    expect run_command(plan_week).exit_code == 0 and run_command(plan_next_week).exit_code == 0
+    ids = column_in("week", 3) + column_in("next", 3)
+    relaxed = column_in("week", 10) + column_in("next", 10)
+    day = ids.size / 14
+    for slot in day..ids.size by day {
+      if ids[slot] != ids[slot - day] { continue }
+      expect relaxed[slot].contains("repeat shift")
+      expect slot == day or ids[slot] != ids[slot - 2 * day]
+    }
+  })
+}
+
+test "the same start gives the same week, and the next start another" with scenarios {
+  with_files("daily 06-07: new", songs("new", 20), () => {
+    expect run_command(plan_week).exit_code == 0
+    first = column_in("week", 3)
+    expect run_command(plan_week).exit_code == 0 and column_in("week", 3) == first
+    expect run_command("pattern tracks --start 2027-01-18 --out next").exit_code == 0
+    expect column_in("next", 3) != first
+  })
+}
+
 test "a default rule gives way before any of the editor's" with scenarios {
   (hours, rival, relaxed) = each(
     ("mon 0-1: new, old", "Sun,Ann,old", "artist spacing 1h"),

@@ -58,3 +58,8 @@ test "a history that stops early is pointed out" {
 
   expect note_for(brief).ends_with(ending)
 }
+
+test "the note passes no control character on to the terminal" {
+  brief = brief_of("mon 06-07: new, \u{1b}gone", ["Rain,Ann,\u{1b}spare"])
+  expect not note_for(brief, ["\u{1b}year"]).has('\u{1b}')
+}

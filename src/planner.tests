@@ -7,7 +7,11 @@ import ./week { Week }
 // Returns the title in each slot, or "-" for an empty one.
 fn titles(pattern_text: Str, rows: [Text], seed: Int = 0) -> List<Text> {
   brief = brief_of(pattern_text, rows)
-  Week.new(brief, plan(brief, seed)).entries.map(entry => Text(entry.play?.track.title() else "-"))
+  titles_of(brief, plan(brief, seed))
+}
+
+fn titles_of(brief: Brief, chosen: [Int?]) -> List<Text> {
+  Week.new(brief, chosen).entries.map(entry => Text(entry.play?.track.title() else "-"))
 }
 
 test "every song of a category plays before any plays again" {
@@ -43,6 +47,11 @@ test "a guest's spacing holds across midnight" {
   rows: List<Text> = ["A,Ann,late,,Bo", "B,Bo,early", "C,Cy,early"]
   expect titles("mon 23-24: late\ntue 0-1: early\nfirm: artist spacing 2h", rows, each(0..8))
     == ["A", "C"]
+}
+
+test "a guest of two artists is spaced, whichever of them the library lists first" {
+  rows: List<Text> = ["Spare,{each("Ann", "Bo")},spare", "A,Ann,a,,Cy", "B,Bo,b,,Cy"]
+  expect titles("mon 0-1: a, b\nfirm: artist spacing 1h", rows) == ["A", "-"]
 }
 
 test "a slot stays empty rather than break a firm rule" {
@@ -105,6 +114,31 @@ test "tracks are moved to make room for a slot that firm rules have shut" {
   rows: List<Text> = ["A,Ann,a", "B,Bo,a", "C,Cy,b,,Ann", "D,Di,b,,Ann", "E,Ed,b,,Ann"]
   week = titles("mon 0-1: a, b\nfirm: artist spacing 1h", rows, each(0..8))
   expect week[0] == "B" and week[1] != "-"
+}
+
+// Returns the titles after room is made for the one slot that `placed` leaves vacant.
+fn after_making_room(pattern_text: Str, rows: [Text], placed: [Int?], seed: Int) -> List<Text> {
+  brief = brief_of(pattern_text, rows)
+  var planner = Planner.new(brief, seed)
+  for slot, choice in placed {
+    if choice is some(track) { planner.board.place(slot, track) }
+  }
+
+  planner.repair(List.filled_by(placed.size, slot => slot))
+  titles_of(brief, List.filled_by(placed.size, slot => planner.board.track_in(slot)))
+}
+
+test "making room may push a chain of tracks aside" {
+  rows: List<Text> = ["A,Ann,a", "B,Ann,b", "B2,Bo,b", "C,Bo,c", "C2,Cy,c"]
+  pattern_text = "mon 0-1: a, b, c\nfirm: artist spacing 1h"
+  expect after_making_room(pattern_text, rows, [none, 1, 3], each(0..4)) == ["A", "B2", "C2"]
+}
+
+test "making room in a run of one mood shortens it on both sides" {
+  rows: List<Text> = ["Loud,Ann,a,loud", "Soft,Bo,a", "Only,Cy,b,loud"]
+  pattern_text = "mon 0-1: a, a, b, a, a\nfirm: at most 2 loud in a row"
+  week = after_making_room(pattern_text, rows, [0, 0, none, 0, 0], each(0..4))
+  expect week[2] == "Only" and not week.has("-")
 }
 
 test "a category with just enough songs fills the week" {
@@ -246,6 +280,44 @@ test "no other track would bend the rules less, taking the last to give way firs
       }
     }
   }
+}
+
+test "the board measures each bend as the model does" (
+  samples: SampleTracks,
+  earlier: SampleTracks,
+  stated: SampleRules,
+  seed: u8,
+) {
+  // With no rule to keep, the week has clashes of every kind.
+  brief = sample_brief(samples, earlier, stated)
+  unruly = Brief { ..brief, rules: [] }
+  chosen = plan(unruly, seed)
+  finished = Week.new(unruly, chosen)
+  var planner = Planner.new(brief, seed)
+  planner.board.close_gaps()
+  for slot, choice in chosen {
+    if choice is some(track) { planner.board.place(slot, track) }
+  }
+
+  for slot in 0..chosen.size {
+    track = planner.board.lift(slot) else continue
+    (plays, at) = plays_with(finished, slot, brief.library[track])
+    for rule in brief.rules {
+      expect planner.board.strain(rule.demand, slot, track) == bend(rule.demand, plays, at)
+    }
+
+    planner.board.place(slot, track)
+  }
+}
+
+test "trying again never leaves more slots empty" (
+  samples: SampleTracks,
+  stated: SampleRules,
+  seed: u8,
+) {
+  brief = sample_brief(samples, [], stated)
+  first_try = attempt(brief, seed, hardest_first(brief.library, brief.slots, brief.rules))
+  expect count_empty(plan(brief, seed)) <= count_empty(first_try)
 }
 
 // Returns the minutes to the nearest play of a track's song, and to the nearest of this recording.

@@ -17,6 +17,12 @@ test "a category is too thin with one song fewer than its spacing needs, and not
   expect not enough.is_too_thin() and enough.shortages.is_empty() and enough.most_plays == 56
 }
 
+test "a song's recordings count as one song, and an artist's guests as no more artists" {
+  rows: List<Text> = ["Rain,Ann,new,,Bo", "Rain (Live),Ann,new,,Cy", "Sun,Ann & Di,new"]
+  stock = supplies_of("mon 0-8: new", rows)[0]
+  expect (stock.songs, stock.artists, stock.most_plays, stock.unplayed_songs) == (2, 1, 4, 0)
+}
+
 test "a rule for one category makes no demand on another" {
   supplies =
     supplies_of("mon: a, b\nfirm: artist spacing 2h for b", ["A,Ann,a", "B,Bo,b", "C,Bo,b"])
