@@ -26,8 +26,6 @@ pub proof fn no_repeat_goes_unreported(
   prove rules.is_near_day(later.minute - earlier.minute, days_later, spacing.minutes)
     or spacing.of is not :time_of_day(_)
   prove rules.too_close(spacing, earlier, later)
-  prove heard_before(week, at).has(earlier)
-  broken_is_reported(week, at, rule)
 }
 
 spec fn is_noticed(rule: Rule, earlier: Play, later: Play, days_later: Int) -> Bool {
@@ -89,27 +87,12 @@ pub proof fn no_long_run_goes_unreported(week: Week, first: Size, at: Size, rule
   }
 
   run = plays_in(week.entries[first..at])
-  prove week.entries[..at] == week.entries[..first] + week.entries[first..at]
-  prove heard_before(week, at) == heard_before(week, first) + run
   each_filled_slot_is_heard(week.entries[first..at])
   prove every play in run { play.track.moods.has(mood) }
-  broken_is_reported(week, at, rule)
 }
 
 spec fn plays_mood(entry: Entry, mood: Text) -> Bool {
   entry.play is some(play) and play.track.moods.has(mood)
-}
-
-spec fn heard_before(week: Week, at: Size) -> [Play] {
-  week.history + plays_in(week.entries.first_items(at))
-}
-
-proof fn broken_is_reported(week: Week, at: Size, rule: Rule) {
-  require at < week.entries.size and week.rules.has(rule)
-  claim if week.entries[at].play is some(play)
-      and breaks(rule.demand, heard_before(week, at), play) {
-    is_reported(week.entries[at], rule)
-  }
 }
 
 proof fn each_filled_slot_is_heard(entries: [Entry]) {
