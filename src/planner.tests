@@ -116,6 +116,11 @@ test "tracks are moved to make room for a slot that firm rules have shut" {
   expect week[0] == "B" and week[1] != "-"
 }
 
+test "room is made where the rotation would shut a slot in any order" {
+  rows: List<Text> = ["A,Ann,a", "B,Bo,a", "C,Cy,b,,Ann", "D,Di,b,,Ann", "E,Ed,b,,Ann"]
+  expect not titles("daily 0-1: a, b\nfirm: artist spacing 1h", rows, each(0..4)).has("-")
+}
+
 // Returns the titles after room is made for the one slot that `placed` leaves vacant.
 fn after_making_room(pattern_text: Str, rows: [Text], placed: [Int?], seed: Int) -> List<Text> {
   brief = brief_of(pattern_text, rows)
