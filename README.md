@@ -55,17 +55,38 @@ The first three may end with categories, as in `song spacing 2d for favorite, di
 that has no rule of their kind gets `repeat shift 1h over 2 days` and `artist spacing 1h`, which give
 way in that order, before any of yours. To turn one off, write your own with `0m`.
 
+The last three can't be combined or take a `for`, so `no sad after calm on mon` is refused.
+
 ## What's proved, and what's tested
-- **Checked on every run:** no firm rule is broken, and each track is in its slot's category. It's
-  proved that a week can't be made without passing that check, and that the check finds exactly what
-  the rules' definitions forbid. If the planner ever failed it, the program would stop and write nothing.
-- **Proved:** the week has every slot that it was asked for, and the rules listed for a slot are
-  exactly those that its track breaks. So under a spacing rule for all categories, a performer or
-  song never comes back too soon unreported, across hours, midnight or the earlier weeks given.
-- **Only tested:** reading the files, telling which names are the same performer or song, working
-  out slot times and weekdays, writing the CSV, and the note. So is the quality of the plan: that
-  songs take turns, that rules give way in order, and that no other track would do in a slot that's
-  empty or relaxed.
+**Checked on every run:** no firm rule is broken, and each track is in its slot's category. It's
+proved that only a week that passed this check is saved, and that the check finds exactly what the
+rules' definitions forbid. If the planner ever failed it, the program would stop and write nothing.
+
+**Proved** of that week:
+- It has every slot that was worked out from the pattern, and was checked against every rule and
+  every earlier play that was read.
+- Its rules end with yours, in your order. Any before them, which are the defaults, are optional.
+- The rules listed for a slot are exactly those that its track breaks.
+- So a performer or a song never comes back too soon unreported, across hours, midnight or the
+  earlier weeks given. That includes rules with `for`, and every day of a repeat shift.
+- Nor does a mood go unreported in a banned hour, after the wrong mood or in too long a run, even
+  across empty slots.
+
+The proofs start from the files as they were read, and end before the week is turned into CSV. They
+would hold of a week that was all empty slots.
+
+**Only tested:**
+- Reading the files, slot times, which categories get a default rule, writing the CSV, the exit code
+  and which categories the note calls too thin. Two weeks of randomly drawn patterns and libraries
+  are compared with a model that shares no code with the program, and so are two from 50,000 tracks.
+- Telling which names are the same performer or song, on examples and on randomly drawn spellings.
+  NOTES.md says where that stops.
+- The quality of the plan, against a slow model: that rules give way in the order of that list and by
+  as little as they can, that no other track would do in a slot that's empty or relaxed, and that
+  songs take turns in whatever order the slots are filled.
+- On examples alone: that hard slots are filled first, that tracks are moved to make room, that the
+  morning's first song changes, the rest of the note, and that `--out` never replaces an input.
+  Failed saves and two runs at once are simulated.
 
 The search isn't exhaustive. With barely enough tracks, it may relax a rule or leave a slot empty
 where a different week wouldn't have to. A week of 2,520 slots from 50,000 tracks takes under a
