@@ -150,6 +150,17 @@ test "artist spacing holds however a name is punctuated" with scenarios {
   })
 }
 
+test "artist spacing counts each guest in a title" with scenarios {
+  (title, guest) = each(
+    ("Rain (with Bo feat. Cy)", "Bo"),
+    ("Rain (feat. Cy (UK) & Bo)", "Bo"),
+    ("Rain (feat. (G)I-DLE)", "(G)I-DLE"),
+  )
+  with_files("mon 0-1: a, b\nfirm: artist spacing 1h", ["{title},Ann,a", "Sun,{guest},b"], () => {
+    expect run_command(plan_week).exit_code == 1
+  })
+}
+
 test "several earlier weeks may be given, in any order" with scenarios {
   with_files("mon 06-07: new", songs("new", 3), () => {
     expect run_command(plan_week).exit_code == 0 and run_command(plan_next_week).exit_code == 0
