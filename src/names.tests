@@ -198,3 +198,31 @@ test "a guest in a title is found under any spelling" (words: Words, seed: u16) 
     expect keys_with(spell(words, edit rng), "Bo", edit rng).any(key => keys.has(key))
   }
 }
+
+type Guests = List<Words> where 1 <= it.size <= 3
+
+// Puts some of a name's words in brackets.
+fn spell_with_brackets(words: [Word], edit rng: Rng) -> Text {
+  words.map(word => ["({word.fancy})", "[{word.fancy}]", "{word.fancy}"][rng.below(3)]).join(" ")
+}
+
+test "a title's credit names all its guests, and none of its endings" (guests: Guests, seed: u16) {
+  var rng = random.new(seed)
+  joins: List<Text> = [", ", " & ", " and ", " with ", " feat. "]
+  for (before, after) in [("Rain (feat. ", ")"), ("Rain [with ", "]"), ("Rain - ft. ", " & Cy")] {
+    var credit = ""
+    for at, guest in guests {
+      if at > 0 { credit.add(joins[rng.below(joins.size)]) }
+      credit.add(spell_with_brackets(guest, edit rng))
+    }
+
+    for ending in ["", " (Live)", " - Live", " (Live) [Demo]"] {
+      keys = performer_keys("Ann", "", "{before}{credit}{after}{ending}")
+      expect not keys.any(key => key.contains("live") or key.contains("demo"))
+      for guest in guests {
+        name = guest.map(word => word.plain).join(" ")
+        expect performer_keys(name, "", "").all(key => keys.has(key))
+      }
+    }
+  }
+}
