@@ -9,7 +9,7 @@
 - **What makes two tracks one song?** The same title, apart from endings such as "(Live)", whoever
   performs it. So covers count, and the editor has to tell two unrelated songs of one name apart.
   A bracket or a spaced dash after the first word always starts an ending, so "Rain (On Me)" is
-  "Rain", and only the `song` column can join it to "Rain On Me". It ends a title's credit too.
+  "Rain", and only the `song` column can join it to "Rain On Me".
 - **Which slot "needed" a relaxed rule, when two plays are too close?** The later one, where a
   listener would notice.
 
@@ -40,6 +40,8 @@
   "&", "and", "with", "x" and the like, so "Ann & The Cats" is spaced from both "Ann" and "Cats".
   Up to 8 pieces that only punctuation parts are also read as one name, so "AC/DC" is spaced from
   "AC-DC", and "Ann, Lee" from "Ann Lee". The note counts lead artists by their first piece.
+- A title's credit runs to a spaced dash, or to the brackets that follow it. So "Rain (feat. Cy (UK)
+  & Bo) (Live)" credits Cy and Bo, and "Rain (feat. Cy - Bo)" only Cy.
 - A play from an earlier week takes the library's current tags if its id and title still match, and
   otherwise those in its own row. One on or after the start date is refused.
 - A category is too thin if any of its slots is empty or has a relaxed rule.

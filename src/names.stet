@@ -16,7 +16,7 @@ pub fn tag_key(name: Str) -> Text { unicode.words(unicode.name_key(name)).join("
 
 // Returns a key that all recordings of a song share, such as "Rain" and "RAIN! (Live) - 2019".
 pub fn song_key(title: Str) -> Text {
-  words = plain_words(title_parts(title)[0].replace("&", " and "))
+  words = plain_words(title_sections(title)[0][0].replace("&", " and "))
   name = if words.find_where(word => guest_words.has(word)) is some(at) and at > 0 {
     words[..at]
   } else {
@@ -33,13 +33,15 @@ pub fn performer_keys(artist: Str, guests: Str, title: Str) -> List<Text> {
   Set.of(credits.flat_map(credit => keys_in_credit(credit))).keys()
 }
 
-// Cuts a title at its brackets and spaced dashes, which gives its name and then its endings. A
-// bracket at the start, as in "(Just Like) Rain", is part of the name, even inside quotes.
-fn title_parts(title: Str) -> List<Text> {
-  var marked = spell_out_with(unicode.words(fold(title)).join(" ").replace("[", "("))
-  for dash in [" - ", " – ", " — "] { marked = marked.replace(dash, "(") }
+// Cuts a title into sections at its spaced dashes, and each of those into parts where a bracket
+// opens. The very first part is its name, and the rest are its endings. A bracket at the start, as
+// in "(Just Like) Rain", is part of the name, even inside quotes.
+fn title_sections(title: Str) -> List<List<Text>> {
+  spaced = unicode.words(fold(title)).join(" ")
+  var marked = spell_out_with(spaced.replace("[", "(").replace("]", ")"))
+  for dash in [" - ", " – ", " — "] { marked = marked.replace(dash, "\n") }
   (_, rest) = unicode.split_prefix_where(marked, char => opening_marks.chars.has(char))
-  rest.split('(').map(part => free_guest_words(part))
+  rest.split('\n').map(section => section.split('(').map(part => free_guest_words(part)))
 }
 
 // Puts spaces around a guest word that punctuation joins to an earlier word, as in "Rain-feat. Bo".
@@ -61,16 +63,33 @@ fn free_guest_words(text: Str) -> Text {
 // Finds the guests in a title such as "Rain (with Ann)" or "Rain ft. Ann - Live".
 fn credits_in_title(title: Str) -> List<Text> {
   var credits = List<Text>()
-  for index, part in title_parts(title) {
-    words = unicode.words(part)
-    if words.find_where(word => guest_words.has(plain_word(word))) is some(at) {
-      credits.push(words[at + 1..].join(" "))
-    } else if index > 0 and words.find_where(word => plain_word(word) == "with") is some(at) {
-      credits.push(words[at + 1..].join(" "))
+  for section, parts in title_sections(title) {
+    for index, part in parts {
+      is_ending = section > 0 or index > 0
+      words = unicode.words(part)
+      at = words.find_where(word => starts_credit(plain_word(word), is_ending)) else continue
+      credits.push(without_endings(([words[at + 1..].join(" ")] + parts[index + 1..]).join("(")))
     }
   }
 
   credits
+}
+
+fn starts_credit(word: Str, is_ending: Bool) -> Bool {
+  guest_words.has(word) or (is_ending and word == "with")
+}
+
+// Takes the endings off a credit such as "Bo) (Live)" or "Bo (Live)". A bracket that the credit
+// goes on past, as in "Cy (UK) & Bo" or "f(x))", is part of a name.
+fn without_endings(credit: Str) -> Text {
+  var depth = 0, end = 0
+  for at, byte in credit.bytes {
+    if byte == '(' and depth < 0 { break }
+    if byte == '(' { depth += 1 } else if byte == ')' { depth -= 1 }
+    if depth < 0 or (depth == 0 and byte is not ')' | ' ') { end = at + 1 }
+  }
+
+  credit[..end]
 }
 
 // Splits a credit such as "Ann, Bo & The Cats feat. Di" into its performers.
