@@ -161,6 +161,20 @@ test "artist spacing counts each guest in a title" with scenarios {
   })
 }
 
+test "a guest is spaced in a script that leaves no space before \"feat.\"" with scenarios {
+  first = each("雨feat.ミク,Ann,a", "雨,アンfeat.ミク,a")
+  with_files("mon 0-1: a, b\nfirm: artist spacing 1h", [first, "雪,ミク,b"], () => {
+    expect run_command(plan_week).exit_code == 1
+  })
+}
+
+test "song spacing holds whichever bracket or dash sets a recording apart" with scenarios {
+  recording = each("Rain【Live】", "Rain \{Live}", "Rain -- Live", "Rain ― Live")
+  with_files("mon 0-1: a, b\nfirm: song spacing 1h", ["Rain,Ann,a", "{recording},Bo,b"], () => {
+    expect run_command(plan_week).exit_code == 1
+  })
+}
+
 test "several earlier weeks may be given, in any order" with scenarios {
   with_files("mon 06-07: new", songs("new", 3), () => {
     expect run_command(plan_week).exit_code == 0 and run_command(plan_next_week).exit_code == 0
