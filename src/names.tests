@@ -226,3 +226,32 @@ test "a title's credit names all its guests, and none of its endings" (guests: G
     }
   }
 }
+
+test "any bracket or spaced dash sets an ending or a guest apart" (words: Words) {
+  title = words.map(word => word.fancy).join(" ")
+  (open, close) = each(
+    (each("(", "（"), ")"),
+    (each("[", "［"), "]"),
+    (each("\{", "\u{ff5b}"), "}"),
+    ("【", "】"),
+    ("〔", "〕"),
+    ("〖", "〗"),
+    (" {each("-‐‑‒–—―−－".char_list())} ", ""),
+    (" {each("--", "——")} ", ""),
+  )
+  recording = "{title}{open}with Bo{close}"
+  expect song_key(recording) == song_key(title)
+  expect performer_keys("Ann", "", recording) == ["ann", "bo"]
+}
+
+test "a script with no spaces needs none around a guest word" {
+  (host, guest) = each(("アン", "ミク"), ("雨", "周杰伦"), ("아이유", "슈가"), ("ฝน", "โบ"))
+  word = each("feat.", "Feat. ", "ft.", "featuring", "ｆｅａｔ．")
+  expect performer_keys("{host}{word}{guest}", "", "Rain")
+    == performer_keys("{host} ft {guest}", "", "Rain")
+  expect performer_keys("Ann", "", "{host}{word}{guest}")
+    == performer_keys("Ann ft {guest}", "", "Rain")
+  expect song_key("{host}{word}{guest}") == song_key(host)
+}
+
+expect song_key("Sweet Defeat.") == "sweetdefeat"
