@@ -4,7 +4,8 @@ import text_search
 import unicode
 
 const guest_words: List<Text> = ["feat", "featuring", "ft"]
-const separators = "(),;&+/[]|×、"
+const separators = "(),;&+/|×、"
+const dashes = "-–—―"
 const opening_marks = "( \"'“‘«"
 const joining_words: List<Text> = guest_words + ["and", "with", "vs"]
 
@@ -37,12 +38,13 @@ pub fn performer_keys(artist: Str, guests: Str, title: Str) -> List<Text> {
 // opens. The very first part is its name, and the rest are its endings. A bracket at the start, as
 // in "(Just Like) Rain", is part of the name, even inside quotes.
 fn title_sections(title: Str) -> List<List<Text>> {
-  spaced = unicode.words(fold(title)).join(" ")
-  var marked = spell_out_with(spaced.replace("[", "(").replace("]", ")"))
-  for dash in [" - ", " – ", " — "] { marked = marked.replace(dash, "\n") }
+  words = unicode.words(fold(title)).map(word => if is_dash(word) { "-" } else { word })
+  marked = spell_out_with(words.join(" ")).replace(" - ", "\n")
   (_, rest) = unicode.split_prefix_where(marked, char => opening_marks.chars.has(char))
   rest.split('\n').map(section => section.split('(').map(part => free_guest_words(part)))
 }
+
+fn is_dash(word: Str) -> Bool { word.chars.all(char => dashes.chars.has(char)) }
 
 // Puts spaces around a guest word that punctuation joins to an earlier word, as in "Rain-feat. Bo".
 fn free_guest_words(text: Str) -> Text {
@@ -148,16 +150,35 @@ fn performer_key(words: [Text]) -> Text? {
 // Leaves out words that are only punctuation, unless the whole name is, as with "!!!".
 fn spelled_together(words: [Text]) -> Text { plain_word(words.join("")) }
 
-// Evens out case, accents, full-width brackets and abbreviations that run into the next name, and
-// drops invisible characters.
+// Evens out case, accents, brackets and abbreviations that run into a name, and drops invisible
+// characters.
 fn fold(text: Str) -> Text {
   visible = unicode.split_where(text, char => unicode.is_default_ignorable(char)).join("")
-  text_search.fold(unicode.nfkc(visible)).replace("feat.", "feat. ").replace("ft.", "ft. ")
+  var folded = "", previous = ' '
+  for char in text_search.fold(unicode.nfkc(visible)).chars {
+    if is_change_of_script(previous, char) { folded.push(' ') }
+    folded.push_char(as_round_bracket(char))
+    previous = char
+  }
+
+  folded.replace("feat.", "feat. ").replace("ft.", "ft. ")
 }
 
-fn spell_out_with(text: Str) -> Text {
-  text.replace(" w/", " with ").replace("(w/", "(with ").replace("[w/", "[with ")
+// A script with no spaces has none beside an English word either, as in "雨feat.ミク".
+fn is_change_of_script(first: Char, second: Char) -> Bool {
+  (first is 'a'..='z' and is_other_script(second))
+    or (second is 'a'..='z' and is_other_script(first))
 }
+
+fn is_other_script(char: Char) -> Bool { char.utf8_size() > 1 and not is_gap(char) }
+
+table as_round_bracket(char: Char) -> Char {
+  '[' or '{' or '【' or '〔' or '〖' => '('
+  ']' or '}' or '】' or '〕' or '〗' => ')'
+  else                               => char
+}
+
+fn spell_out_with(text: Str) -> Text { text.replace(" w/", " with ").replace("(w/", "(with ") }
 
 fn plain_words(text: Str) -> List<Text> { unicode.words(text).map(word => plain_word(word)) }
 

@@ -171,7 +171,7 @@ test "punctuation inside a performer's words makes no difference" (words: Words,
 // In a title, a bracket or a spaced dash starts an ending, and "&" is "and".
 fn spell_in_title(words: [Word], edit rng: Rng) -> Text {
   var text = spell(words, edit rng)
-  for mark in ["(", "[", "（", " - ", " – ", " — ", "&"] { text = text.replace(mark, ",") }
+  for mark in ["(", "[", "\{", "（", " - ", " – ", " — ", "&"] { text = text.replace(mark, ",") }
   text
 }
 
