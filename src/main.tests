@@ -236,6 +236,16 @@ test "a mood with a condition in it is refused, unless a track has it" with scen
   })
 }
 
+test "a comment doesn't switch a firm rule off" with scenarios {
+  pattern_text = each(
+    "mon 0-1: a, b\nfirm: no loud after calm\t# it's jarring",
+    "mon 0-1: a, b # night\rfirm: no loud after calm\r",
+  )
+  with_files(pattern_text, ["Rain,Ann,a,calm", "Sun,Bo,b,loud"], () => {
+    expect run_command(plan_week).exit_code == 1
+  })
+}
+
 test "a playlist that can't be written is reported" with scenarios {
   with_files("mon 0-1: new", ["Rain,Ann,new"], () => {
     expect run_command("pattern tracks --start 2027-01-11 --out gone/week").exit_code == 3
