@@ -86,3 +86,18 @@ expect defaults_for("optional: repeat shift 2h over 1 day") == ["artist spacing 
 
 expect defaults_for("optional: repeat shift 2h over 1 day for b")
   == ["repeat shift 1h over 2 days for a, c", "artist spacing 1h"]
+
+test "comments and line endings don't change what a pattern says" (comment: Text) {
+  lines: List<Text> = [
+    "daily: a, b",
+    "",
+    "firm: no loud after calm",
+    "mon 6-7: b",
+    "optional: song spacing 1h for a",
+  ]
+  gap = each("", " ", "\t", "\u{a0}")
+  ending = "{gap}#{comment.replace("\r", "").replace("\n", "")}{each("\n", "\r\n", "\r")}"
+  commented = lines.join(ending) + ending
+  expect parse(commented) == parse(lines.join("\n"))
+  expect parse("{commented}oops") fails Mistake { line: 6, .. }
+}
