@@ -29,7 +29,7 @@ A CSV file, such as [example/tracks.csv](example/tracks.csv).
 | `mood` | Any tags, separated by `;`. |
 
 ## The pattern
-A text file, such as [example/pattern.txt](example/pattern.txt). `#` starts a comment.
+A text file, such as [example/pattern.txt](example/pattern.txt). `#` always starts a comment.
 
     daily: favorite, new, favorite, discovery
     mon-fri 06-09: new, favorite, new, favorite, favorite

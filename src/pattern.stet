@@ -20,9 +20,9 @@ pub type StartDate = Date where it.plus_days(6) is not none, "is too late for a 
 // The library is only asked which moods there are.
 pub fn parse(text: Str, library: [Track] = []) -> Pattern {
   var hours = List.filled(hours_per_week, List<Text>()), stated = List<(Int, Rule)>()
-  for index, written in text.trim_prefix("\u{feff}").lines() {
+  for index, written in text.replace("\r\n", "\n").replace("\r", "\n").lines() {
     line = index + 1
-    statement = names.tag_key(without_comment(written))
+    statement = names.tag_key(written.cut('#').0)
     if statement.is_empty() { continue }
     (head, some(body)) = statement.cut(':')
       else fail Mistake { line, message: `expected a line such as "mon-fri 06-10: new, favorite"` }
@@ -78,10 +78,6 @@ fn parse_hours(text: Str, line: Int) -> List<WeekHour> {
   expected = `"firm", "optional", or days and hours such as "mon-fri 06-10"`
   calendar.parse_hours(text)
     else fail Mistake { line, message: "expected {expected}, but found \"{text}\"" }
-}
-
-fn without_comment(line: Str) -> Str {
-  if line.trim().starts_with("#") { "" } else { line.cut_text(" #").0 }
 }
 
 fn parse_categories(text: Str, line: Int) -> List<Text> {
