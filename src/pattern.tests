@@ -55,6 +55,8 @@ test "a mood rule with a condition too many is refused, where it would forbid no
 }
 
 expect parse("daily: new\nfirm: no loud after 22:00") fails Mistake { line: 2, .. }
+expect parse("daily: new\nfirm: no loud after midnight") fails Mistake { line: 2, .. }
+expect parse("daily: new\nfirm: no loud after 10pm") fails Mistake { line: 2, .. }
 
 test "a mood may have a rule's words in it, if a track has that mood" {
   library = library_of(["Rain,Ann,new,After Hours;music for sleep"])
