@@ -58,6 +58,21 @@ expect parse("daily: new\nfirm: no loud after 22:00") fails Mistake { line: 2, .
 expect parse("daily: new\nfirm: no loud after midnight") fails Mistake { line: 2, .. }
 expect parse("daily: new\nfirm: no loud after 10pm") fails Mistake { line: 2, .. }
 
+test "a time of day is taken for a mood only if a track has it" {
+  hour = each(0..=24)
+  on_dial = (hour + 11) % 12 + 1
+  time = each(
+    "{hour}{each("", "h", ":30", ".30", "h30")}",
+    "{on_dial}{each("", ":30")}{each("am", "pm", " pm", " p.m.", " o'clock")}",
+    each("midnight", "noon", "midday"),
+  )
+  text = "daily: new\nfirm: no loud after {time}"
+  expect parse(text) fails Mistake { line: 2, .. }
+  expect parse(text, library_of(["Rain,Ann,new,{time}"])).rules.size == 1
+}
+
+expect parse("daily: new\nfirm: no {each("80s", "1999", "top 40")} after calm").rules.size == 1
+
 test "a mood may have a rule's words in it, if a track has that mood" {
   library = library_of(["Rain,Ann,new,After Hours;music for sleep"])
   (text, demand) = each(
