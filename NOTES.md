@@ -46,9 +46,9 @@
   otherwise those in its own row. One on or after the start date is refused.
 - A category is too thin if any of its slots is empty or has a relaxed rule.
 - A `for` that names a category that no hour plays is refused. So is a mood that no track has, if it
-  holds a day, a time such as "22:00" or a word such as "after", "on", "for" or "or", as in
-  `no sad after loud for new`. Any other mood that no track has, a category that no hour plays and
-  an unknown column are pointed out in the note.
+  holds a day, a time such as "22:00", "10pm" or "midnight", or a word such as "after", "on", "for"
+  or "or", as in `no sad after loud for new`. Any other mood that no track has, a category that no
+  hour plays and an unknown column are pointed out in the note.
 - Every day has 24 hours, so a change of the clocks is ignored.
 - Cells are copied to the playlists as they are, with no marks to stop a spreadsheet reading a formula.
 - `--out` replaces an existing file, all at once, but never one of the inputs.

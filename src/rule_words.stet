@@ -73,10 +73,15 @@ fn parse_mood(text: Str) -> Text? {
 // in "no sad after loud for new", or "22:00" in "no loud after 22:00".
 pub fn looks_like_condition(mood: Str) -> Bool {
   mood.words().any(word => {
-    condition_words.has(word)
-      or calendar.parse_hours(word) is not none
-      or calendar.parse_clock(word) is not none
+    condition_words.has(word) or calendar.parse_hours(word) is not none or looks_like_time(word)
   })
+}
+
+// As "noon", "22", "22:00", "22h30" and "10pm" do, but not "80s".
+fn looks_like_time(word: Str) -> Bool {
+  if word is "midnight" | "noon" | "midday" { return true }
+  hour = word.split_in(ascii_set(":.hap")).first()?.parse_digits(10) else return false
+  hour <= 24
 }
 
 fn parse_amount(text: Str) -> Amount? { Amount.of(try text.parse_digits(10)) }
