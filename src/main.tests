@@ -246,6 +246,20 @@ test "a comment doesn't switch a firm rule off" with scenarios {
   })
 }
 
+test "a firm rule finds a mood that was typed or pasted oddly" with scenarios {
+  moods = each("sad\u{200b}", "calm；sad", "\"calm\nsad\"")
+  with_files("mon 0-1: new\nfirm: no sad on mon", ["Rain,Ann,new,{moods}"], () => {
+    expect run_command(plan_week).exit_code == 1
+  })
+}
+
+test "artist spacing counts guests that are on separate lines of their cell" with scenarios {
+  rows: List<Text> = ["Rain,Ann,a,,\"Bo\nCy\"", "Sun,Bo,b"]
+  with_files("mon 0-1: a, b\nfirm: artist spacing 1h", rows, () => {
+    expect run_command(plan_week).exit_code == 1
+  })
+}
+
 test "a playlist that can't be written is reported" with scenarios {
   with_files("mon 0-1: new", ["Rain,Ann,new"], () => {
     expect run_command("pattern tracks --start 2027-01-11 --out gone/week").exit_code == 3
