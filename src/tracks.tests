@@ -1,3 +1,5 @@
+import random { Rng }
+
 const header = "id,title,artist,category\n"
 
 test "a row becomes a track, whatever the order and case of the columns" {
@@ -43,3 +45,30 @@ test "a mistake is reported with its line" {
 }
 
 expect parse("{header}1,Rain,Ann,new\n2,Yes, Sir,Bo,new") fails Mistake { line: 3, .. }
+
+// Writes some letters in capitals or at full width, and hides characters between others.
+fn disguise(word: Str, edit rng: Rng) -> Text {
+  var text = ""
+  for char in word.chars {
+    wide = Char.of(u32(Int(char) + 0xfee0)) else panic("each ASCII letter has a wide one")
+    hidden = ["\u{200b}", "\u{ad}", "\u{200e}", "\u{feff}"][rng.below(4)]
+    forms: List<Text> = ["{char}", "{char}".upper_ascii(), "{wide}", "{char}{hidden}"]
+    text.add(forms[rng.below(forms.size)])
+  }
+
+  text
+}
+
+test "each tag and guest that a person would see in a cell is found" (seed: u16) {
+  var rng = random.new(seed)
+  gap = each(";", ", ", "；", "，", "、", "\n", "\r\n", ";\n")
+  moods = ["calm", "sad"].map(mood => disguise(mood, edit rng)).join(gap)
+  guests = ["bo", "cy"].map(guest => disguise(guest, edit rng)).join(gap)
+  row = "1,Rain,Ann,{disguise("new", edit rng)},\"{moods}\",\"{guests}\""
+  track = parse("id,title,artist,category,{disguise("mood", edit rng)},guests\n{row}").tracks[0]
+  expect track.category == "new" and track.moods == ["calm", "sad"]
+  expect track.performers[..3] == ["ann", "bo", "cy"]
+}
+
+// The planner relies on each track having a lead artist.
+expect parse("{header}1,Rain,\u{200b},new").tracks[0].performers.size == 1
