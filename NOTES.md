@@ -40,6 +40,8 @@
   "&", "and", "with", "x" and the like, so "Ann & The Cats" is spaced from both "Ann" and "Cats".
   Up to 8 pieces that only punctuation parts are also read as one name, so "AC/DC" is spaced from
   "AC-DC", and "Ann, Lee" from "Ann Lee". The note counts lead artists by their first piece.
+- Categories, moods and column names ignore case, width and invisible characters. A comma or a line
+  break parts moods and guests as ";" does.
 - A title's credit runs to a spaced dash, or to the brackets that follow it. So "Rain (feat. Cy (UK)
   & Bo) (Live)" credits Cy and Bo, and "Rain (feat. Cy - Bo)" only Cy.
 - A play from an earlier week takes the library's current tags if its id and title still match, and

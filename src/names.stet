@@ -4,7 +4,8 @@ import text_search
 import unicode
 
 const guest_words: List<Text> = ["feat", "featuring", "ft"]
-const separators = "(),;&+/|×、"
+const list_marks = ",;、\n"
+const separators = "{list_marks}()&+/|×"
 const dashes = "-–—―"
 const opening_marks = "( \"'“‘«"
 const joining_words: List<Text> = guest_words + ["and", "with", "vs"]
@@ -12,8 +13,16 @@ const joining_words: List<Text> = guest_words + ["and", "with", "vs"]
 // This keeps a long list of guests from having a key for each of its stretches.
 const max_pieces_in_name = 8
 
-// Returns the key for a category or a mood, which ignores only case and extra spaces.
-pub fn tag_key(name: Str) -> Text { unicode.words(unicode.name_key(name)).join(" ") }
+// Returns the key for a category or a mood. Accents and punctuation count.
+pub fn tag_key(name: Str) -> Text { unicode.words(unicode.name_key(as_seen(name))).join(" ") }
+
+// Returns the keys for a list such as "calm; sad".
+pub fn tag_keys(list: Str) -> List<Text> {
+  unicode
+    .split_where(as_seen(list), char => list_marks.chars.has(char))
+    .map(name => tag_key(name))
+    .filter(key => key != "")
+}
 
 // Returns a key that all recordings of a song share, such as "Rain" and "RAIN! (Live) - 2019".
 pub fn song_key(title: Str) -> Text {
@@ -103,7 +112,7 @@ fn keys_in_credit(credit: Str) -> List<Text> {
   if folded.contains("w/") { keys.append(keys_in_pieces(folded.replace("w/", "w"))) }
 
   // A name such as "And" or "+" has nothing left by now.
-  if keys.is_empty() and not tag_key(credit).is_empty() { keys.push(plain_words(folded).join("")) }
+  if keys.is_empty() and unicode.trim(credit) != "" { keys.push(plain_words(folded).join("")) }
   keys
 }
 
@@ -150,12 +159,15 @@ fn performer_key(words: [Text]) -> Text? {
 // Leaves out words that are only punctuation, unless the whole name is, as with "!!!".
 fn spelled_together(words: [Text]) -> Text { plain_word(words.join("")) }
 
-// Evens out case, accents, brackets and abbreviations that run into a name, and drops invisible
-// characters.
+// Drops invisible characters, and evens out full-width ones.
+fn as_seen(text: Str) -> Text {
+  unicode.nfkc(unicode.split_where(text, char => unicode.is_default_ignorable(char)).join(""))
+}
+
+// Also evens out case, accents, brackets and abbreviations that run into a name.
 fn fold(text: Str) -> Text {
-  visible = unicode.split_where(text, char => unicode.is_default_ignorable(char)).join("")
   var folded = "", previous = ' '
-  for char in text_search.fold(unicode.nfkc(visible)).chars {
+  for char in text_search.fold(as_seen(text)).chars {
     if is_change_of_script(previous, char) { folded.push(' ') }
     folded.push_char(as_round_bracket(char))
     previous = char

@@ -67,7 +67,7 @@ test "guests and titles never hide the artist" (artist: Text, guests: Text, titl
   keys = performer_keys(artist, guests, title)
   expect performer_keys(artist, "", "").all(key => keys.has(key))
   expect performer_keys(guests, "", "").all(key => keys.has(key))
-  expect tag_key(artist).is_empty() or not keys.is_empty()
+  expect unicode.trim(artist).is_empty() or not keys.is_empty()
 }
 
 fn is_same_performer(first: Str, second: Str) -> Bool {

@@ -28,12 +28,8 @@ pub fn Track.from_row(row: Row) -> Track {
     song: names.song_key(if row.cell("song").is_empty() { title } else { row.cell("song") }),
     performers: names.performer_keys(row.required_cell("artist"), row.cell("guests"), title),
     category: names.tag_key(row.required_cell("category")),
-    moods: moods_in(row.cell("mood")),
+    moods: names.tag_keys(row.cell("mood")),
   }
-}
-
-fn moods_in(cell: Str) -> List<Text> {
-  cell.split_in(ascii_set(";,")).map(mood => names.tag_key(mood)).filter(mood => mood != "")
 }
 
 pub fn parse(text: Str) -> Library {
