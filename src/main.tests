@@ -125,6 +125,8 @@ test "artist spacing holds from one week into the next" with scenarios {
     "9,Gone From The Library,Cy,Ann,new",
     "1,Another Song Had This Id,Ann,,new",
     "3,Since Given A Guest,Di,,old",
+    "1,Rain (Live),Ann,,old",
+    "1,Rain,Bo,Ann,old",
   )
   rows: List<Text> = ["Rain,Bo,old", "Sun,Ann,new", "Since Given A Guest,Di,old,,Ann"]
   with_files("mon 00-02: new\nfirm: artist spacing 1h", rows, () => {
@@ -139,6 +141,14 @@ test "artist spacing holds from one week into the next" with scenarios {
     )
     expect run_command(plan_next_week).exit_code == 1
     expect column_in("next", 4) == ["", "Sun"]
+  })
+}
+
+test "song spacing holds when a song's id goes to an unrelated one of its name" with scenarios {
+  with_files("mon 00-01: new\nfirm: song spacing 1h", [], () => {
+    write_file("tracks", "id,title,artist,category,song\n1,Rain,Cy,old,Rain by Cy\n2,Rain,Ann,new,")
+    write_file("week", "date,time,id,title,artist,category\n2027-01-17,23:30,1,Rain,Ann,new")
+    expect run_command(plan_next_week).exit_code == 1
   })
 }
 
