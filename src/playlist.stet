@@ -45,10 +45,9 @@ pub fn parse(text: Str, library: [Track], start: Date) -> List<Play> {
       fail Mistake { line: row.line, message: "this play isn't before the week of {start}" }
     }
 
-    // The library may have better tags by now, unless it has given the id to another song.
     logged = Track.from_row(row)
-    track = if positions.get(logged.id) is some(at) and has_same_title(library[at], logged) {
-      library[at]
+    track = if positions.get(logged.id) is some(at) {
+      retagged(logged, library[at])
     } else {
       logged
     }
@@ -57,6 +56,16 @@ pub fn parse(text: Str, library: [Track], start: Date) -> List<Play> {
   }
 
   plays
+}
+
+// The library may have better tags by now, unless it has given the id to another song.
+fn retagged(logged: Track, current: Track) -> Track {
+  // Nobody who was heard is forgotten, and a stranger's track can't change which song it was.
+  claim every performer in logged.performers { result.performers.has(performer) }
+  claim result.song == logged.song
+    or any performer in logged.performers { current.performers.has(performer) }
+
+  if has_same_title(current, logged) { current } else { logged }
 }
 
 fn has_same_title(first: Track, second: Track) -> Bool {
