@@ -44,8 +44,9 @@
   break parts moods and guests as ";" does.
 - A title's credit runs to a spaced dash, or to the brackets that follow it. So "Rain (feat. Cy (UK)
   & Bo) (Live)" credits Cy and Bo, and "Rain (feat. Cy - Bo)" only Cy.
-- A play from an earlier week takes the library's current tags if its id and title still match, and
-  otherwise those in its own row. One on or after the start date is refused.
+- A play from an earlier week takes the library's current tags if its id, its title and one of its
+  performers still match, and otherwise those in its own row. If the id and title match, the
+  performers in both count. A play on or after the start date is refused.
 - A category is too thin if any of its slots is empty or has a relaxed rule.
 - A `for` that names a category that no hour plays is refused. So is a mood that no track has, if it
   holds a day, a time such as "22:00", "10pm" or "midnight", or a word such as "after", "on", "for"

@@ -53,11 +53,11 @@ fn drop_implied_performers(edit cards: [Card], count: Int) {
 }
 
 pub fn Board.new(library: [Track], history: [Play], slots: [Slot]) -> Board {
-  // A track from an earlier week may have left the library since.
+  // A track from an earlier week may have left the library since, or have other credits there.
   var all = copy library
-  var numbers = Map.of(List.filled_by(library.size, at => at), at => (library[at].cells, at))
+  var numbers = Map.of(List.filled_by(library.size, at => at), at => (library[at], at))
   for play in history {
-    if numbers.get_or_insert(play.track.cells, all.size) == all.size { all.push(play.track) }
+    if numbers.get_or_insert(play.track, all.size) == all.size { all.push(play.track) }
   }
 
   var songs = Map<Text, Int>(), performers = Map<Text, Int>()
@@ -81,10 +81,7 @@ pub fn Board.new(library: [Track], history: [Play], slots: [Slot]) -> Board {
   }
 
   for at, play in history {
-    board.place(
-      at - history.size,
-      numbers.get(play.track.cells) else panic("it was numbered above"),
-    )
+    board.place(at - history.size, numbers.get(play.track) else panic("it was numbered above"))
   }
 
   board

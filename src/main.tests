@@ -127,6 +127,7 @@ test "artist spacing holds from one week into the next" with scenarios {
     "3,Since Given A Guest,Di,,old",
     "1,Rain (Live),Ann,,old",
     "1,Rain,Bo,Ann,old",
+    "2,Sun,Misspelled,,new",
   )
   rows: List<Text> = ["Rain,Bo,old", "Sun,Ann,new", "Since Given A Guest,Di,old,,Ann"]
   with_files("mon 00-02: new\nfirm: artist spacing 1h", rows, () => {

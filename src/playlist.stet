@@ -65,7 +65,13 @@ fn retagged(logged: Track, current: Track) -> Track {
   claim result.song == logged.song
     or any performer in logged.performers { current.performers.has(performer) }
 
-  if has_same_title(current, logged) { current } else { logged }
+  if not has_same_title(current, logged) { return logged }
+
+  // New performers may be a corrected spelling or a cover that took the id, so both sets count.
+  is_known = logged.performers.any(performer => current.performers.has(performer))
+  dropped = logged.performers.filter(performer => not current.performers.has(performer))
+  tags = if is_known { current } else { logged }
+  Track { ..tags, performers: current.performers + dropped }
 }
 
 fn has_same_title(first: Track, second: Track) -> Bool {
