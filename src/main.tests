@@ -195,6 +195,13 @@ test "several earlier weeks may be given, in any order" with scenarios {
   })
 }
 
+test "a week that's given twice was only heard once" with scenarios {
+  with_files("mon 0-1: new\nfirm: at most 2 calm in a row", ["Rain,Ann,new,calm"], () => {
+    expect run_command(plan_week).exit_code == 0
+    expect run_command("{plan_next_week} --after week").exit_code == 0
+  })
+}
+
 test "a row of an earlier week that can't be placed is refused, and not skipped" with scenarios {
   (row, problem) = each(
     ("2027-01-18,00:00,1,Rain,Ann", "this play isn't before the week of 2027-01-18"),
