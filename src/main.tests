@@ -376,3 +376,22 @@ test "two weeks of a made-up station keep its pattern and its rules" (seed: u32)
     check_week(made_up, 1, " --after week0", edit heard)
   })
 }
+
+test "a week depends on what was heard, and not on which files list it" (seed: u32) with scenarios {
+  made_up = Station.draw(seed)
+  with_files(made_up.pattern_file(), [], () => {
+    write_file("tracks", made_up.tracks_file())
+    plan = "pattern tracks --start {made_up.date_at(7 * 1440)}"
+    _ = run_command("pattern tracks --start {made_up.start} --out week")
+    rows = csv.rows(read_file("week") else panic("it was planned"), ',')
+    cut = 1 + Int(seed) % (rows.size - 1)
+    write_file("start", rows[..cut].map(row => station.csv_line(row)).join(""))
+    write_file("end", (rows[..1] + rows[cut..]).map(row => station.csv_line(row)).join(""))
+
+    once = run_command("{plan} --after week --out once")
+    for files in [["end", "start"], ["week", "week"], ["end", "week"]] {
+      expect run_command("{plan} --after {files.join(" --after ")} --out again") == once
+      expect read_file("again") == read_file("once")
+    }
+  })
+}

@@ -118,7 +118,7 @@ fn Wish.draw(edit rng: Rng, played: [Text]) -> Wish {
   Wish { is_firm: rng.below(3) == 0, meaning, only_for }
 }
 
-fn csv_line(cells: [Text]) -> Text {
+pub fn csv_line(cells: [Text]) -> Text {
   cells.map(cell => "\"{cell.replace("\"", "\"\"")}\"").join(",") + "\n"
 }
 
