@@ -46,7 +46,8 @@
   & Bo) (Live)" credits Cy and Bo, and "Rain (feat. Cy - Bo)" only Cy.
 - A play from an earlier week takes the library's current tags if its id, its title and one of its
   performers still match, and otherwise those in its own row. If the id and title match, the
-  performers in both count. A play on or after the start date is refused.
+  performers in both count. A play on or after the start date is refused, and one that two files
+  list counts once.
 - A category is too thin if any of its slots is empty or has a relaxed rule.
 - A `for` that names a category that no hour plays is refused. So is a mood that no track has, if it
   holds a day, a time such as "22:00", "10pm" or "midnight", or a word such as "after", "on", "for"

@@ -69,15 +69,20 @@ fn run(options: Options) -> Week {
   library = read_input(options.tracks, out, text => tracks.parse(text))
   wanted = read_input(options.pattern, out, text => pattern.parse(text, library.tracks))
 
-  var history = List<Play>()
+  var history = List<Play>(), known = Set<Play>()
   for file in options.after {
     invariant every playlist.parse(_, _, _) returned plays {
       every play in plays { history.has(play) }
     }
 
-    history.append(
-      read_input(file, out, text => playlist.parse(text, library.tracks, options.start))
-    )
+    invariant every play: Play {
+      if known.has(play) { history.has(play) }
+    }
+
+    // A play that two files list was only heard once.
+    listed = read_input(file, out, text => playlist.parse(text, library.tracks, options.start))
+    history.append(listed.filter(play => not known.has(play)))
+    known.extend(listed)
   }
 
   history.sort_by(play => play.minute)
