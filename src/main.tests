@@ -195,6 +195,17 @@ test "several earlier weeks may be given, in any order" with scenarios {
   })
 }
 
+test "the note says when a rule needs more earlier weeks than were given" with scenarios {
+  with_files("sun 06-07: new\nfirm: song spacing 20d", songs("new", 2), () => {
+    expect run_command(plan_week).exit_code == 0 and run_command(plan_next_week).exit_code == 0
+    third = run_command("pattern tracks --start 2027-01-25 --after next --out third")
+    expect column_in("third", 3) == column_in("week", 3)
+    expect third.stdout.ends_with(
+      "- \"song spacing 20d\" looks back further than the 1 week given with --after.\n"
+    )
+  })
+}
+
 test "a week that's given twice was only heard once" with scenarios {
   with_files("mon 0-1: new\nfirm: at most 2 calm in a row", ["Rain,Ann,new,calm"], () => {
     expect run_command(plan_week).exit_code == 0
