@@ -59,6 +59,31 @@ test "a history that stops early is pointed out" {
   expect note_for(brief).ends_with(ending)
 }
 
+test "the note speaks of --after exactly if a rule could reach a week that wasn't given" {
+  is_given = List.filled_by(4, _ => each(true, false))
+  rule = each(
+    "song spacing {each("1d", "7d", "8d", "14d", "15d", "22d")}",
+    "artist spacing {each("0m", "168h", "169h")}",
+    "repeat shift {each("0m", "1h")} over {each(6, 7, 14)} days",
+  )
+  var brief = brief_of("sun 23-01: new, new\nfirm: {rule}", songs("new", 1))
+  var unknown = List<Play>()
+  for at, is_known in is_given {
+    for slot in brief.slots {
+      play = Play { minute: slot.minute - (4 - at) * 7 * 1440, track: brief.library[0] }
+      if is_known { brief.history.push(play) } else { unknown.push(play) }
+    }
+  }
+
+  could_break = brief.slots.any(slot => {
+    play = Play { minute: slot.minute, track: brief.library[0] }
+    rules.is_broken(brief.rules[0].demand, unknown, play)
+  })
+
+  // Rotation needs the last week, whatever the rules are.
+  expect note_for(brief).contains("--after") == (could_break or not is_given[3])
+}
+
 test "the note passes no control character on to the terminal" {
   brief = brief_of("mon 06-07: new, \u{1b}gone", ["Rain,Ann,\u{1b}spare"])
   expect not note_for(brief, ["\u{1b}year"]).has('\u{1b}')
