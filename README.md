@@ -14,9 +14,11 @@ that were relaxed there. A note on which categories are too thin is printed, wit
     Too thin: new
     - "song spacing 7h" needs at least 10 songs, and it has 7.
 
-`--after` carries spacing and rotation on from an earlier week, and may be repeated. The exit code
-is 0 for a full week, 1 if firm rules or a lack of tracks left slots empty, 2 for bad input and 3 if
-the output couldn't be written.
+`--after` carries spacing and rotation on from an earlier week, and may be repeated. Rules only see
+the weeks that are given, so the note says if one looks back further.
+
+The exit code is 0 for a full week, 1 if firm rules or a lack of tracks left slots empty, 2 for bad
+input and 3 if the output couldn't be written.
 
 ## The tracks
 A CSV file, such as [example/tracks.csv](example/tracks.csv).

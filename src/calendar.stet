@@ -2,6 +2,7 @@
 import time { Date }
 
 pub const minutes_per_day = 24 * 60
+pub const minutes_per_week = 7 * minutes_per_day
 pub const hours_per_week = 7 * 24
 pub const day_names: List<Text> = ["mon", "tue", "wed", "thu", "fri", "sat", "sun"]
 

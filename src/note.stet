@@ -3,7 +3,7 @@ import printf
 import time { Date }
 import unicode { Align }
 import ./brief { Brief }
-import ./calendar { minutes_per_day }
+import ./calendar { minutes_per_day, minutes_per_week }
 import ./supply { Supply }
 import ./week { Week }
 
@@ -103,6 +103,26 @@ fn input_remarks(brief: Brief, supplies: [Supply], ignored_columns: [Text]) -> L
 fn history_remarks(brief: Brief, start: Date) -> List<Text> {
   last = brief.history.last()
     else return ["Nothing is known of the week before, so pass its playlists with --after."]
-  if last.minute >= calendar.start_of(start) - minutes_per_day { return [] }
-  ["The playlists given with --after end on {calendar.date_of(last.minute)}."]
+  midnight = calendar.start_of(start)
+  var remarks = List<Text>()
+  if last.minute < midnight - minutes_per_day {
+    remarks.push("The playlists given with --after end on {calendar.date_of(last.minute)}.")
+  }
+
+  // Only the weeks that lead up to this one without a break count.
+  weeks_back = Set.of(brief.history.map(play => (midnight - 1 - play.minute) / minutes_per_week))
+  var weeks = 0
+  while weeks_back.has(weeks) { weeks += 1 }
+  if weeks == 0 { return remarks }
+
+  known_minutes = brief.slots[0].minute - midnight + weeks * minutes_per_week
+  for rule in brief.rules {
+    :spacing(spacing) = rule.demand else continue
+    if spacing.minutes > 0 and spacing.reach() > known_minutes {
+      given = weeks.with_noun("week", "weeks")
+      remarks.push_unique("\"{rule.text}\" looks back further than the {given} given with --after.")
+    }
+  }
+
+  remarks
 }
