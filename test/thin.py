@@ -27,4 +27,15 @@ def count_filled(rule, track_count, artist_count):
         return sum(row["id"] != "" for row in csv.DictReader(file))
 
 
+# Each has the number of artists, and the most slots that can be filled if the rule is firm.
+for rule, artist_count, most in [
+    ("artist spacing 1d", 300, 7 * 300),
+    ("artist spacing 7d", 1, 1),
+    ("no calm on daily", 50_000, 0),
+    ("no calm after calm", 50_000, 1),
+    ("at most 2 calm in a row", 50_000, 2),
+]:
+    assert count_filled(f"firm: {rule}", 50_000, artist_count) == most, rule
+    assert count_filled(f"optional: {rule}", 50_000, artist_count) == SLOTS, rule
+
 assert count_filled("firm: at most 2 calm in a row", 2000, 2000) == 2
