@@ -11,14 +11,21 @@ pub const never_played = Int.max_value()
 // A track, with numbers in place of its song and performers.
 type Card { song: Int, performers: List<Int>, category: Text, moods: List<Text> }
 
+// Tracks of one tone have the same moods, and those of one cast have the same performers as well.
+// These are kept apart from the cards, since a whole category's are read for each slot.
+type Kinds { tone: Int, cast: Int }
+
 // The slots in which something plays, in order.
 type Plays { slots: List<Int> = [] }
 
 pub type Board {
   cards: List<Card>,
+  kinds: List<Kinds>,
+  kind_count: Int,
   first_slot: Int,
   minutes: List<Minute>,  // The time of each slot, from the first on.
   placed: List<Int?>,     // The track in each.
+  filled: Plays = Plays {},
   by_track: List<Plays>,
   by_song: List<Plays>,
   by_performer: List<Plays>,
@@ -31,7 +38,7 @@ fn Plays.add(edit self, slot: Int) { @slots.insert(@count_before(slot), slot) }
 
 fn Plays.remove(edit self, slot: Int) { _ = @slots.remove(@count_before(slot)) }
 
-fn number_for(edit numbers: Map<Text, Int>, key: Str) -> Int {
+fn number_for<K: Key + Owned + Copy>(edit numbers: Map<K, Int>, key: K) -> Int {
   next = numbers.size
   numbers.get_or_insert(key, next)
 }
@@ -70,8 +77,16 @@ pub fn Board.new(library: [Track], history: [Play], slots: [Slot]) -> Board {
 
   drop_implied_performers(edit cards, performers.size)
 
+  var kind_numbers = Map<(List<Text>, List<Int>), Int>()
+  kinds = cards.map(card => Kinds {
+    tone: number_for(edit kind_numbers, (card.moods, [])),
+    cast: number_for(edit kind_numbers, (card.moods, card.performers)),
+  })
+
   var board = Board {
     cards,
+    kinds,
+    kind_count: kind_numbers.size,
     first_slot: -history.size,
     minutes: history.map(play => play.minute) + slots.map(slot => slot.minute),
     placed: List<Int?>.filled(history.size + slots.size, none),
@@ -97,6 +112,7 @@ pub fn Board.place(edit self, slot: Int, track: Int) {
   require @track_in(slot) is none
 
   @placed[slot - @first_slot] = track
+  @filled.add(slot)
   @by_track[track].add(slot)
   @by_song[@cards[track].song].add(slot)
   for performer in @cards[track].performers { @by_performer[performer].add(slot) }
@@ -105,6 +121,7 @@ pub fn Board.place(edit self, slot: Int, track: Int) {
 // Empties a slot, and returns the track that it had.
 pub fn Board.lift(edit self, slot: Int) -> Int? {
   track = try @placed[slot - @first_slot].take()
+  @filled.remove(slot)
   @by_track[track].remove(slot)
   @by_song[@cards[track].song].remove(slot)
   for performer in @cards[track].performers { @by_performer[performer].remove(slot) }
@@ -114,6 +131,32 @@ pub fn Board.lift(edit self, slot: Int) -> Int? {
 // Until now, a vacant slot was expected to get a track that would part its neighbors. From now on
 // it's taken to stay empty, so that they follow one another.
 pub fn Board.close_gaps(edit self) { @are_gaps_closed = true }
+
+// Offers the tracks of one category in order, those of unplayed songs first, until `offer` returns
+// false. A track whose song is unplayed suits any slot at least as well as the others of its cast,
+// so they're left out. If its performers are unplayed too, so are all the others of its tone.
+pub fn Board.offer_contenders(self, pool: [Int], offer: fn(Int) -> Bool) {
+  var is_outdone = List.filled(@kind_count, false), played = List<Int>()
+  for track in pool {
+    kinds = @kinds[track]
+    if is_outdone[kinds.tone] or is_outdone[kinds.cast] { continue }
+    card = @cards[track]
+    if not @by_song[card.song].slots.is_empty() {
+      played.push(track)
+      continue
+    }
+
+    is_unheard = card.performers.all(performer => @by_performer[performer].slots.is_empty())
+    is_outdone[if is_unheard { kinds.tone } else { kinds.cast }] = true
+    if not offer(track) { return }
+  }
+
+  for track in played {
+    kinds = @kinds[track]
+    if is_outdone[kinds.tone] or is_outdone[kinds.cast] { continue }
+    if not offer(track) { return }
+  }
+}
 
 // Says how long a track would have rested in this slot: the minutes to the nearest play of its
 // song, and then of this recording. Either may be `never_played`.
@@ -220,9 +263,14 @@ fn Board.card_in(self, slot: Int) -> read Card {
 // Returns the slot that's heard just before (-1) or after (1) this one, if it has the mood.
 fn Board.neighbor_with(self, mood: Str, slot: Int, step: Int) -> Int? {
   var other = slot + step
-  while @are_gaps_closed and @has_slot(other) and @track_in(other) is none { other += step }
   if not @has_slot(other) { return none }
-  if @cards[try @track_in(other)].moods.has(mood) { other } else { none }
+  if @track_in(other) is none {
+    if not @are_gaps_closed { return none }
+    next = @filled.count_before(other)
+    other = try @filled.slots.get(if step < 0 { next - 1 } else { next })
+  }
+
+  if @card_in(other).moods.has(mood) { other } else { none }
 }
 
 // Counts the tracks in a row that have the mood, on one side of a slot, up to `most`.

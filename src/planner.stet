@@ -134,17 +134,18 @@ fn Planner.improve(edit self, slot: Int) -> Bool {
 
 fn Planner.best_choice(self, slot: Int) -> Choice? {
   var best: Choice? = none
-  for track in @pool(slot) {
+  @board.offer_contenders(@pool(slot), track => {
     // Most tracks can be passed over without asking the rules.
     if best is some(leader) and leader.keeps_every_rule() {
-      if leader.rest.0 == board.never_played { break }
-      if @board.rest(slot, track) <= leader.rest { continue }
+      if leader.rest.0 == board.never_played { return false }
+      if @board.rest(slot, track) <= leader.rest { return true }
     }
 
-    choice = @choice_of(slot, track) else continue
-    if best is some(leader) and not choice.beats(leader) { continue }
+    choice = @choice_of(slot, track) else return true
+    if best is some(leader) and not choice.beats(leader) { return true }
     best = choice
-  }
+    true
+  })
 
   best
 }

@@ -57,16 +57,17 @@ fn Planner.make_room(edit self, slot: Int) -> Int {
 // last keeps two tracks from pushing each other out forever.
 fn Planner.gentlest_push(edit self, slot: Int, spared: Int) -> Push? {
   var gentlest = List<Push>(), fewest = max_tracks_pushed_at_once
-  for track in @pool(slot) {
+  @board.offer_contenders(@pool(slot), track => {
     blockers = @board.blockers(@firm, slot, track)
 
     // Neither an earlier week nor a ban on this slot can be pushed aside.
     is_stuck = blockers.any(other => other < 0 or other == slot or other == spared)
-    if is_stuck or blockers.size > fewest { continue }
+    if is_stuck or blockers.size > fewest { return true }
     if blockers.size < fewest { gentlest.clear() }
     fewest = blockers.size
     gentlest.push(Push { track, blockers })
-  }
+    true
+  })
 
   @rng.choice(gentlest)
 }
