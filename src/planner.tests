@@ -151,6 +151,23 @@ test "a category with just enough songs fills the week" {
   expect not titles(pattern_text, songs("new", 4) + songs("new", 2, "slow"), each(0..4)).has("-")
 }
 
+const ban_at_six = "firm: no slow on daily 06-07"
+
+// The banned hours are filled first, and leave spaces between them that no rotation fits.
+test "an optional rule is kept if a plain rotation keeps it" {
+  brief = brief_of(
+    "daily: new, new, new\noptional: song spacing 3h\n{ban_at_six}",
+    songs("new", 8) + songs("new", 1, "slow"),
+  )
+  expect Week.new(brief, plan(brief, each(0..4))).entries.all(entry => entry.relaxed.is_empty())
+}
+
+test "a category with no tracks doesn't cost another one any slots" {
+  pattern_text = "daily: new, gone, new, gone, new\nfirm: song spacing 3h\n{ban_at_six}"
+  week = titles(pattern_text, songs("new", 8) + songs("new", 1, "slow"), each(0..4))
+  expect week.count(title => title != "-") == 3 * 168
+}
+
 // The rest compares the planner with a slow model, in worlds so small that rules often collide.
 type Name = a | b | c | d
 type Group = x | y
