@@ -342,6 +342,33 @@ test "trying again never leaves more slots empty" (
   expect count_empty(plan(brief, seed)) <= count_empty(first_try)
 }
 
+// Returns a week's empty slots, and then all its bends of each rule from the last to give way.
+fn flaws_in(brief: Brief, chosen: [Int?]) -> List<Int> {
+  finished = Week.new(brief, chosen)
+  plays = finished.history + finished.entries.filter_map(entry => entry.play)
+  positions = List.filled_by(plays.size - brief.history.size, at => brief.history.size + at)
+  [finished.empty_count()]
+    + brief.rules.reversed().map(rule => positions.sum(at => bend(rule.demand, plays, at)))
+}
+
+test "the week is no worse than the hardest slots first, or than the slots in order of time" (
+  samples: SampleTracks,
+  earlier: SampleTracks,
+  stated: SampleRules,
+  has_hopeless_slots: Bool,
+  seed: u8,
+) {
+  var brief = sample_brief(samples, earlier, stated)
+  if has_hopeless_slots {
+    brief.slots.append(brief_of("thu-sun: z, z, z, z", []).slots)
+  }
+
+  flaws = flaws_in(brief, plan(brief, seed))
+  by_hardness = hardest_first(brief.library, brief.slots, brief.rules)
+  expect flaws <= flaws_in(brief, attempt(brief, seed, by_hardness))
+  expect flaws <= flaws_in(brief, attempt(brief, Int(seed) + 1, by_hardness.sorted()))
+}
+
 // Returns the minutes to the nearest play of a track's song, and to the nearest of this recording.
 fn rest_among(plays: [Play], minute: Int, track: Track) -> (Int, Int) {
   of_song = plays.filter(play => play.track.song == track.song)
