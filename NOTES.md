@@ -26,8 +26,9 @@
 ## Other rules that a user would notice
 - The same files and start date always give the same week.
 - The hardest slots are those with the fewest songs or lead artists to choose from, once the hour's
-  banned moods are left out. If that order leaves up to 300 slots empty, the week is also tried in
-  order of time, and the try with the fewest empty slots is kept.
+  banned moods are left out. If that order leaves a slot empty or relaxes a rule, the week is also
+  tried in order of time, up to 8 times. The try with the fewest empty slots is kept, and among those
+  the one that bends the rules least, taking the last to give way first.
 - Rules come before rotation. Among the tracks that suit the rules best, the song that has rested
   longest plays, so a song whose artist is always on may not get a turn. The note counts those as unplayed.
 - A category that plays around the clock, with no more songs than an hour's slots, can be held in one

@@ -10,7 +10,7 @@ import ./rules { Demand }
 
 const max_retries = 8
 
-// A week with more empty slots than this is short of tracks, and not of luck.
+// A category with more empty slots than this is short of tracks, and not of luck.
 const max_empty_for_retry = 300
 
 type Planner {
@@ -33,6 +33,16 @@ fn Choice.beats(self, other: Choice) -> Bool {
   @strains < other.strains or (@strains == other.strains and @rest > other.rest)
 }
 
+// One try at the week. `strains` is as in a Choice, but added up over all the slots.
+type Draft { tracks: List<Int?>, empty_by_category: Map<Text, Int>, strains: List<Int> }
+
+// The lower of two is the better week.
+fn Draft.flaws(self) -> List<Int> { [@empty_by_category.values().sum()] + @strains }
+
+fn Draft.may_be_unlucky(self) -> Bool {
+  @empty_by_category.any((_, count) => count <= max_empty_for_retry)
+}
+
 // Returns the position in the library of each slot's track, or none if the slot has to stay empty.
 // The same seed gives the same week.
 pub fn plan(brief: Brief, seed: Int) -> List<Int?> {
@@ -41,24 +51,22 @@ pub fn plan(brief: Brief, seed: Int) -> List<Int?> {
   // Slots that are filled out of order can leave spaces that no track fits, where a plain rotation
   // would have gone round.
   for retry in 1..=max_retries {
-    if not 0 < count_empty(best) <= max_empty_for_retry { break }
+    if best.flaws().all(flaw => flaw == 0) { break }
     other = attempt(brief, seed + retry, List.filled_by(brief.slots.size, slot => slot))
-    if count_empty(other) < count_empty(best) { best = other }
+    if other.flaws() < best.flaws() { best = other } else if not best.may_be_unlucky() { break }
   }
 
-  best
+  best.tracks
 }
 
-fn count_empty(placed: [Int?]) -> Int { placed.count(track => track is none) }
-
-fn attempt(brief: Brief, seed: Int, order: [Int]) -> List<Int?> {
+fn attempt(brief: Brief, seed: Int, order: [Int]) -> Draft {
   var planner = Planner.new(brief, seed)
   for slot in order { planner.fill(slot) }
   planner.repair(order)
   planner.close_gaps()
   planner.repair(order)
   planner.settle(order)
-  List.filled_by(brief.slots.size, slot => planner.board.track_in(slot))
+  planner.draft()
 }
 
 fn Planner.new(brief: Brief, seed: Int) -> Planner {
@@ -130,6 +138,23 @@ fn Planner.improve(edit self, slot: Int) -> Bool {
 
   @board.place(slot, track)
   false
+}
+
+// Each track is lifted only to measure it, and is put back.
+fn Planner.draft(edit self) -> Draft {
+  var empty_by_category = Map<Text, Int>(), strains = List.filled(@optional.size, 0)
+  for slot in 0..@slots.size {
+    track = @board.lift(slot) else {
+      empty_by_category.increment(@slots[slot].category)
+      continue
+    }
+
+    for at, demand in @optional { strains[at] += @board.strain(demand, slot, track) }
+    @board.place(slot, track)
+  }
+
+  tracks = List.filled_by(@slots.size, slot => @board.track_in(slot))
+  Draft { tracks, empty_by_category, strains }
 }
 
 fn Planner.best_choice(self, slot: Int) -> Choice? {

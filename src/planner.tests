@@ -339,7 +339,8 @@ test "trying again never leaves more slots empty" (
 ) {
   brief = sample_brief(samples, [], stated)
   first_try = attempt(brief, seed, hardest_first(brief.library, brief.slots, brief.rules))
-  expect count_empty(plan(brief, seed)) <= count_empty(first_try)
+  expect plan(brief, seed).count(track => track is none)
+    <= first_try.tracks.count(track => track is none)
 }
 
 // Returns a week's empty slots, and then all its bends of each rule from the last to give way.
@@ -365,8 +366,8 @@ test "the week is no worse than the hardest slots first, or than the slots in or
 
   flaws = flaws_in(brief, plan(brief, seed))
   by_hardness = hardest_first(brief.library, brief.slots, brief.rules)
-  expect flaws <= flaws_in(brief, attempt(brief, seed, by_hardness))
-  expect flaws <= flaws_in(brief, attempt(brief, Int(seed) + 1, by_hardness.sorted()))
+  expect flaws <= flaws_in(brief, attempt(brief, seed, by_hardness).tracks)
+  expect flaws <= flaws_in(brief, attempt(brief, Int(seed) + 1, by_hardness.sorted()).tracks)
 }
 
 // Returns the minutes to the nearest play of a track's song, and to the nearest of this recording.
