@@ -9,9 +9,24 @@
 - **What makes two tracks one song?** The same title, apart from endings such as "(Live)", whoever
   performs it. So covers count, and the editor has to tell two unrelated songs of one name apart.
   A bracket or a spaced dash after the first word always starts an ending, so "Rain (On Me)" is
-  "Rain", and only the `song` column can join it to "Rain On Me".
+  "Rain", and only the `song` column can join it to "Rain On Me". Nothing else starts one, so that
+  column is also needed for "Rain: Live" and "Rain—Live", and to join "(Just Like) Rain" to "Rain".
 - **Which slot "needed" a relaxed rule, when two plays are too close?** The later one, where a
   listener would notice.
+- **Should spacing give way so that the morning's song changes?** A category that plays around the
+  clock, and whose spacing needs all its songs, can be held in one cycle. The same song then opens
+  each morning, with the repeat shift listed as relaxed. That happens to 4 songs in 4 slots an hour
+  under the default rules, and to 12 under `song spacing 3h`. An editor who'd rather bend the spacing
+  has to make it optional, and list a `repeat shift` below it.
+- **Should a firm rule be refused if no track has its mood?** It's accepted, with a remark in the
+  note, so that a standing rule outlasts the tracks that needed it. But then `no loud after dark` or
+  a misspelled mood forbids nothing, and the exit code is 0.
+- **Should parts of a name count as performers?** They do, to miss no guest. But that spaces "Sammy
+  Davis, Jr." from "Hank Williams, Jr.", and all tracks whose guests are "-" or "n/a" from each other.
+  The alternative is to take only ";" and "feat." as separators, and leave the rest to the editor.
+- **Which category is an earlier play in, once its track has moved?** The current one, so a rule
+  `for new` stops covering last week's plays of a track that's now a favorite. Using the row's own
+  would lose them when a category is renamed instead.
 
 ## Rules that must always hold
 1. A firm rule is never broken, even if that leaves a slot empty.
@@ -31,8 +46,6 @@
   the one that bends the rules least, taking the last to give way first.
 - Rules come before rotation. Among the tracks that suit the rules best, the song that has rested
   longest plays, so a song whose artist is always on may not get a turn. The note counts those as unplayed.
-- A category that plays around the clock, with no more songs than an hour's slots, can be held in one
-  cycle by its spacing. The same song then opens each morning, with the repeat shift listed as relaxed.
 - A spacing rule that has to give way is bent by as few minutes as possible, even if that relaxes a
   rule that's listed above it.
 - A rule with `for` applies when either of the two plays is in one of its categories.
@@ -40,7 +53,8 @@
 - Names of performers and songs ignore case, accents and punctuation. A credit is split at commas,
   "&", "and", "with", "x" and the like, so "Ann & The Cats" is spaced from both "Ann" and "Cats".
   Up to 8 pieces that only punctuation parts are also read as one name, so "AC/DC" is spaced from
-  "AC-DC", and "Ann, Lee" from "Ann Lee". The note counts lead artists by their first piece.
+  "AC-DC", and "Ann, Lee" from "Ann Lee". The note counts lead artists by their first piece, so
+  to it "AC/DC" and "AC-DC" are two.
 - Categories, moods and column names ignore case, width and invisible characters. A comma or a line
   break parts moods and guests as ";" does.
 - A title's credit runs to a spaced dash, or to the brackets that follow it. So "Rain (feat. Cy (UK)

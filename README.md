@@ -74,8 +74,9 @@ rules' definitions forbid. If the planner ever failed it, the program would stop
 - Nor does a mood go unreported in a banned hour, after the wrong mood or in too long a run, even
   across empty slots.
 
-The proofs start from the files as they were read, and end before the week is turned into CSV. They
-would hold of a week that was all empty slots.
+Those proofs start from the files as they were read, and end before the week is turned into CSV. They
+would hold of a week that was all empty slots. Of the reading, one step is proved: giving an earlier
+play the library's current tags drops none of its performers.
 
 **Only tested:**
 - Reading the files, slot times, which categories get a default rule, writing the CSV, the exit code
@@ -84,12 +85,16 @@ would hold of a week that was all empty slots.
 - Telling which names are the same performer or song, on examples and on randomly drawn spellings.
   NOTES.md says where that stops.
 - The quality of the plan, against a slow model: that rules give way in the order of that list and by
-  as little as they can, that no other track would do in a slot that's empty or relaxed, and that
-  songs take turns in whatever order the slots are filled.
+  as little as they can, that no other track would do in a slot that's empty or relaxed, that filling
+  the slots in order of time wouldn't do better, and that songs take turns in whatever order the
+  slots are filled.
+- That splitting or repeating the earlier weeks' files changes nothing, and that the note asks for
+  more of them when a rule needs them.
 - On examples alone: that hard slots are filled first, that tracks are moved to make room, that the
   morning's first song changes, the rest of the note, and that `--out` never replaces an input.
   Failed saves and two runs at once are simulated.
 
 The search isn't exhaustive. With barely enough tracks, it may relax a rule or leave a slot empty
 where a different week wouldn't have to. A week of 2,520 slots from 50,000 tracks takes under a
-second, or some seconds if a huge category can't keep its rules.
+second. If a huge category can't keep its rules it takes some seconds, or about half a minute if it
+falls just short of a firm one.
