@@ -162,14 +162,14 @@ fn Planner.best_choice(self, slot: Int) -> Choice? {
   @board.offer_contenders(@pool(slot), track => {
     // Most tracks can be passed over without asking the rules.
     if best is some(leader) and leader.keeps_every_rule() {
-      if leader.rest.0 == board.never_played { return false }
       if @board.rest(slot, track) <= leader.rest { return true }
     }
 
     choice = @choice_of(slot, track) else return true
     if best is some(leader) and not choice.beats(leader) { return true }
+    is_unbeatable = choice.keeps_every_rule() and choice.rest.0 == board.never_played
     best = choice
-    true
+    not is_unbeatable
   })
 
   best
