@@ -1,32 +1,9 @@
 # Notes
 
 ## Open questions about the spec
-- **When does a slot start?** The spec gives tracks no lengths. So an hour's slots share the hour
-  evenly, to the whole minute, and spacing is measured between those starts. A service whose tracks
-  run shorter than their slots should allow for that in its spacing.
-- **What if no track can keep the firm rules?** The slot is left empty, and the rest of the week is
-  still written. A track is never borrowed from another category.
-- **What makes two tracks one song?** The same title, apart from endings such as "(Live)", whoever
-  performs it. So covers count, and the editor has to tell two unrelated songs of one name apart.
-  A bracket or a spaced dash after the first word always starts an ending, so "Rain (On Me)" is
-  "Rain", and only the `song` column can join it to "Rain On Me". Nothing else starts one, so that
-  column is also needed for "Rain: Live" and "Rain—Live", and to join "(Just Like) Rain" to "Rain".
-- **Which slot "needed" a relaxed rule, when two plays are too close?** The later one, where a
-  listener would notice.
-- **Should spacing give way so that the morning's song changes?** A category that plays around the
-  clock, and whose spacing needs all its songs, can be held in one cycle. The same song then opens
-  each morning, with the repeat shift listed as relaxed. That happens to 4 songs in 4 slots an hour
-  under the default rules, and to 12 under `song spacing 3h`. An editor who'd rather bend the spacing
-  has to make it optional, and list a `repeat shift` below it.
-- **Should a firm rule be refused if no track has its mood?** It's accepted, with a remark in the
-  note, so that a standing rule outlasts the tracks that needed it. But then `no loud after dark` or
-  a misspelled mood forbids nothing, and the exit code is 0.
 - **Should parts of a name count as performers?** They do, to miss no guest. But that spaces "Sammy
   Davis, Jr." from "Hank Williams, Jr.", and all tracks whose guests are "-" or "n/a" from each other.
   The alternative is to take only ";" and "feat." as separators, and leave the rest to the editor.
-- **Which category is an earlier play in, once its track has moved?** The current one, so a rule
-  `for new` stops covering last week's plays of a track that's now a favorite. Using the row's own
-  would lose them when a category is renamed instead.
 
 ## Rules that must always hold
 1. A firm rule is never broken, even if that leaves a slot empty.
@@ -36,10 +13,17 @@
 4. Every optional rule that was relaxed is listed beside its slot, and no other rule is.
 5. Optional rules give way in the editor's order, and only when the slot has no better track.
 6. Every slot of the pattern is in the playlist, and holds only a track of its own category.
-7. Songs take turns, and the same one doesn't greet me every morning.
+7. Songs take turns, and the same one doesn't greet me every morning, unless the editor's rules and
+   their order leave no other. README.md says when that is.
 
 ## Other rules that a user would notice
 - The same files and start date always give the same week.
+- An hour's slots share it evenly, to the whole minute, and spacing is measured between their starts.
+  A service whose tracks run shorter than their slots should allow for that in its spacing.
+- A slot that no track can fill under the firm rules stays empty, and the rest of the week is still
+  written.
+- When two plays are too close, the relaxed rule is listed beside the later one.
+- The editor's order alone decides whether spacing gives way so that the morning's song changes.
 - The hardest slots are those with the fewest songs or lead artists to choose from, once the hour's
   banned moods are left out. If that order leaves a slot empty or relaxes a rule, the week is also
   tried in order of time, up to 8 times. The try with the fewest empty slots is kept, and among those
@@ -50,6 +34,10 @@
   rule that's listed above it.
 - A rule with `for` applies when either of the two plays is in one of its categories.
 - For mood rules, tracks on each side of an empty slot or a silent hour follow one another.
+- The title decides the song, apart from endings such as "(Live)", whoever performs it. A bracket or
+  a spaced dash after the first word always starts an ending, so "Rain (On Me)" is "Rain", and only
+  the `song` column can join it to "Rain On Me". Nothing else starts one, so that column is also
+  needed for "Rain: Live" and "Rain—Live", and to join "(Just Like) Rain" to "Rain".
 - Names of performers and songs ignore case, accents and punctuation. A credit is split at commas,
   "&", "and", "with", "x" and the like, so "Ann & The Cats" is spaced from both "Ann" and "Cats".
   Up to 8 pieces that only punctuation parts are also read as one name, so "AC/DC" is spaced from
@@ -63,11 +51,15 @@
   performers still match, and otherwise those in its own row. If the id and title match, the
   performers in both count. A play on or after the start date is refused, and one that two files
   list counts once.
+- Those current tags include the category, so a rule `for new` stops covering last week's plays of a
+  track that's now a favorite.
 - A category is too thin if any of its slots is empty or has a relaxed rule.
 - A `for` that names a category that no hour plays is refused. So is a mood that no track has, if it
   holds a day, a time such as "22:00", "10pm" or "midnight", or a word such as "after", "on", "for"
   or "or", as in `no sad after loud for new`. Any other mood that no track has, a category that no
   hour plays and an unknown column are pointed out in the note.
+- A firm rule whose mood no track has is accepted, with that remark. So `no loud after dark` or a
+  misspelled mood forbids nothing, and the exit code can be 0.
 - Every day has 24 hours, so a change of the clocks is ignored.
 - Cells are copied to the playlists as they are, with no marks to stop a spreadsheet reading a formula.
 - `--out` replaces an existing file, all at once, but never one of the inputs.

@@ -59,6 +59,20 @@ way in that order, before any of yours. To turn one off, write your own with `0m
 
 The last three can't be combined or take a `for`, so `no sad after calm on mon` is refused.
 
+### When one song opens every morning
+If spacing needs all of a category's songs, they can only play in one cycle. If the category plays
+around the clock and that cycle goes evenly into a day, the same song opens every morning, with the
+repeat shift listed as relaxed. In 4 slots an hour, that happens to 4 songs under the default rules,
+and to 12 under `song spacing 3h`. It also happens if only one song can take the morning's slot.
+
+Add songs or shorten the spacing. Or, to have the spacing bend instead, make it optional and list a
+repeat shift below it:
+
+    optional: song spacing 3h
+    optional: repeat shift 1h over 2 days
+
+For the 4 songs, the first of those lines would be `optional: artist spacing 1h`.
+
 ## What's proved, and what's tested
 **Checked on every run:** no firm rule is broken, and each track is in its slot's category. It's
 proved that only a week that passed this check is saved, and that the check finds exactly what the

@@ -82,6 +82,24 @@ test "a song opens two mornings running only if that's listed, and never three" 
   })
 }
 
+// These are the cases and the advice in README.md.
+test "the editor's order decides whether spacing holds the morning's song" with scenarios {
+  (count, spacing) = each((4, "optional: artist spacing 1h"), (12, "optional: song spacing 3h"))
+  shift = "optional: repeat shift 1h over 2 days"
+  is_shift_last = each(false, true)
+  wishes = if is_shift_last { "{spacing}\n{shift}" } else { spacing }
+  with_files("daily: new, new, new, new\n{wishes}", songs("new", count), () => {
+    expect run_command(plan_week).exit_code == 0
+    ids = column_in("week", 3)
+    relaxed = column_in("week", 10)
+    day = 24 * 4
+    for slot in day + 6 * 4..ids.size by day {
+      expect (ids[slot] != ids[slot - day]) == is_shift_last
+      expect is_shift_last or relaxed[slot].contains("repeat shift")
+    }
+  })
+}
+
 test "the same start gives the same week, and the next start another" with scenarios {
   with_files("daily 06-07: new", songs("new", 20), () => {
     expect run_command(plan_week).exit_code == 0
