@@ -33,6 +33,9 @@ test "the song column joins different titles, and parts equal ones" {
 expect parse("id;title;artist;category\n1;Yes, Sir;Ann;new").tracks[0].song == "yessir"
 expect parse("id,title,artist,category,,\n1,Rain,Ann,new,,").tracks.size == 1
 
+// A row with nothing but fillers is a blank row.
+expect parse("id,title,artist,guests,song,category\n,,,-,n/a,\n1,Rain,Ann,,,new").tracks.size == 1
+
 test "a mistake is reported with its line" {
   (text, line, message) = each(
     ("", 1, `there's no column named "id"`),
