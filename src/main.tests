@@ -1,5 +1,6 @@
 // These tests run the real main on a simulated machine.
 import csv
+import random
 import server/scenarios {
   CommandResult, check_all_or_nothing, check_concurrent, read_file, run_command, write_file,
 }
@@ -505,5 +506,37 @@ test "a week depends on what was heard, and not on which files list it" (seed: u
       expect run_command("{plan} --after {files.join(" --after ")} --out again") == once
       expect read_file("again") == read_file("once")
     }
+  })
+}
+
+// Returns the time, the id and the relaxed rules of each slot.
+fn choices_in(path: Str) -> List<List<Text>> {
+  csv.rows(read_file(path) else panic("it was planned"), ',').map(row => row[..4] + row[10..])
+}
+
+test "fillers in any of the files change neither the week nor the note" (seed: u32) with scenarios {
+  made_up = Station.draw(seed)
+  var rng = random.new(seed)
+  with_files(made_up.pattern_file(), [], () => {
+    write_file("tracks", made_up.tracks_file())
+    _ = run_command("pattern tracks --start {made_up.start} --out week")
+    week = read_file("week") else panic("it was planned")
+
+    // Some of last week's tracks have been erased, and are only known by their rows in that week.
+    var rows = csv.rows(made_up.tracks_file(), ',')
+    for edit row in rows[1..] {
+      if rng.below(3) == 0 { row.fill("") }
+    }
+
+    library = rows.map(row => station.csv_line(row)).join("")
+    write_file("tracks", library)
+    plan = "pattern tracks --start {made_up.date_at(7 * 1440)} --after week"
+    plain = run_command("{plan} --out plain")
+
+    write_file("tracks", station.with_fillers(library, edit rng))
+    write_file("week", station.with_fillers(week, edit rng))
+    write_file("copy", station.with_fillers(week, edit rng))
+    expect run_command("{plan} --after copy --out filled") == plain
+    expect choices_in("filled") == choices_in("plain")
   })
 }

@@ -1,5 +1,6 @@
 // A made-up music service, for testing the whole command. It writes the editor's two files, and
 // knows from README.md alone what they mean. It shares no code with the program.
+import csv
 import random { Rng }
 import time { Date }
 
@@ -99,6 +100,33 @@ fn Recording.draw(edit rng: Rng, id: Int) -> Recording {
   mood_cell = tags.join(pick(edit rng, ["; ", ","]))
   cells: List<Text> = ["{id}", title, artist, guests, song_cell, category.upper_ascii(), mood_cell]
   Recording { cells, song, people: on_it, category, moods: tags }
+}
+
+// Returns one of the ways to say that a track has no guests, or no song but its title.
+fn blank_cell(edit rng: Rng) -> Text {
+  match rng.below(3) {
+    0 => ""
+    1 => List.filled_by(rng.between(1, 3), _ => "{pick(edit rng, "-–—".char_list())}").join("")
+    else => {
+      word = pick(edit rng, ["n/a", "none"])
+      word.char_list().map(char => pick(edit rng, ["{char}", "{char}".upper_ascii()])).join("")
+    }
+  }
+}
+
+// Writes a library or a playlist again, with fillers in most of its blank guests and song cells.
+pub fn with_fillers(text: Str, edit rng: Rng) -> Text {
+  var rows = csv.rows(text, ',')
+  header = copy rows[0]
+  for edit row in rows {
+    for at, column in header {
+      if column is not "guests" | "song" or row[at] != "" { continue }
+      space = pick(edit rng, ["", " ", "\t", "\u{a0}"])
+      row[at] = "{space}{blank_cell(edit rng)}{space}"
+    }
+  }
+
+  rows.map(row => csv_line(row)).join("")
 }
 
 fn Wish.draw(edit rng: Rng, played: [Text]) -> Wish {

@@ -75,3 +75,34 @@ test "each tag and guest that a person would see in a cell is found" (seed: u16)
 
 // The planner relies on each track having a lead artist.
 expect parse("{header}1,Rain,\u{200b},new").tracks[0].performers.size == 1
+
+const fillers: List<Text> = ["-", "–", "—", "‐", "－", "-—–", "n/a", "none"]
+
+test "a cell that holds more than a filler is read" {
+  filler = each(fillers)
+  cell = each("Bo; {filler}", "{filler}, Bo", "Bo ({filler})", "{filler}\nBo", "{filler} & Bo")
+  track =
+    parse("id,title,artist,category,guests,song\n1,Rain,Ann,new,\"{cell}\",\"{cell}\"").tracks[0]
+  expect track.performers.has("bo") and track.song == names.song_key(cell)
+}
+
+test "a name that's only like a filler is a name" {
+  name = each("NA", "N.A.", "Noné", "None!", "No One", "Nonet", "!!!", "_", "-M-", "0")
+  track = parse("id,title,artist,category,guests,song\n1,Rain,Ann,new,{name},{name}").tracks[0]
+  expect track.performers.size > 1 and track.song != "rain"
+}
+
+test "a filler is blank under guests and song, and nowhere else" {
+  (other, filler) = (each(fillers), each(fillers + ["N/A", "ＮＯ\u{200b}ne", "\u{200b}"]))
+  row: List<Text> = [other, other, other, filler, filler, other, other]
+  expect parse("{columns.join(",")}\n{row.join(",")}").tracks == [
+    Track {
+      id: other,
+      cells: row,
+      song: names.song_key(other),
+      performers: names.performer_keys(other, "", ""),
+      category: names.tag_key(other),
+      moods: [names.tag_key(other)],
+    },
+  ]
+}
