@@ -2,7 +2,7 @@
 
 ## Open questions about the spec
 - **Should parts of a name count as performers?** They do, to miss no guest. But that spaces "Sammy
-  Davis, Jr." from "Hank Williams, Jr.", and all tracks whose guests are "-" or "n/a" from each other.
+  Davis, Jr." from "Hank Williams, Jr.".
   The alternative is to take only ";" and "feat." as separators, and leave the rest to the editor.
 
 ## Rules that must always hold
@@ -15,6 +15,7 @@
 6. Every slot of the pattern is in the playlist, and holds only a track of its own category.
 7. Songs take turns, and the same one doesn't greet me every morning, unless the editor's rules and
    their order leave no other. README.md says when that is.
+8. Writing a filler in a blank `guests` or `song` cell never changes which track plays in any slot.
 
 ## Other rules that a user would notice
 - The same files and start date always give the same week.
@@ -45,6 +46,8 @@
   to it "AC/DC" and "AC-DC" are two.
 - Categories, moods and column names ignore case, width and invisible characters. A comma or a line
   break parts moods and guests as ";" does.
+- A filler ignores width and invisible characters too, and has to be the whole cell. So "Bo; -" still
+  has a guest called "-". A row that holds nothing but fillers is skipped, as a blank one is.
 - A title's credit runs to a spaced dash, or to the brackets that follow it. So "Rain (feat. Cy (UK)
   & Bo) (Live)" credits Cy and Bo, and "Rain (feat. Cy - Bo)" only Cy.
 - A play from an earlier week takes the library's current tags if its id, its title and one of its

@@ -30,6 +30,9 @@ A CSV file, such as [example/tracks.csv](example/tracks.csv).
 | `song` | The song that this is a recording of, if the title doesn't say. "Rain", "Rain (Live)" and "Rain - 2011 Remaster" are already one song, whoever performs them. Write "Rain" to add a translation, or "Rain by Cy" to set an unrelated song apart. |
 | `mood` | Any tags, separated by `;`. |
 
+A `guests` or `song` cell counts as blank if it holds only dashes (hyphen, en or em), "n/a" or
+"none", in any case. That goes for earlier weeks' files too. The playlists copy it as written.
+
 ## The pattern
 A text file, such as [example/pattern.txt](example/pattern.txt). `#` always starts a comment.
 
@@ -102,6 +105,7 @@ play the library's current tags drops none of its performers.
   as little as they can, that no other track would do in a slot that's empty or relaxed, that filling
   the slots in order of time wouldn't do better, and that songs take turns in whatever order the
   slots are filled.
+- That fillers such as "-" change neither the plan nor the note, on randomly drawn stations.
 - That splitting or repeating the earlier weeks' files changes nothing, and that the note asks for
   more of them when a rule needs them.
 - On examples alone: that hard slots are filled first, that tracks are moved to make room, that the

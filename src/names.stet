@@ -7,6 +7,8 @@ const guest_words: List<Text> = ["feat", "featuring", "ft"]
 const list_marks = ",;、\n"
 const separators = "{list_marks}()&+/|×"
 const dashes = "-–—―"
+const filler_dashes = "-‐–—"
+const filler_words: List<Text> = ["n/a", "none"]
 const opening_marks = "( \"'“‘«"
 const joining_words: List<Text> = guest_words + ["and", "with", "vs"]
 
@@ -22,6 +24,12 @@ pub fn tag_keys(list: Str) -> List<Text> {
     .split_where(as_seen(list), char => list_marks.chars.has(char))
     .map(name => tag_key(name))
     .filter(key => key != "")
+}
+
+// Whether the text only says "nothing here", as "-" and "N/A" do, or shows nothing at all.
+pub fn is_filler(text: Str) -> Bool {
+  key = tag_key(text)
+  filler_words.has(key) or key.chars.all(char => filler_dashes.chars.has(char))
 }
 
 // Returns a key that all recordings of a song share, such as "Rain" and "RAIN! (Live) - 2019".

@@ -4,12 +4,23 @@ import unicode
 import ./mistake { Mistake }
 import ./names
 
+// In the other columns, "-" or "None" may be a real title, name or tag.
+const columns_with_fillers: List<Text> = ["guests", "song"]
+
 pub type Row { pub readonly line: Int, cells: Map<Text, Text> }
 
 pub data Sheet { columns: List<Text>, rows: List<Row> }
 
 // Returns "" if the file has no such column.
-pub fn Row.cell(self, column: Str) -> Str { @cells.get(column) else "" }
+pub fn Row.as_written(self, column: Str) -> Str { @cells.get(column) else "" }
+
+// The same, except that a filler counts as blank.
+pub fn Row.cell(self, column: Str) -> Str {
+  written = @as_written(column)
+  if columns_with_fillers.has(column) and names.is_filler(written) { "" } else { written }
+}
+
+fn Row.is_blank(self) -> Bool { @cells.all((column, _) => @cell(column).is_empty()) }
 
 pub fn Row.required_cell(self, column: Str) -> Str {
   if @cell(column).is_empty() {
@@ -39,7 +50,8 @@ fn parse_csv(text: Str) -> Sheet {
   while reader.next() {
     var cells = Map<Text, Text>()
     for index, cell in reader.row { cells[reader.names[index]] = unicode.trim(cell) }
-    if cells.any((_, cell) => not cell.is_empty()) { rows.push(Row { line: reader.line, cells }) }
+    row = Row { line: reader.line, cells }
+    if not row.is_blank() { rows.push(row) }
   }
 
   Sheet { columns: reader.names, rows }

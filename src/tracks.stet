@@ -20,6 +20,7 @@ pub data Library { tracks: List<Track>, ignored_columns: List<Text> }
 
 pub fn Track.title(self) -> Str { @cells[1] }
 
+// Leaves fillers out of the cells too, so that two listings of one earlier play are equal.
 pub fn Track.from_row(row: Row) -> Track {
   title = row.required_cell("title")
   Track {
@@ -42,7 +43,9 @@ pub fn parse(text: Str) -> Library {
     }
 
     lines_by_id[track.id] = row.line
-    tracks.push(track)
+
+    // The playlists copy these cells, fillers and all.
+    tracks.push(Track { ..track, cells: columns.map(column => Text(row.as_written(column))) })
   }
 
   Library { tracks, ignored_columns: file.columns.filter(column => not columns.has(column)) }
