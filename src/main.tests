@@ -391,6 +391,59 @@ test "a play is heard once, even if only one of its two files has fillers" with 
   })
 }
 
+test "strangers whose names end alike can share an hour" with scenarios {
+  hour = List.filled(10, "new").join(", ")
+  with_files("mon 00-01: {hour}\nfirm: artist spacing 1h", [], () => {
+    write_file(
+      "tracks",
+      """
+        id,title,artist,guests,category
+        1,Rain,"Hank Williams, Jr.",,new
+        2,Sun,"Sammy Davis, Jr.",,new
+        3,Moon,Ann & His Orchestra,,new
+        4,Wind,Bo and his orchestra,,new
+        5,Snow,Cy & Friends,,new
+        6,Hail,Friends,,new
+        7,"Mist (feat. Ed Lee, SR)",Di,,new
+        8,Frost,Fay,"Gus Ray, Sr.",new
+        9,Dew,Ida & Her Orchestra,,new
+        10,Fog,Joy & Her Orchestra feat. Kit,,new
+        """,
+    )
+    result = run_command(plan_week)
+    expect result.exit_code == 0
+    expect summary_of(result)
+      == ["Week of 2027-01-11: 10 slots, 0 empty, 0 with a relaxed rule.", "new 10 10 10 1 0 0 0"]
+  })
+}
+
+test "a suffix hides no performer of an earlier week, and stands for none" with scenarios {
+  with_files("mon 00-01: a, b, c, d, e\nfirm: artist spacing 2h", [], () => {
+    write_file(
+      "tracks",
+      """
+        id,title,artist,category
+        1,Rain,Sammy Davis Jr,a
+        2,Sun,Ann,b
+        3,Moon,JR,c
+        4,Wind,Kit,d
+        5,Snow,"Hank Williams, Jr.",e
+        """,
+    )
+    write_file(
+      "last",
+      """
+        date,day,time,id,title,artist,guests,song,category,mood,relaxed
+        2027-01-10,sun,23:20,7,Hail,"Sammy Davis, Jr.",,,a,,
+        2027-01-10,sun,23:30,8,Mist,Ann & His Orchestra feat. Kit,,,a,,
+        2027-01-10,sun,23:40,9,Frost,Cy feat. JR,,,a,,
+        """,
+    )
+    expect run_command(plan_after_last).exit_code == 1
+    expect column_in("week", 3) == ["", "", "", "", "5"]
+  })
+}
+
 test "a playlist that can't be written is reported" with scenarios {
   with_files("mon 0-1: new", ["Rain,Ann,new"], () => {
     expect run_command("pattern tracks --start 2027-01-11 --out gone/week").exit_code == 3
