@@ -255,3 +255,94 @@ test "a script with no spaces needs none around a guest word" {
 }
 
 expect song_key("Sweet Defeat.") == "sweetdefeat"
+
+// The rest draws credits from a cast that's known, so it can tell who is really on each track. Some
+// of the acts are named like suffixes, and some only begin like one.
+const plain_acts: List<Text> = ["Ann", "Bo Lee", "AC/DC", "Cats, The", "Lil Nas X", "Cy (UK)", "雨"]
+const suffix_acts: List<Text> = ["JR", "S.R.", "Friends", "His Orchestra", "Her Orchestra"]
+const acts: List<Text> = plain_acts + suffix_acts + ["Jr. Walker", "SR-71", "Friends of Di"]
+
+fn one_of(choices: [Text], edit rng: Rng) -> Text { choices[rng.below(choices.size)] }
+
+// Changes the case of some letters, and puts dots after some.
+fn with_dots(words: Str, edit rng: Rng) -> Text {
+  var text = ""
+  for char in words.chars {
+    text.add(if rng.below(2) == 0 { "{char}" } else { "{char}".upper_ascii() })
+    if char != ' ' and rng.below(4) == 0 { text.add(".") }
+  }
+
+  text
+}
+
+fn with_suffixes(act: Str, edit rng: Rng) -> Text {
+  var text = Text(act)
+  if rng.below(2) == 0 {
+    text.add(one_of([", ", ",", " , ", "，"], edit rng))
+    text.add(with_dots(one_of(["jr", "sr"], edit rng), edit rng))
+  }
+
+  if rng.below(2) == 0 {
+    text.add(one_of([" & ", "&", " and ", " AND ", ", and "], edit rng))
+    text.add(with_dots(one_of(["friends", "his orchestra", "her  orchestra"], edit rng), edit rng))
+  }
+
+  text
+}
+
+// Returns the keys of a track that credits these acts, wherever and however they're joined.
+fn keys_of_cast(cast: [Text], edit rng: Rng) -> List<Text> {
+  var credit = ""
+  for act in cast {
+    var joins: List<Text> = ["; ", " feat. ", " with ", " w/ ", " vs. ", " x ", " + ", " / "]
+    if not suffix_acts.has(act) { joins.append([", ", " & ", " and "]) }
+    if credit != "" { credit.add(one_of(joins, edit rng)) }
+    credit.add(with_suffixes(act, edit rng))
+  }
+
+  host = "Host {rng.below(1_000_000_000)}"
+  match rng.below(4) {
+    0 => performer_keys(credit, "", "Rain")
+    1 => performer_keys(host, credit, "Rain")
+    2 => performer_keys("{host} (feat. {credit})", "", "Rain")
+    else => performer_keys(host, "", "Rain (with {credit}) - Live")
+  }
+}
+
+test "two tracks share a key just when they share an act, whatever its suffixes" (seed: u32) {
+  var rng = random.new(seed)
+  for _ in 0..20 {
+    cast = rng.sample(acts, rng.between(1, 3))
+    other_cast = rng.sample(acts, rng.between(1, 3))
+    keys = keys_of_cast(cast, edit rng)
+    expect keys_of_cast(other_cast, edit rng).any(key => keys.has(key))
+      == other_cast.any(act => cast.has(act))
+    for act in acts {
+      expect performer_keys(act, "", "").any(key => keys.has(key)) == cast.has(act)
+    }
+  }
+}
+
+test "a name with a suffix is found without its comma, and keeps its lead" {
+  name = each("Sammy Davis", "AC/DC", "Lil Nas X", "JR", "X", "The The", "!!!", "雨")
+  rest = each("", " & Friends", " and His Orchestra", " feat. Bo")
+  expect is_same_performer("{name}, Jr.{rest}", "{name} Jr")
+  expect performer_keys("{name}, Jr.{rest}", "", "")[0] == performer_keys(name, "", "")[0]
+}
+
+test "where it doesn't follow a name and its own mark, a suffix is a performer" {
+  (before, name) = each(
+    (each("", ", ", "Cy; ", "Cy;, ", "Cy,\n", "Cy feat. , ", "Cy & ", "Cy, and "), "JR"),
+    (each("", "& ", "and ", "Cy, ", "Cy; & ", "Cy\nand ", "Cy with ", "Cy & The "), "Friends"),
+    ("{each("-", "N/A", "None", "Cy; n/a")}, ", "JR"),
+    ("{each("-", "N/A", "None", "Cy; n/a")} & ", "Friends"),
+  )
+  expect is_same_performer("{before}{name}", name)
+}
+
+test "any other part that two names share still counts" {
+  part = each(" (UK)", " & Sons", ", III", " & His Band", " (Jr.)", ", J-R", " & Friends!")
+  expect is_same_performer("Ann{part}", "Bo{part}")
+}
+
+expect not is_same_performer("{each("X", "!!!", "The The")} & Friends", "Friends")

@@ -9,6 +9,7 @@ const categories: List<Text> = ["new", "old gold", "rare"]
 const moods: List<Text> = ["calm", "loud"]
 const people: List<Text> = ["Ann", "AC/DC", "The-Dream", "Zoë", "Cy", "Di", "Ed", "Flo"]
 const respelled: List<Text> = ["ANN", "AC-DC", "The Dream", "Zoe", "C.Y.", "Di!", "ed", "Flo"]
+const suffixes: List<Text> = ["", "", "", ", Jr.", ", SR", " & Friends", " and Her Orchestra"]
 
 // `cells` is the track's row, and the other fields are the truth behind it.
 pub data Recording {
@@ -82,7 +83,10 @@ fn Recording.draw(edit rng: Rng, id: Int) -> Recording {
   category = pick(edit rng, categories)
   tags = some_of(edit rng, moods)
   var on_it = rng.sample(List.filled_by(people.size, person => person), 2)
-  names = on_it.map(person => pick(edit rng, [people[person], respelled[person]]))
+  names = on_it.map(person => {
+    pick(edit rng, [people[person], respelled[person]]) + pick(edit rng, suffixes)
+  })
+
   var title = pick(edit rng, ["Song {song}", "\"Song\", {song} (Live)", "=SONG\n{song} - Demo"])
   var artist = names[0], guests = "", song_cell = ""
   match rng.below(6) {
