@@ -1,9 +1,7 @@
 # Notes
 
 ## Open questions about the spec
-- **Should parts of a name count as performers?** They do, to miss no guest. But that spaces "Sammy
-  Davis, Jr." from "Hank Williams, Jr.".
-  The alternative is to take only ";" and "feat." as separators, and leave the rest to the editor.
+None.
 
 ## Rules that must always hold
 1. A firm rule is never broken, even if that leaves a slot empty.
@@ -16,6 +14,8 @@
 7. Songs take turns, and the same one doesn't greet me every morning, unless the editor's rules and
    their order leave no other. README.md says when that is.
 8. Writing a filler in a blank `guests` or `song` cell never changes which track plays in any slot.
+9. A real performer, lead or guest, never comes back too soon unreported, whatever filler or suffix
+   is beside the name.
 
 ## Other rules that a user would notice
 - The same files and start date always give the same week.
@@ -44,6 +44,12 @@
   Up to 8 pieces that only punctuation parts are also read as one name, so "AC/DC" is spaced from
   "AC-DC", and "Ann, Lee" from "Ann Lee". The note counts lead artists by their first piece, so
   to it "AC/DC" and "AC-DC" are two.
+- A suffix such as ", Jr." has to be a whole part, with no punctuation but dots, so "Ann, Jr. Walker"
+  and "Ann, SR-71" each credit two. The name that it follows has to be in the same cell, with no ";"
+  or line break between them, and a filler isn't a name. So "JR" is a performer in "n/a, JR". A
+  bracket may come between, or a comma before "and", as in "Ann, Bo, and Friends".
+- "X Jr", "The The Jr" and "!!! Jr" are read as "JR". So that they're still spaced from "X, Jr." and
+  the like, "Jr" and "Sr" count as performers after those few names.
 - Categories, moods and column names ignore case, width and invisible characters. A comma or a line
   break parts moods and guests as ";" does.
 - A filler ignores width and invisible characters too, and has to be the whole cell. So "Bo; -" still

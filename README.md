@@ -33,6 +33,15 @@ A CSV file, such as [example/tracks.csv](example/tracks.csv).
 A `guests` or `song` cell counts as blank if it holds only dashes (hyphen, en or em), "n/a" or
 "none", in any case. That goes for earlier weeks' files too. The playlists copy it as written.
 
+Each part of a credit counts as a performer, so "Ann & The Cats" is spaced from "Ann" and from "Cats".
+These parts are the exceptions, in any case and with any dots:
+- "Jr" or "Sr", after a comma that follows a name.
+- "Friends", "His Orchestra" or "Her Orchestra", after an "&" or "and" that follows a name.
+
+So "Sammy Davis, Jr." is spaced from "Sammy Davis Jr", but not from "Hank Williams, Jr.". Anywhere
+else those words are performers, as in "Cy feat. JR" or "Cy; JR". Every other shared part still
+counts, so two acts that both end in "(UK)" or "& Sons" are spaced from each other.
+
 ## The pattern
 A text file, such as [example/pattern.txt](example/pattern.txt). `#` always starts a comment.
 
@@ -99,8 +108,8 @@ play the library's current tags drops none of its performers.
 - Reading the files, slot times, which categories get a default rule, writing the CSV, the exit code
   and which categories the note calls too thin. Two weeks of randomly drawn patterns and libraries
   are compared with a model that shares no code with the program, and so are two from 50,000 tracks.
-- Telling which names are the same performer or song, on examples and on randomly drawn spellings.
-  NOTES.md says where that stops.
+- Telling which names are the same performer or song, on examples and on randomly drawn spellings
+  and suffixes. NOTES.md says where that stops.
 - The quality of the plan, against a slow model: that rules give way in the order of that list and by
   as little as they can, that no other track would do in a slot that's empty or relaxed, that filling
   the slots in order of time wouldn't do better, and that songs take turns in whatever order the

@@ -6,6 +6,7 @@ import unicode
 const guest_words: List<Text> = ["feat", "featuring", "ft"]
 const list_marks = ",;、\n"
 const separators = "{list_marks}()&+/|×"
+const brackets = ascii_set("()")
 const dashes = "-–—―"
 const filler_dashes = "-‐–—"
 const filler_words: List<Text> = ["n/a", "none"]
@@ -127,8 +128,9 @@ fn keys_in_credit(credit: Str) -> List<Text> {
 // A separator may be part of a name, as in "AC/DC", so the pieces on each side of one get a key
 // together as well as apart.
 fn keys_in_pieces(credit: Str) -> List<Text> {
+  marked = with_suffixes_in_capitals(credit)
   pieces =
-    unicode.split_where(credit, char => separators.chars.has(char)).filter(piece => piece != "")
+    unicode.split_where(marked, char => separators.chars.has(char)).filter(piece => piece != "")
 
   var keys = List<Text>()
   for count in 1..=min(pieces.size, max_pieces_in_name) {
@@ -141,8 +143,77 @@ fn keys_in_pieces(credit: Str) -> List<Text> {
     }
   }
 
-  keys
+  if marked == credit { return keys }
+
+  // "sammydavisJR" names somebody, but "JR" and "JRFRIENDS" don't.
+  keys.filter(key => not key.bytes.all(byte => byte is 'A'..='Z')).map(key => key.lower_ascii())
 }
+
+// A folded credit has no capitals, so they can mark its suffixes through every way of splitting it.
+fn with_suffixes_in_capitals(credit: Str) -> Text {
+  if not [",", "&", "and"].any(link => credit.contains(link)) { return credit }
+
+  var marked = "", name = "", link = ""
+  for run in tokens_of(credit).chunks_by(token => is_link(token)) {
+    if is_link(run[0]) {
+      marked.add(run.join(""))
+      link = run.map(token => bare(token)).join("").trim_chars(brackets)
+      continue
+    }
+
+    // These two may join names or be part of one, so they end a suffix but don't end a name.
+    end = run.find_where(token => bare(token) is "x" | "/") else run.size
+    first = run[..end].join("")
+    marked.add(if is_suffix(name, link, without_dots(first)) { first.upper_ascii() } else { first })
+    marked.add(run[end..].join(""))
+
+    // In "Cats, The & Friends", the name is still "Cats".
+    text = without_dots(run.join(""))
+    if text != "the" { name = text }
+  }
+
+  marked
+}
+
+fn is_suffix(name: Str, link: Str, part: Str) -> Bool {
+  is_listed_suffix(link, part)
+    and not is_filler(name)
+    // "X Jr" and "!!! Jr" have no key but "jr", so "X, Jr." needs that one to be found.
+    and (link != "," or keys_in_words(plain_words("{name} {part}")) != [Text(part)])
+}
+
+table is_listed_suffix(link: Str, part: Str) -> Bool {
+  ","                            | "jr" or "sr" => true
+  "&" or "and" or ",&" or ",and" | "friends" or "his orchestra" or "her orchestra" => true
+  _                              | _            => false
+}
+
+// Cuts text into words and single marks, each with the dots and spaces that follow it.
+fn tokens_of(text: Str) -> List<Str> {
+  var tokens = List<Str>(), start = 0, is_in_word = false
+  for (at, char) in unicode.char_indices(text) {
+    if at > 0 and not is_padding(char) and (is_gap(char) or not is_in_word) {
+      tokens.push(text[start..at])
+      start = at
+    }
+
+    is_in_word = not is_gap(char)
+  }
+
+  tokens.push(text[start..])
+  tokens
+}
+
+fn is_padding(char: Char) -> Bool { char == '.' or (char.is_space() and char != '\n') }
+
+fn bare(token: Str) -> Str { unicode.trim_where(token, is_padding) }
+
+fn is_link(token: Str) -> Bool {
+  text = bare(token)
+  joining_words.has(text) or (text is not "" | "/" and separators.contains(text))
+}
+
+fn without_dots(text: Str) -> Text { unicode.words(text.replace(".", "")).join(" ") }
 
 fn keys_in_words(words: [Text]) -> List<Text> {
   var keys = List<Text>()

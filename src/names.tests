@@ -315,13 +315,25 @@ test "two tracks share a key just when they share an act, whatever its suffixes"
     cast = rng.sample(acts, rng.between(1, 3))
     other_cast = rng.sample(acts, rng.between(1, 3))
     keys = keys_of_cast(cast, edit rng)
-    expect keys_of_cast(other_cast, edit rng).any(key => keys.has(key))
-      == other_cast.any(act => cast.has(act))
+    in_common = keys_of_cast(other_cast, edit rng).filter(key => keys.has(key))
+    if other_cast.any(act => cast.has(act)) {
+      expect not in_common.is_empty()
+    } else if [cast, other_cast].all(some_acts => some_acts.any(act => suffix_acts.has(act))) {
+      // "Ann, Jr.; Friends" may credit "JR & Friends", since only punctuation parts the two.
+      expect in_common.all(key => suffix_acts.sum(act => key.count(song_key(act))) > 1)
+    } else {
+      expect in_common.is_empty()
+    }
+
     for act in acts {
       expect performer_keys(act, "", "").any(key => keys.has(key)) == cast.has(act)
     }
   }
 }
+
+// A suffix only names nobody by itself. With the next piece, it may be the start of a name.
+expect is_same_performer("Ann, Jr/Walker", "Jr Walker")
+expect is_same_performer("Bo & Her Orchestra; S.R.", "Her Orchestra, Sr")
 
 test "a name with a suffix is found without its comma, and keeps its lead" {
   name = each("Sammy Davis", "AC/DC", "Lil Nas X", "JR", "X", "The The", "!!!", "雨")
