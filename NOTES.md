@@ -29,6 +29,8 @@ None.
   banned moods are left out. If that order leaves a slot empty or relaxes a rule, the week is also
   tried in order of time, up to 8 times. The try with the fewest empty slots is kept, and among those
   the one that bends the rules least, taking the last to give way first.
+- A try that doesn't help is the last, unless some category has from 1 to 300 empty slots. So a week
+  that only relaxes rules may get fewer than 8.
 - Rules come before rotation. Among the tracks that suit the rules best, the song that has rested
   longest plays, so a song whose artist is always on may not get a turn. The note counts those as unplayed.
 - A spacing rule that has to give way is bent by as few minutes as possible, even if that relaxes a

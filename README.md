@@ -112,8 +112,8 @@ play the library's current tags drops none of its performers.
   and suffixes. NOTES.md says where that stops.
 - The quality of the plan, against a slow model: that rules give way in the order of that list and by
   as little as they can, that no other track would do in a slot that's empty or relaxed, that filling
-  the slots in order of time wouldn't do better, and that songs take turns in whatever order the
-  slots are filled.
+  the slots in order of time wouldn't do better, that a week with a few empty slots gets all 8 more
+  tries, and that songs take turns in whatever order the slots are filled.
 - That fillers such as "-" change neither the plan nor the note, on randomly drawn stations.
 - That splitting or repeating the earlier weeks' files changes nothing, and that the note asks for
   more of them when a rule needs them.

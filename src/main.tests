@@ -101,6 +101,30 @@ test "the editor's order decides whether spacing holds the morning's song" with 
   })
 }
 
+// Only the cycle calm, plain, loud, loud fills this week, and the first retry doesn't find it.
+test "a week with an empty slot is tried again, even after a retry that didn't help"
+    with scenarios {
+  pattern_text = """
+    daily: new, new
+    firm: song spacing 2h
+    firm: no loud after calm
+    firm: no loud on daily 06-07
+    optional: repeat shift 0m over 1 day
+    """
+  rows: List<Text> = [
+    "Song 1,Act1,new,loud",
+    "Song 2,Act2,new,calm",
+    "Song 3,Act3,new",
+    "Song 4,Act4,new,loud",
+  ]
+  with_files(pattern_text, rows, () => {
+    result = run_command(plan_week)
+    expect result.exit_code == 0
+    expect summary_of(result)
+      == ["Week of 2027-01-11: 336 slots, 0 empty, 0 with a relaxed rule.", "new 4 4 336 84 0 0 0"]
+  })
+}
+
 test "the same start gives the same week, and the next start another" with scenarios {
   with_files("daily 06-07: new", songs("new", 20), () => {
     expect run_command(plan_week).exit_code == 0

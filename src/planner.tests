@@ -370,6 +370,33 @@ test "the week is no worse than the hardest slots first, or than the slots in or
   expect flaws <= flaws_in(brief, attempt(brief, Int(seed) + 1, by_hardness.sorted()).tracks)
 }
 
+// The spacing takes every song, so whether a try fills the day depends on the cycle it starts with.
+fn tight_brief(edit rng: random.Rng) -> Brief {
+  hours = rng.between(2, 3)
+  moods: List<Text> = ["", "", "calm", "loud"]
+  pattern_text = """
+    mon 0-12: new, new
+    firm: song spacing {hours}h
+    firm: no loud after calm
+    firm: no loud on mon 6-7
+    """
+  rows = List.filled_by(2 * hours, n => "Song {n},Act {n},new,{moods[rng.below(moods.size)]}")
+  brief_of(pattern_text, rows)
+}
+
+test "a few slots are only left empty if none of 8 tries in order of time does better" (seed: u16) {
+  var rng = random.new(seed)
+  for _ in 0..10 {
+    brief = tight_brief(edit rng)
+    flaws = flaws_in(brief, plan(brief, seed))
+    if flaws[0] == 0 { continue }
+    by_time = List.filled_by(brief.slots.size, slot => slot)
+    for retry in 1..=8 {
+      expect flaws <= flaws_in(brief, attempt(brief, Int(seed) + retry, by_time).tracks)
+    }
+  }
+}
+
 // Returns the minutes to the nearest play of a track's song, and to the nearest of this recording.
 fn rest_among(plays: [Play], minute: Int, track: Track) -> (Int, Int) {
   of_song = plays.filter(play => play.track.song == track.song)
