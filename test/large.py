@@ -14,6 +14,8 @@ DAY = 24 * 60
 START = datetime.date(2027, 1, 11)
 HOUR = ["new", "favorite", "discovery", "favorite", "classic"] * 3
 SIZES = {"new": 14, "favorite": 250, "classic": 60, "discovery": 50_000}
+SUFFIXES = ["", "", ", Jr.", " & Friends", " and Her Orchestra"]
+FILLERS = ["", "-", "N/A"]
 
 
 def near(plays, play, minutes):
@@ -62,11 +64,11 @@ def write_library():
             for _ in range(size):
                 number = len(tracks)
                 people = rng.sample(range(4000 if category == "discovery" else 150), 2)
-                artist, guest = (f"{rng.choice(['Zoë', 'ZOE'])} {n}" for n in people)
+                artist, guest = (f"{rng.choice(['Zoë', 'ZOE'])} {n}{rng.choice(SUFFIXES)}" for n in people)
                 is_cover = number > 100 and rng.random() < 0.1
                 song = rng.randrange(100) if is_cover else number
                 title = f"Song {song}" + (rng.choice([" (Live)", " - Demo", ""]) if is_cover else "")
-                guests = ""
+                guests = rng.choice(FILLERS)
                 credit = rng.randrange(12)
                 if credit == 0:
                     guests = guest
