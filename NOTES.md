@@ -1,7 +1,10 @@
 # Notes
 
 ## Open questions about the spec
-None.
+- Should a slot be filled if it only can be once a kept track has gone? Say a calm and a loud track are
+  kept around an open slot whose tracks are all calm, under `no loud after calm`. The loud one can't
+  stay whether that slot is filled or not, so it goes, with that rule as its reason. The slot is then
+  filled, although the two were only neighbors while it was empty.
 
 ## Rules that must always hold
 1. A firm rule is never broken, even if that leaves a slot empty.
@@ -9,16 +12,22 @@ None.
    and not as somebody's guest.
 3. Another recording of a song counts as that song.
 4. Every optional rule that was relaxed is listed beside its slot, and no other rule is.
-5. Optional rules give way in the editor's order, and only when the slot has no better track.
-6. Every slot of the pattern is in the playlist, and holds only a track of its own category.
+5. Optional rules give way in the editor's order, and only when the slot has no better track or its
+   track is kept or pinned.
+6. Every slot of the pattern is in the playlist, and holds only a track of its own category. Before
+   `--from`, the aired rows take the place of the slots.
 7. Songs take turns, and the same one doesn't greet me every morning, unless the editor's rules and
-   their order leave no other. README.md says when that is.
+   their order, or the tracks that are kept or pinned, leave no other. README.md says when that is.
 8. Writing a filler in a blank `guests` or `song` cell never changes which track plays in any slot.
 9. A real performer, lead or guest, never comes back too soon unreported, whatever filler or suffix
    is beside the name.
+10. What has aired is never changed.
+11. A revision moves no track without one of the reasons in README.md, and lists every change.
+12. No planned slot breaks a firm rule, or relaxes an optional one unlisted, whether the tracks
+    involved are aired, kept, pinned or new.
 
 ## Other rules that a user would notice
-- The same files and start date always give the same week.
+- The same files and options always give the same week.
 - An hour's slots share it evenly, to the whole minute, and spacing is measured between their starts.
   A service whose tracks run shorter than their slots should allow for that in its spacing.
 - A slot that no track can fill under the firm rules stays empty, and the rest of the week is still
@@ -74,3 +83,15 @@ None.
 - Every day has 24 hours, so a change of the clocks is ignored.
 - Cells are copied to the playlists as they are, with no marks to stop a spreadsheet reading a formula.
 - `--out` replaces an existing file, all at once, but never one of the inputs.
+- An open slot that would part two kept or pinned tracks for a firm mood rule is filled before any
+  other, and those that pins need come first. If no track is found for it, the last kept track in the
+  clash goes. If the clash has no kept track, the pin is refused: a kept track elsewhere isn't moved
+  to let that slot be filled.
+- A kept track that goes takes no other with it, since only those that stay count against later ones.
+- An aired row that has a track needs its id, title, artist and category, as in an earlier week. The
+  library isn't asked for them, since the id may have gone to another track.
+- Aired rows are written in order of time, under the playlist's usual columns. A column that the kept
+  file lacks is blank in them, and one that the editor added is left out.
+- If more rows than slots share a minute, the last of them have no such slot. A row with a blank id
+  and no slot is dropped without being listed.
+- Giving the same pin twice is fine. A pin of the track that's kept there isn't a change.
