@@ -19,8 +19,14 @@ type Planner {
   pools: Map<Text, List<Int>>,  // The tracks of each category that has a slot.
   firm: List<Demand>,
   optional: List<Demand>,  // The last to give way comes first.
+  is_movable: List<Bool>,  // Whether each slot's track may be pushed aside for another.
   rng: random.Rng,
 }
+
+// The tracks that a week is planned around, by slot. They have to keep the firm rules even if every
+// other slot ends up empty. `parting` tracks are only there to keep apart two that are staying, so
+// they may be exchanged, but their slots are never left empty.
+data Footing { staying: Map<Int, Int> = Map(), parting: Map<Int, Int> = Map() }
 
 // A track that keeps the firm rules in some slot. `strains` has a number for each optional rule, so
 // the lower of two lists spares the rule that the editor gives up later.
@@ -45,27 +51,33 @@ fn Draft.may_be_unlucky(self) -> Bool {
 
 // Returns the position in the library of each slot's track, or none if the slot has to stay empty.
 // The same seed gives the same week.
-pub fn plan(brief: Brief, seed: Int) -> List<Int?> {
-  var best = attempt(brief, seed, hardest_first(brief.library, brief.slots, brief.rules))
+pub fn plan(brief: Brief, seed: Int) -> List<Int?> { plan_around(Footing {}, brief, seed) }
+
+fn plan_around(footing: Footing, brief: Brief, seed: Int) -> List<Int?> {
+  var best = attempt(brief, seed, hardest_first(brief.library, brief.slots, brief.rules), footing)
 
   // Slots that are filled out of order can leave spaces that no track fits, where a plain rotation
   // would have gone round.
   for retry in 1..=max_retries {
     if best.flaws().all(flaw => flaw == 0) { break }
-    other = attempt(brief, seed + retry, List.filled_by(brief.slots.size, slot => slot))
+    other = attempt(brief, seed + retry, List.filled_by(brief.slots.size, slot => slot), footing)
     if other.flaws() < best.flaws() { best = other } else if not best.may_be_unlucky() { break }
   }
 
   best.tracks
 }
 
-fn attempt(brief: Brief, seed: Int, order: [Int]) -> Draft {
+fn attempt(brief: Brief, seed: Int, order: [Int], footing: Footing = Footing {}) -> Draft {
   var planner = Planner.new(brief, seed)
-  for slot in order { planner.fill(slot) }
-  planner.repair(order)
-  planner.close_gaps()
-  planner.repair(order)
-  planner.settle(order)
+  for slot, track in footing.staying { planner.board.place(slot, track) }
+  for slot, track in footing.parting { planner.board.place(slot, track) }
+  planner.fill_all(order.filter(slot => planner.board.track_in(slot) is none))
+
+  // Nothing empties a slot from here on, so the parting tracks can be treated like any others.
+  movable = order.filter(slot => not footing.staying.has(slot))
+  planner.move_only(movable)
+  planner.repair(movable)
+  planner.settle(movable)
   planner.draft()
 }
 
@@ -84,8 +96,14 @@ fn Planner.new(brief: Brief, seed: Int) -> Planner {
     pools,
     firm: brief.rules.filter(rule => rule.is_firm).map(rule => rule.demand),
     optional: brief.rules.reversed().filter(rule => not rule.is_firm).map(rule => rule.demand),
+    is_movable: List.filled(brief.slots.size, true),
     rng,
   }
+}
+
+fn Planner.move_only(edit self, slots: [Int]) {
+  @is_movable.fill(false)
+  for slot in slots { @is_movable[slot] = true }
 }
 
 fn Planner.pool(self, slot: Int) -> [Int] {
@@ -96,13 +114,29 @@ fn Planner.fill(edit self, slot: Int) {
   if @best_choice(slot) is some(choice) { @board.place(slot, choice.track) }
 }
 
+// Fills as many of these vacant slots as it can, and moves no other track.
+fn Planner.fill_all(edit self, order: [Int]) {
+  @move_only(order)
+  for slot in order { @fill(slot) }
+  @repair(order)
+  @close_gaps(order.sorted())
+}
+
 // Tracks that meet across an empty slot may break a firm mood rule, and then one of them has to go.
-// One pass is enough, since a slot that's emptied can only cause a clash with a later one.
-fn Planner.close_gaps(edit self) {
+// That's usually the later one. But if that can't move, the earlier has to, so the passes alternate
+// in direction until one leaves no more slots empty.
+fn Planner.close_gaps(edit self, take slots: List<Int>) {
   @board.close_gaps()
-  for slot in 0..@slots.size {
-    track = @board.lift(slot) else continue
-    if @keeps_firm_rules(slot, track) { @board.place(slot, track) } else { @fill(slot) }
+  var has_new_gap = true
+  while has_new_gap {
+    has_new_gap = false
+    for slot in slots {
+      track = @board.lift(slot) else continue
+      if @keeps_firm_rules(slot, track) { @board.place(slot, track) } else { @fill(slot) }
+      if @board.track_in(slot) is none { has_new_gap = true }
+    }
+
+    slots.reverse()
   }
 }
 

@@ -151,6 +151,28 @@ test "a category with just enough songs fills the week" {
   expect not titles(pattern_text, songs("new", 4) + songs("new", 2, "slow"), each(0..4)).has("-")
 }
 
+// Returns the titles of a week that's planned around tracks that are staying, given by slot.
+fn titles_around(staying: [(Int, Int)], pattern_text: Str, rows: [Text]) -> List<Text> {
+  brief = brief_of(pattern_text, rows)
+  titles_of(brief, plan_around(Footing { staying: Map.of_pairs(staying) }, brief, each(0..4)))
+}
+
+test "a slot stays empty, or relaxes a rule, rather than move a track that's staying" {
+  rows: List<Text> = ["A,Ann,a", "B,Ann,b", "B2,Bo,b"]
+  expect titles_around([(1, 1)], "mon 0-1: a, b\nfirm: artist spacing 1h", rows) == ["-", "B"]
+  expect titles_around([(1, 1)], "mon 0-1: a, b\noptional: artist spacing 1h", rows) == ["A", "B"]
+}
+
+test "a track that's staying later in the week has had its turn" {
+  expect titles_around([(1, 0)], "mon 0-2: a", ["A,Ann,a", "B,Bo,a"]) == ["B", "A"]
+}
+
+test "new tracks give way, however many, to one that's staying beyond an empty slot" {
+  rows: List<Text> = ["Calm,Ann,a,calm", "Loud,Bo,c,loud"]
+  expect titles_around([(4, 1)], "mon 0-1: a, a, a, b, c\nfirm: no loud after calm", rows)
+    == ["-", "-", "-", "-", "Loud"]
+}
+
 const ban_at_six = "firm: no slow on daily 06-07"
 
 // The banned hours are filled first, and leave spaces between them that no rotation fits.
@@ -459,5 +481,40 @@ test "no song plays twice while one that suits both of its slots is left out" (
     for slot, rival in played {
       if depth(finished, slot, track) == 0 { expect rival is some(other) and seen.add(other.song) }
     }
+  }
+}
+
+test "what's staying stays, and each other slot has the best track that fits around it" (
+  samples: SampleTracks,
+  earlier: SampleTracks,
+  stated: SampleRules,
+  seed: u8,
+) {
+  // A week in which some categories had no tracks is one that's safe however empty the rest is.
+  brief = sample_brief(samples, earlier, stated)
+  var sparse = copy brief, rng = random.new(seed), footing = Footing {}
+  for edit slot in sparse.slots {
+    if rng.below(2) == 0 { slot.category = "gone" }
+  }
+
+  for slot, choice in plan(sparse, seed) {
+    track = choice else continue
+    if rng.below(4) == 0 { footing.parting[slot] = track } else { footing.staying[slot] = track }
+  }
+
+  chosen = plan_around(footing, brief, seed)
+  finished = Week.new(brief, chosen)
+  for slot, entry in finished.entries {
+    if footing.staying.has(slot) {
+      expect chosen[slot] == footing.staying.get(slot)
+      continue
+    }
+
+    possible = brief.library
+      .filter(track => track.category == entry.slot.category)
+      .filter(track => depth(finished, slot, track) is not none)
+    expect entry.play.map(play => bends(finished, slot, play.track))
+      == possible.map(track => bends(finished, slot, track)).min()
+    expect entry.play is not none or not footing.parting.has(slot)
   }
 }

@@ -60,8 +60,11 @@ fn Planner.gentlest_push(edit self, slot: Int, spared: Int) -> Push? {
   @board.offer_contenders(@pool(slot), track => {
     blockers = @board.blockers(@firm, slot, track)
 
-    // Neither an earlier week nor a ban on this slot can be pushed aside.
-    is_stuck = blockers.any(other => other < 0 or other == slot or other == spared)
+    // An earlier week, a ban on this slot and a track that's staying can't be pushed aside.
+    is_stuck = blockers.any(other => {
+      other < 0 or other == slot or other == spared or not @is_movable[other]
+    })
+
     if is_stuck or blockers.size > fewest { return true }
     if blockers.size < fewest { gentlest.clear() }
     fewest = blockers.size
