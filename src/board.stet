@@ -76,6 +76,7 @@ pub fn Board.new(library: [Track], history: [Play], slots: [Slot]) -> Board {
   })
 
   drop_implied_performers(edit cards, performers.size)
+  cards.push(Card { song: songs.size, performers: [], category: "", moods: [] })  // The stranger.
 
   var kind_numbers = Map<(List<Text>, List<Int>), Int>()
   kinds = cards.map(card => Kinds {
@@ -90,8 +91,8 @@ pub fn Board.new(library: [Track], history: [Play], slots: [Slot]) -> Board {
     first_slot: -history.size,
     minutes: history.map(play => play.minute) + slots.map(slot => slot.minute),
     placed: List<Int?>.filled(history.size + slots.size, none),
-    by_track: List.filled(all.size, Plays {}),
-    by_song: List.filled(songs.size, Plays {}),
+    by_track: List.filled(cards.size, Plays {}),
+    by_song: List.filled(songs.size + 1, Plays {}),
     by_performer: List.filled(performers.size, Plays {}),
   }
 
@@ -101,6 +102,9 @@ pub fn Board.new(library: [Track], history: [Play], slots: [Slot]) -> Board {
 
   board
 }
+
+// A made-up track that has no mood, and shares no song or performer with a real one.
+pub fn Board.stranger(self) -> Int { @cards.size - 1 }
 
 fn Board.has_slot(self, slot: Int) -> Bool { 0 <= slot - @first_slot < @placed.size }
 

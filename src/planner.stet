@@ -1,12 +1,12 @@
 // Chooses a track for each slot.
-part repair
+part keeping, repair
 
 import random
 import ./board { Board }
 import ./brief { Brief }
 import ./hardness { hardest_first }
 import ./pattern { Slot }
-import ./rules { Demand }
+import ./rules { Demand, Rule }
 
 const max_retries = 8
 

@@ -518,3 +518,44 @@ test "what's staying stays, and each other slot has the best track that fits aro
     expect entry.play is not none or not footing.parting.has(slot)
   }
 }
+
+// `week` has a word for each slot: a title to keep, one to pin with "!" after it, or "-" for none.
+// Returns the revised week in the same words, followed by the rule that each kept track went for.
+fn revised(week: Str, pattern_text: Str, rows: [Text]) -> Text {
+  brief = brief_of(pattern_text, rows)
+  requests: List<Request> = week.words().map(word => {
+    track = brief.library.find_where(track => track.title() == word.trim_suffix("!"))
+      else return Request.open
+    if word.ends_with("!") { Request.pinned(track) } else { Request.kept(track) }
+  })
+
+  outcome = revise(brief, requests, each(0..4)) catch e { return "pin {e.slot}: {e.rule.text}" }
+  reasons = outcome.broken.map((slot, rule) => ", {slot}: {rule.text}")
+  titles_of(brief, outcome.tracks).join(" ") + reasons.join("")
+}
+
+test "only the kept tracks that stay count against later ones" {
+  rows: List<Text> = ["A,Ann,a", "B,Bo,b,,Ann", "B2,Di,b", "C,Bo,c", "C2,Cy,c"]
+  expect revised("A B C", "mon 0-1: a, b, c\nfirm: artist spacing 1h", rows)
+    == "A B2 C, 1: artist spacing 1h"
+}
+
+test "a kept track gives way to a later pin, but not for an optional rule" {
+  rows: List<Text> = ["A,Ann,a", "A2,Bo,a", "B,Ann,b"]
+  expect revised("A B!", "mon 0-1: a, b\nfirm: artist spacing 1h", rows)
+    == "A2 B, 0: artist spacing 1h"
+  expect revised("A B!", "mon 0-1: a, b\noptional: artist spacing 1h", rows) == "A B"
+}
+
+test "the later of two pins that clash is refused" {
+  rows: List<Text> = ["A,Ann,a", "B,Ann,b"]
+  expect revised("A! B!", "mon 0-1: a, b\nfirm: artist spacing 1h", rows)
+    == "pin 1: artist spacing 1h"
+}
+
+test "a mood rule is the first reason only if the slot between ends up empty" {
+  pattern_text = "mon 0-1: a, b, c\nfirm: no loud after calm\nfirm: artist spacing 1h"
+  rows: List<Text> = ["A,Ann,a,calm", "C,Ann,c,loud", "C2,Cy,c"]
+  expect revised("A - C", pattern_text, rows) == "A - C2, 2: no loud after calm"
+  expect revised("A - C", pattern_text, rows + ["B,Bo,b,calm"]) == "A B C2, 2: artist spacing 1h"
+}
