@@ -136,6 +136,8 @@ pub fn Board.lift(edit self, slot: Int) -> Int? {
 // it's taken to stay empty, so that they follow one another.
 pub fn Board.close_gaps(edit self) { @are_gaps_closed = true }
 
+pub fn Board.open_gaps(edit self) { @are_gaps_closed = false }
+
 // Offers the tracks of one category in order, those of unplayed songs first, until `offer` returns
 // false. A track whose song is unplayed suits any slot at least as well as the others of its cast,
 // so they're left out. If its performers are unplayed too, so are all the others of its tone.
@@ -196,6 +198,20 @@ pub fn Board.blockers(self, demands: [Demand], slot: Int, track: Int) -> List<In
   }
 
   slots
+}
+
+// If this slot's track breaks a mood rule with those just before it, returns the first one's slot.
+pub fn Board.start_of_clash(self, demand: Demand, slot: Int) -> Int? {
+  (mood, previous_mood, count) = match demand {
+    :spacing(_) | :not_during(_, _) => return none
+    :not_after(mood, previous_mood) => (mood[..], previous_mood[..], 1)
+    :longest_run(mood, most) => (mood[..], mood[..], Int(most))
+  }
+
+  if not @card_in(slot).moods.has(mood) { return none }
+  var start = slot
+  for _ in 0..count { start = try @neighbor_with(previous_mood, start, -1) }
+  start
 }
 
 // Calls `found` with each slot that stands in the track's way, and the size of that clash: the

@@ -8,9 +8,16 @@ pub type Request = open | kept(Int) | pinned(Int)
 // `tracks` is as from `plan`. `broken` has the rule that each kept track had to go for, by slot.
 pub data Revised { tracks: List<Int?>, broken: Map<Int, Rule> }
 
-pub data BadPin { slot: Int, rule: Rule }
+pub data BadPin { slot: Int, rule: Rule, is_across_gap: Bool = false }
 
-type Keeper { planner: Planner, requests: [Request], firm: List<Rule> }
+type Keeper {
+  planner: Planner,
+  requests: [Request],
+  firm: List<Rule>,
+  is_staying: List<Bool> = [],          // By slot, as of the last sift.
+  last_parting: Map<Int, Int> = Map(),  // Saves searching for each parting track after every sift.
+  has_failed: List<Bool>,               // Whether a search for one has ever failed in the slot.
+}
 
 pub fn revise(brief: Brief, requests: [Request], seed: Int) -> Revised {
   if requests.all(request => request is :open) {
@@ -21,11 +28,13 @@ pub fn revise(brief: Brief, requests: [Request], seed: Int) -> Revised {
     planner: Planner.new(brief, seed),
     requests,
     firm: brief.rules.filter(rule => rule.is_firm),
+    has_failed: List.filled(requests.size, false),
   }
 
   keeper.place_pins()
-  tracks = plan_around(Footing { staying: keeper.sift() }, brief, seed)
-  Revised { tracks, broken: keeper.broken_rules(tracks) }
+  (footing, given_up) = keeper.find_footing()
+  tracks = plan_around(footing, brief, seed)
+  Revised { tracks, broken: keeper.broken_rules(tracks, given_up) }
 }
 
 // Returns the first firm rule in the pattern that the track would break in this vacant slot.
@@ -47,25 +56,25 @@ fn Keeper.lift_all_but_pins(edit self) {
   }
 }
 
-// Places each kept track that fits with the pins and with those before it. Returns all that's
-// placed.
-fn Keeper.sift(edit self) -> Map<Int, Int> {
-  var staying = Map<Int, Int>()
+// Places each kept track that fits with the pins and with those before it, supposing that every
+// open slot will be filled.
+fn Keeper.sift(edit self, given_up: Map<Int, Rule>) {
+  @lift_all_but_pins()
+  @planner.board.open_gaps()
   for slot, request in @requests {
-    if request is :kept(track) and @planner.keeps_firm_rules(slot, track) {
+    :kept(track) = request else continue
+    if not given_up.has(slot) and @planner.keeps_firm_rules(slot, track) {
       @planner.board.place(slot, track)
     }
-
-    if @planner.board.track_in(slot) is some(track) { staying[slot] = track }
   }
 
-  staying
+  @is_staying = List.filled_by(@requests.size, slot => @planner.board.track_in(slot) is not none)
 }
 
 // Which rule comes first can depend on the slots that ended up empty, so this goes by the finished
 // week. Its new tracks and later kept ones only part their neighbors, so a stranger stands for
 // each.
-fn Keeper.broken_rules(edit self, tracks: [Int?]) -> Map<Int, Rule> {
+fn Keeper.broken_rules(edit self, tracks: [Int?], given_up: Map<Int, Rule>) -> Map<Int, Rule> {
   @lift_all_but_pins()
   @planner.board.close_gaps()
   for slot, track in tracks {
@@ -83,7 +92,8 @@ fn Keeper.broken_rules(edit self, tracks: [Int?]) -> Map<Int, Rule> {
       continue
     }
 
-    if @first_broken(slot, track) is some(rule) { broken[slot] = rule }
+    // A gap that couldn't be filled beside a track may have been filled since it went.
+    if (@first_broken(slot, track) else given_up.get(slot)) is some(rule) { broken[slot] = rule }
     if stand_in is some(stranger) { @planner.board.place(slot, stranger) }
   }
 

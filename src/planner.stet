@@ -1,5 +1,5 @@
 // Chooses a track for each slot.
-part keeping, repair
+part keeping, parting, repair
 
 import random
 import ./board { Board }
@@ -117,6 +117,7 @@ fn Planner.fill(edit self, slot: Int) {
 // Fills as many of these vacant slots as it can, and moves no other track.
 fn Planner.fill_all(edit self, order: [Int]) {
   @move_only(order)
+  @board.open_gaps()
   for slot in order { @fill(slot) }
   @repair(order)
   @close_gaps(order.sorted())
