@@ -16,6 +16,10 @@ pub fn start_of(date: Date) -> Minute { date.day_number() * minutes_per_day }
 
 pub fn date_of(minute: Minute) -> Date { Date.from_day_number(minute.floor_div(minutes_per_day)) }
 
+pub fn is_in_week(minute: Minute, start: Date) -> Bool {
+  0 <= minute - start_of(start) < minutes_per_week
+}
+
 pub fn week_hour(minute: Minute) -> WeekHour {
   // 1970 began on a Thursday.
   (minute.floor_div(60) + 3 * 24).floor_mod(hours_per_week)
@@ -34,6 +38,9 @@ pub fn clock_text(minute: Minute) -> Text {
   of_day = minute.floor_mod(minutes_per_day)
   "{(of_day / 60).zero_pad(2)}:{(of_day % 60).zero_pad(2)}"
 }
+
+// Returns a date and a time, such as "2027-01-11 06:30".
+pub fn minute_text(minute: Minute) -> Text { "{date_of(minute)} {clock_text(minute)}" }
 
 // Returns the minutes since midnight. A spreadsheet may have turned "06:30" into "6:30:00".
 pub fn parse_clock(text: Str) -> Int? {

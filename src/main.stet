@@ -6,7 +6,8 @@ import ./mistake { Mistake }
 import ./note
 import ./pattern { StartDate }
 import ./planner
-import ./playlist
+import ./playlist { KeptRow }
+import ./revision { Revision }
 import ./tracks
 import ./week { Week }
 import ./rules { Play }
@@ -20,6 +21,7 @@ data Options {
   start: StartDate,       // the week's first day, such as 2027-01-11
   out: cli.File,          // where to write the playlists, as CSV
   after: List<cli.File>,  // an earlier week's playlists to carry on from
+  keep: cli.File?,        // this week's playlists, to change as little as possible
 }
 
 Options is cli.Cli {
@@ -27,7 +29,8 @@ Options is cli.Cli {
   tracks as "TRACKS",
   start as "--start DATE",
   out as "--out FILE",
-  after as "--after FILE"
+  after as "--after FILE",
+  keep as "--keep FILE"
 }
 
 // The only thing that's ever saved is the CSV of a checked week.
@@ -85,6 +88,12 @@ fn run(options: Options) -> Week {
     known.extend(listed)
   }
 
+  kept = if options.keep is some(file) {
+    read_input(file, out, text => playlist.parse_kept(text, options.start))
+  } else {
+    List<KeptRow>()
+  }
+
   history.sort_by(play => play.minute)
   brief = Brief {
     library: library.tracks,
@@ -93,10 +102,19 @@ fn run(options: Options) -> Week {
     rules: wanted.all_rules(),
   }
 
-  finished = Week.new(brief, planner.plan(brief, seed: options.start.day_number()))
+  asked = Revision.new(brief, kept)
+  revised = planner.revise(brief, asked.requests, seed: options.start.day_number()) catch _ {
+    panic("nothing is pinned")
+  }
+
+  finished = Week.new(brief, revised.tracks)
+  var editors_note = note.write(brief, finished, options.start, library.ignored_columns)
+  if options.keep is not none {
+    editors_note.add(note.list_changes(asked.changes(finished, revised.broken)))
+  }
 
   io.save(out, playlist.to_csv(finished)) catch e { fail Failure.write_failed(e.unquoted()) }
-  io.write_stdout(note.write(brief, finished, options.start, library.ignored_columns)) catch e {
+  io.write_stdout(editors_note) catch e {
     fail Failure.write_failed("the playlists were saved, but the note was lost: {e.unquoted()}")
   }
 

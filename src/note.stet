@@ -4,6 +4,7 @@ import time { Date }
 import unicode { Align }
 import ./brief { Brief }
 import ./calendar { minutes_per_day, minutes_per_week }
+import ./revision { Change }
 import ./supply { Supply }
 import ./week { Week }
 
@@ -23,6 +24,29 @@ pub fn write(brief: Brief, finished: Week, start: Date, ignored_columns: [Text])
   remarks = input_remarks(brief, supplies, ignored_columns) + history_remarks(brief, start)
   if not remarks.is_empty() { note.add(section("Worth checking", remarks)) }
   note
+}
+
+// This ends the note on a week that was revised.
+pub fn list_changes(changes: [Change]) -> Text {
+  if changes.is_empty() { return "\nNo changes.\n" }
+  section("Changes", changes.map(change => describe(change)))
+}
+
+fn describe(change: Change) -> Text {
+  reason: Text = match change.reason {
+    :no_such_slot => "no such slot"
+    :not_in_library => "not in the library"
+    :wrong_category => "wrong category"
+    :breaks(rule) => "\"{rule}\""
+    :was_empty => "was empty"
+  }
+
+  ids = "{id_or_empty(change.old_id)} -> {id_or_empty(change.new_id)}"
+  "{calendar.minute_text(change.minute)}: {ids} ({reason})"
+}
+
+fn id_or_empty(id: Str) -> Str {
+  if id.is_empty() { "empty" } else { id }
 }
 
 fn section(title: Str, lines: [Text]) -> Text {

@@ -11,6 +11,9 @@ import ./week { Entry, Week }
 
 const time_columns: List<Text> = ["date", "day", "time"]
 
+// The id is "" if the slot was left open.
+pub data KeptRow { minute: Minute, id: Text }
+
 pub fn to_csv(finished: Week) -> Text {
   // Cells are written unchanged, since an id has to match the library's.
   var writer = csv.Writer.for_programs(',', line_ending: :lf)
@@ -35,7 +38,7 @@ fn track_cells(entry: Entry) -> List<Text> {
 
 // Reads the plays in an earlier week's playlist, which all have to be before `start`.
 pub fn parse(text: Str, library: [Track], start: Date) -> List<Play> {
-  positions = Map.of(List.filled_by(library.size, at => at), at => (library[at].id, at))
+  positions = tracks.positions_by_id(library)
   var plays = List<Play>()
   for row in sheet.parse(text, tracks.required_columns + ["date", "time"]).rows {
     is_empty_slot = ["id", "title", "artist"].all(column => row.cell(column).is_empty())
@@ -56,6 +59,21 @@ pub fn parse(text: Str, library: [Track], start: Date) -> List<Play> {
   }
 
   plays
+}
+
+// Reads the playlist that a revision starts from, and returns its rows in order of time.
+pub fn parse_kept(text: Str, start: Date) -> List<KeptRow> {
+  var rows = List<KeptRow>()
+  for row in sheet.parse(text, ["date", "time", "id"]).rows {
+    minute = minute_in(row)
+    if not calendar.is_in_week(minute, start) {
+      fail Mistake { line: row.line, message: "this row isn't in the week of {start}" }
+    }
+
+    rows.push(KeptRow { minute, id: row.cell("id") })
+  }
+
+  rows.sorted_by(row => row.minute)
 }
 
 // The library may have better tags by now, unless it has given the id to another song.

@@ -51,6 +51,10 @@ pub fn parse(text: Str) -> Library {
   Library { tracks, ignored_columns: file.columns.filter(column => not columns.has(column)) }
 }
 
+pub fn positions_by_id(library: [Track]) -> Map<Text, Int> {
+  Map.of(List.filled_by(library.size, at => at), at => (library[at].id, at))
+}
+
 pub fn count_songs(tracks: [Track]) -> Int { Set.of(tracks.map(track => track.song)).size }
 
 // Counts lead artists only, since a guest doesn't make a track any easier to place.

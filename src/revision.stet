@@ -1,0 +1,93 @@
+// Turns the kept rows into what's asked of the planner, and afterwards says what changed and why.
+import ./brief { Brief }
+import ./calendar { Minute }
+import ./pattern { Slot }
+import ./planner { Request }
+import ./playlist { KeptRow }
+import ./rules { Rule }
+import ./tracks
+import ./week { Week }
+
+pub type Reason = no_such_slot | not_in_library | wrong_category | breaks(rule: Text) | was_empty
+
+// An id is "" for no track.
+pub data Change { minute: Minute, old_id: Text, new_id: Text, reason: Reason }
+
+// A slot with its kept row, or either one without the other. If the row's id can't be asked for,
+// `reason` says why.
+type Place { minute: Minute, slot: Int?, kept_id: Text, reason: Reason? }
+
+pub type Revision {
+  places: List<Place> = [],  // In order of time.
+  pub readonly requests: List<Request> = [],
+}
+
+// The rows are in order of time.
+pub fn Revision.new(brief: Brief, rows: [KeptRow]) -> Revision {
+  positions = tracks.positions_by_id(brief.library)
+  (ids, spare_rows) = match_rows(brief.slots, rows)
+  var revision = Revision {}
+  for at, slot in brief.slots {
+    (request, reason): (Request, Reason?) = match positions.get(ids[at]) {
+      none => (:open, if ids[at].is_empty() { :was_empty } else { :not_in_library })
+      some(track) if brief.library[track].category != slot.category => (:open, :wrong_category)
+      some(track) => (:kept(track), none)
+    }
+
+    revision.requests.push(request)
+    revision.places.push(Place { minute: slot.minute, slot: at, kept_id: ids[at], reason })
+  }
+
+  for row in spare_rows {
+    revision.places.push(Place {
+      minute: row.minute,
+      slot: none,
+      kept_id: row.id,
+      reason: :no_such_slot,
+    })
+  }
+
+  revision.places.sort_by(place => place.minute)
+  revision
+}
+
+// Returns the kept id for each slot, and the rows that have no slot.
+fn match_rows(slots: [Slot], rows: [KeptRow]) -> (List<Text>, List<KeptRow>) {
+  var ids = List<Text>.filled(slots.size, ""), spare = List<KeptRow>(), next = 0
+  for row in rows {
+    while next < slots.size and slots[next].minute < row.minute { next += 1 }
+    if next < slots.size and slots[next].minute == row.minute {
+      ids[next] = row.id
+      next += 1
+    } else {
+      spare.push(row)
+    }
+  }
+
+  (ids, spare)
+}
+
+// `broken` is the planner's account of the kept tracks that it moved. Panics if that leaves one
+// out, which is a bug.
+pub fn Revision.changes(self, finished: Week, broken: Map<Int, Rule>) -> List<Change> {
+  var changes = List<Change>()
+  for place in @places {
+    new_id = place.id_in(finished)
+    if new_id == place.kept_id { continue }
+    reason = place.reason_given(broken) else panic("a track was moved for no reason")
+    changes.push(Change { minute: place.minute, old_id: place.kept_id, new_id, reason })
+  }
+
+  changes
+}
+
+fn Place.reason_given(self, broken: Map<Int, Rule>) -> Reason? {
+  if @reason is not none { return @reason }
+  rule = try broken.get(try @slot)
+  :breaks(rule.text)
+}
+
+fn Place.id_in(self, finished: Week) -> Text {
+  slot = @slot else return ""
+  finished.entries[slot].play?.track.id else ""
+}
