@@ -42,6 +42,11 @@ pub fn clock_text(minute: Minute) -> Text {
 // Returns a date and a time, such as "2027-01-11 06:30".
 pub fn minute_text(minute: Minute) -> Text { "{date_of(minute)} {clock_text(minute)}" }
 
+pub fn parse_minute(text: Str) -> Minute? {
+  [date, clock] = text.words().list() else return none
+  start_of(try Date.parse(date)) + try parse_clock(clock)
+}
+
 // Returns the minutes since midnight. A spreadsheet may have turned "06:30" into "6:30:00".
 pub fn parse_clock(text: Str) -> Int? {
   ([hour_text, minute_text] | [hour_text, minute_text, "00"]) =

@@ -6,7 +6,7 @@ import ./mistake { Mistake }
 import ./note
 import ./pattern { StartDate }
 import ./planner
-import ./playlist { KeptRow }
+import ./playlist { Kept }
 import ./revision { Revision }
 import ./tracks
 import ./week { Week }
@@ -22,7 +22,8 @@ data Options {
   out: cli.File,          // where to write the playlists, as CSV
   after: List<cli.File>,  // an earlier week's playlists to carry on from
   keep: cli.File?,        // this week's playlists, to change as little as possible
-}
+  from: Text?,            // plan only from this time on, such as "2027-01-13 14:00"
+} where from is none or keep is not none, "--from needs --keep"
 
 Options is cli.Cli {
   pattern as "PATTERN",
@@ -30,7 +31,8 @@ Options is cli.Cli {
   start as "--start DATE",
   out as "--out FILE",
   after as "--after FILE",
-  keep as "--keep FILE"
+  keep as "--keep FILE",
+  from as "--from TIME"
 }
 
 // The only thing that's ever saved is the CSV of a checked week.
@@ -41,18 +43,29 @@ claim before io.save(_, contents) {
 }
 
 // That week was checked against the editor's rules, with any others giving way first.
-claim before playlist.to_csv(finished) {
+claim before playlist.to_csv(_, finished) {
   last pattern.parse returned wanted and pattern.ends_with_rules(finished.rules, wanted)
 }
 
-// It has all the slots that the pattern gave, and all the plays that were read from earlier weeks.
-claim before playlist.to_csv(finished) {
-  last pattern.Pattern.slots returned slots and finished.entries.map(entry => entry.slot) == slots
+// It has all the slots that the pattern gave, from --from on if that was given, and all the plays
+// that were read from earlier weeks.
+claim before playlist.to_csv(_, finished) {
+  last pattern.Pattern.slots returned slots
+    and last revision.parse_from returned from
+    and finished.entries.map(entry => entry.slot)
+      == if from is some(first) { slots.filter(slot => slot.minute >= first) } else { slots }
 }
 
-claim before playlist.to_csv(finished) {
+claim before playlist.to_csv(_, finished) {
   every playlist.parse(_, _, _) returned plays {
     every play in plays { finished.history.has(play) }
+  }
+}
+
+// The rows that have aired are written as they were read, and the week was checked against them.
+claim before playlist.to_csv(aired_rows, finished) {
+  every playlist.parse_kept(_, _, _, _) returned kept {
+    aired_rows == kept.aired_rows and every play in kept.aired_plays { finished.history.has(play) }
   }
 }
 
@@ -88,32 +101,40 @@ fn run(options: Options) -> Week {
     known.extend(listed)
   }
 
-  kept = if options.keep is some(file) {
-    read_input(file, out, text => playlist.parse_kept(text, options.start))
-  } else {
-    List<KeptRow>()
-  }
-
   history.sort_by(play => play.minute)
-  brief = Brief {
+  whole = Brief {
     library: library.tracks,
     history,
     slots: wanted.slots(options.start),
     rules: wanted.all_rules(),
   }
 
-  asked = Revision.new(brief, kept)
+  from = revision.parse_from(options.from, whole.slots, options.start) catch e {
+    fail Failure.bad_input(e.message)
+  }
+
+  kept = if options.keep is some(file) {
+    read_input(file, out, text => playlist.parse_kept(text, library.tracks, options.start, from))
+  } else {
+    Kept {}
+  }
+
+  brief = revision.remainder(whole, kept.aired_plays, from)
+  asked = Revision.new(brief, kept.later_rows)
   revised = planner.revise(brief, asked.requests, seed: options.start.day_number()) catch _ {
     panic("nothing is pinned")
   }
 
   finished = Week.new(brief, revised.tracks)
-  var editors_note = note.write(brief, finished, options.start, library.ignored_columns)
+  var editors_note = note.write(whole, finished, options.start, library.ignored_columns)
   if options.keep is not none {
     editors_note.add(note.list_changes(asked.changes(finished, revised.broken)))
   }
 
-  io.save(out, playlist.to_csv(finished)) catch e { fail Failure.write_failed(e.unquoted()) }
+  io.save(out, playlist.to_csv(kept.aired_rows, finished)) catch e {
+    fail Failure.write_failed(e.unquoted())
+  }
+
   io.write_stdout(editors_note) catch e {
     fail Failure.write_failed("the playlists were saved, but the note was lost: {e.unquoted()}")
   }

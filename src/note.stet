@@ -8,6 +8,7 @@ import ./revision { Change }
 import ./supply { Supply }
 import ./week { Week }
 
+// The brief is that of the whole week, even if only the end of it was planned.
 pub fn write(brief: Brief, finished: Week, start: Date, ignored_columns: [Text]) -> Text {
   supplies = supply.measure(brief, finished)
   thin = supplies.filter(stock => stock.is_too_thin())
@@ -21,7 +22,7 @@ pub fn write(brief: Brief, finished: Week, start: Date, ignored_columns: [Text])
     note.add(section("Too thin: {stock.category}", findings(stock)))
   }
 
-  remarks = input_remarks(brief, supplies, ignored_columns) + history_remarks(brief, start)
+  remarks = input_remarks(brief, ignored_columns) + history_remarks(brief, start)
   if not remarks.is_empty() { note.add(section("Worth checking", remarks)) }
   note
 }
@@ -101,7 +102,7 @@ fn findings(thin: Supply) -> List<Text> {
 }
 
 // These are often misspellings, which would otherwise switch a rule off unnoticed.
-fn input_remarks(brief: Brief, supplies: [Supply], ignored_columns: [Text]) -> List<Text> {
+fn input_remarks(brief: Brief, ignored_columns: [Text]) -> List<Text> {
   var remarks = List<Text>()
   for rule in brief.rules {
     for mood in rule.demand.moods() {
@@ -111,10 +112,9 @@ fn input_remarks(brief: Brief, supplies: [Supply], ignored_columns: [Text]) -> L
     }
   }
 
+  played = Set.of(brief.slots.map(slot => slot.category))
   for category in Set.of(brief.library.map(track => track.category)) {
-    if not supplies.any(used => used.category == category) {
-      remarks.push("No hour plays the category \"{category}\".")
-    }
+    if not played.has(category) { remarks.push("No hour plays the category \"{category}\".") }
   }
 
   for column in ignored_columns {

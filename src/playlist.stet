@@ -9,15 +9,24 @@ import ./sheet { Row }
 import ./tracks { Track }
 import ./week { Entry, Week }
 
-const time_columns: List<Text> = ["date", "day", "time"]
+const columns: List<Text> = ["date", "day", "time"] + tracks.columns + ["relaxed"]
 
 // The id is "" if the slot was left open.
 pub data KeptRow { minute: Minute, id: Text }
 
-pub fn to_csv(finished: Week) -> Text {
+// The playlist that a revision starts from, in order of time. Each aired row has its cells under
+// `columns`.
+pub data Kept {
+  aired_rows: List<List<Text>> = [],
+  aired_plays: List<Play> = [],
+  later_rows: List<KeptRow> = [],
+}
+
+pub fn to_csv(aired_rows: [List<Text>], finished: Week) -> Text {
   // Cells are written unchanged, since an id has to match the library's.
   var writer = csv.Writer.for_programs(',', line_ending: :lf)
-  writer.write_row(time_columns + tracks.columns + ["relaxed"])
+  writer.write_row(columns)
+  for cells in aired_rows { writer.write_row(cells) }
   for entry in finished.entries {
     minute = entry.slot.minute
     writer.write_cell("{calendar.date_of(minute)}")
@@ -41,39 +50,58 @@ pub fn parse(text: Str, library: [Track], start: Date) -> List<Play> {
   positions = tracks.positions_by_id(library)
   var plays = List<Play>()
   for row in sheet.parse(text, tracks.required_columns + ["date", "time"]).rows {
-    is_empty_slot = ["id", "title", "artist"].all(column => row.cell(column).is_empty())
-    if is_empty_slot { continue }
+    if is_empty_slot(row) { continue }
     minute = minute_in(row)
     if minute >= calendar.start_of(start) {
       fail Mistake { line: row.line, message: "this play isn't before the week of {start}" }
     }
 
-    logged = Track.from_row(row)
-    track = if positions.get(logged.id) is some(at) {
-      retagged(logged, library[at])
-    } else {
-      logged
-    }
-
-    plays.push(Play { minute, track })
+    plays.push(Play { minute, track: track_heard(row, library, positions) })
   }
 
   plays
 }
 
-// Reads the playlist that a revision starts from, and returns its rows in order of time.
-pub fn parse_kept(text: Str, start: Date) -> List<KeptRow> {
-  var rows = List<KeptRow>()
+// Rows before `from` have aired.
+pub fn parse_kept(text: Str, library: [Track], start: Date, from: Minute?) -> Kept {
+  positions = tracks.positions_by_id(library)
+  var timed = List<(Minute, Row)>(), kept = Kept {}
   for row in sheet.parse(text, ["date", "time", "id"]).rows {
     minute = minute_in(row)
     if not calendar.is_in_week(minute, start) {
       fail Mistake { line: row.line, message: "this row isn't in the week of {start}" }
     }
 
-    rows.push(KeptRow { minute, id: row.cell("id") })
+    timed.push((minute, row))
   }
 
-  rows.sorted_by(row => row.minute)
+  timed.sort_by(((minute, _)) => minute)
+  for (minute, row) in timed {
+    has_aired = from is some(first) and minute < first
+    if not has_aired {
+      kept.later_rows.push(KeptRow { minute, id: row.cell("id") })
+      continue
+    }
+
+    kept.aired_rows.push(columns.map(column => Text(row.untrimmed(column))))
+    if is_empty_slot(row) { continue }
+    track = track_heard(row, library, positions) catch e {
+      fail Mistake { ..e, message: "{e.message}, and a row that has aired needs one" }
+    }
+
+    kept.aired_plays.push(Play { minute, track })
+  }
+
+  kept
+}
+
+fn is_empty_slot(row: Row) -> Bool {
+  ["id", "title", "artist"].all(column => row.cell(column).is_empty())
+}
+
+fn track_heard(row: Row, library: [Track], positions: Map<Text, Int>) -> Track {
+  logged = Track.from_row(row)
+  if positions.get(logged.id) is some(at) { retagged(logged, library[at]) } else { logged }
 }
 
 // The library may have better tags by now, unless it has given the id to another song.

@@ -1,10 +1,11 @@
 // Turns the kept rows into what's asked of the planner, and afterwards says what changed and why.
+import time { Date }
 import ./brief { Brief }
 import ./calendar { Minute }
 import ./pattern { Slot }
 import ./planner { Request }
 import ./playlist { KeptRow }
-import ./rules { Rule }
+import ./rules { Play, Rule }
 import ./tracks
 import ./week { Week }
 
@@ -20,6 +21,39 @@ type Place { minute: Minute, slot: Int?, kept_id: Text, reason: Reason? }
 pub type Revision {
   places: List<Place> = [],  // In order of time.
   pub readonly requests: List<Request> = [],
+}
+
+// The message names the option.
+pub data BadOption { message: Text }
+
+// Reads --from, given all of the week's slots.
+pub fn parse_from(option: Text?, slots: [Slot], start: Date) -> Minute? {
+  claim if succeeds { (result is none) == (option is none) }
+
+  text = try option
+  from = calendar.parse_minute(text)
+    else fail BadOption { message: "--from: expected a time such as \"2027-01-13 14:00\"" }
+
+  if not calendar.is_in_week(from, start) {
+    fail BadOption { message: "--from isn't in the week of {start}" }
+  }
+
+  if slots.all(slot => slot.minute < from) {
+    fail BadOption { message: "--from is after the week's last slot" }
+  }
+
+  from
+}
+
+// Returns the brief for the part of the week that's still to be planned.
+pub fn remainder(whole: Brief, aired: [Play], from: Minute?) -> Brief {
+  slots = if from is some(first) {
+    whole.slots.filter(slot => slot.minute >= first)
+  } else {
+    whole.slots
+  }
+
+  Brief { ..whole, history: whole.history + aired, slots }
 }
 
 // The rows are in order of time.

@@ -12,7 +12,10 @@ pub type Row { pub readonly line: Int, cells: Map<Text, Text> }
 pub data Sheet { columns: List<Text>, rows: List<Row> }
 
 // Returns "" if the file has no such column.
-pub fn Row.as_written(self, column: Str) -> Str { @cells.get(column) else "" }
+pub fn Row.untrimmed(self, column: Str) -> Str { @cells.get(column) else "" }
+
+// The same, without the spaces around it.
+pub fn Row.as_written(self, column: Str) -> Str { unicode.trim(@untrimmed(column)) }
 
 // The same, except that a filler counts as blank.
 pub fn Row.cell(self, column: Str) -> Str {
@@ -30,7 +33,7 @@ pub fn Row.required_cell(self, column: Str) -> Str {
   @cell(column)
 }
 
-// Leaves out blank rows, and trims each cell.
+// Leaves out blank rows.
 pub fn parse(text: Str, required_columns: [Text]) -> Sheet {
   sheet = parse_csv(text) catch e { fail Mistake { line: e.line, message: "{e.kind.message()}" } }
   for column in required_columns {
@@ -49,7 +52,7 @@ fn parse_csv(text: Str) -> Sheet {
   var rows = List<Row>()
   while reader.next() {
     var cells = Map<Text, Text>()
-    for index, cell in reader.row { cells[reader.names[index]] = unicode.trim(cell) }
+    for index, cell in reader.row { cells[reader.names[index]] = cell }
     row = Row { line: reader.line, cells }
     if not row.is_blank() { rows.push(row) }
   }
