@@ -5,6 +5,7 @@ import system
 import ./mistake { Mistake }
 import ./note
 import ./pattern { StartDate }
+import ./pins
 import ./planner
 import ./playlist { Kept }
 import ./revision { Revision }
@@ -23,6 +24,7 @@ data Options {
   after: List<cli.File>,  // an earlier week's playlists to carry on from
   keep: cli.File?,        // this week's playlists, to change as little as possible
   from: Text?,            // plan only from this time on, such as "2027-01-13 14:00"
+  pin: List<Text>,        // put a track in a slot, as in "2027-01-15 08:00=107"
 } where from is none or keep is not none, "--from needs --keep"
 
 Options is cli.Cli {
@@ -32,7 +34,8 @@ Options is cli.Cli {
   out as "--out FILE",
   after as "--after FILE",
   keep as "--keep FILE",
-  from as "--from TIME"
+  from as "--from TIME",
+  pin as "--pin TIME=ID"
 }
 
 // The only thing that's ever saved is the CSV of a checked week.
@@ -120,9 +123,10 @@ fn run(options: Options) -> Week {
   }
 
   brief = revision.remainder(whole, kept.aired_plays, from)
-  asked = Revision.new(brief, kept.later_rows)
-  revised = planner.revise(brief, asked.requests, seed: options.start.day_number()) catch _ {
-    panic("nothing is pinned")
+  pinned = pins.parse(options.pin, brief) catch e { fail Failure.bad_input(e.message) }
+  asked = Revision.new(brief, kept.later_rows, pinned)
+  revised = planner.revise(brief, asked.requests, seed: options.start.day_number()) catch bad {
+    fail Failure.bad_input(pins.explain(bad, pinned).message)
   }
 
   finished = Week.new(brief, revised.tracks)

@@ -36,6 +36,7 @@ pub fn list_changes(changes: [Change]) -> Text {
 fn describe(change: Change) -> Text {
   reason: Text = match change.reason {
     :no_such_slot => "no such slot"
+    :pinned => "pinned"
     :not_in_library => "not in the library"
     :wrong_category => "wrong category"
     :breaks(rule) => "\"{rule}\""

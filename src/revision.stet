@@ -1,15 +1,24 @@
-// Turns the kept rows into what's asked of the planner, and afterwards says what changed and why.
+// Turns the kept rows and the pins into what's asked of the planner, and afterwards says what
+// changed and why.
 import time { Date }
 import ./brief { Brief }
 import ./calendar { Minute }
+import ./mistake { BadOption }
 import ./pattern { Slot }
+import ./pins { Pin }
 import ./planner { Request }
 import ./playlist { KeptRow }
 import ./rules { Play, Rule }
 import ./tracks
 import ./week { Week }
 
-pub type Reason = no_such_slot | not_in_library | wrong_category | breaks(rule: Text) | was_empty
+pub type Reason =
+  | no_such_slot
+  | pinned
+  | not_in_library
+  | wrong_category
+  | breaks(rule: Text)
+  | was_empty
 
 // An id is "" for no track.
 pub data Change { minute: Minute, old_id: Text, new_id: Text, reason: Reason }
@@ -22,9 +31,6 @@ pub type Revision {
   places: List<Place> = [],  // In order of time.
   pub readonly requests: List<Request> = [],
 }
-
-// The message names the option.
-pub data BadOption { message: Text }
 
 // Reads --from, given all of the week's slots.
 pub fn parse_from(option: Text?, slots: [Slot], start: Date) -> Minute? {
@@ -57,12 +63,13 @@ pub fn remainder(whole: Brief, aired: [Play], from: Minute?) -> Brief {
 }
 
 // The rows are in order of time.
-pub fn Revision.new(brief: Brief, rows: [KeptRow]) -> Revision {
+pub fn Revision.new(brief: Brief, rows: [KeptRow], pinned: Map<Int, Pin>) -> Revision {
   positions = tracks.positions_by_id(brief.library)
   (ids, spare_rows) = match_rows(brief.slots, rows)
   var revision = Revision {}
   for at, slot in brief.slots {
     (request, reason): (Request, Reason?) = match positions.get(ids[at]) {
+      _ if pinned.get(at) is some(pin) => (:pinned(pin.track), :pinned)
       none => (:open, if ids[at].is_empty() { :was_empty } else { :not_in_library })
       some(track) if brief.library[track].category != slot.category => (:open, :wrong_category)
       some(track) => (:kept(track), none)
