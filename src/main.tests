@@ -4,6 +4,7 @@ import random
 import server/scenarios {
   CommandResult, check_all_or_nothing, check_concurrent, read_file, run_command, write_file,
 }
+import ./edits { Edits }
 import ./helpers { library_text, songs }
 import ./station { Heard, Station }
 
@@ -525,13 +526,22 @@ fn check_week(made_up: Station, number: Int, options: Str, edit heard: List<Hear
   start = made_up.date_at(number * 7 * 1440)
   result = run_command("pattern tracks --start {start} --out week{number}{options}")
   rows = csv.rows(read_file("week{number}") else panic("{result.stderr}"), ',')[1..]
-  slots = made_up.slots(number)
+  check_rows(made_up, made_up.slots(number), rows, result, edit heard)
+}
+
+fn check_rows(
+  made_up: Station,
+  slots: [(Int, Text)],
+  rows: [List<Text>],
+  result: CommandResult,
+  edit heard: List<Heard>,
+) {
   wishes = made_up.all_wishes()
   expect rows.size == slots.size
 
   var thin = Set<Text>(), empty_count = 0, relaxed_count = 0
   for at, (minute, category) in slots {
-    recording = made_up.library.first_where(recording => recording.cells[0] == rows[at][3]) else {
+    recording = made_up.recording(rows[at][3]) else {
       expect rows[at] == made_up.time_cells(minute) + ["", "", "", "", "", category, "", ""]
       thin.add(category)
       empty_count += 1
@@ -1103,5 +1113,43 @@ test "pins that clash across a slot are refused only if it can't be filled" with
 
     write_file("tracks", library_text(rows + ["Snow,Cy,b"]))
     expect run_command(command).exit_code == 0 and column_in("week", 3) == ["1", "3", "2"]
+  })
+}
+
+test "a made-up revision keeps the rules, and moves only what it has to" (seed: u32)
+    with scenarios {
+  before = Station.draw(seed)
+  var rng = random.new(seed)
+  with_files(before.pattern_file(), [], () => {
+    write_file("tracks", before.tracks_file())
+    _ = run_command("pattern tracks --start {before.start} --out week")
+    planned = csv.rows(read_file("week") else panic("it was planned"), ',')
+    made = Edits.draw(before, planned[1..], edit rng)
+    write_file("pattern", made.station.pattern_file())
+    write_file("tracks", made.station.tracks_file())
+    write_file("week", made.kept_file(planned[0], edit rng))
+
+    pins = made.pins.map((minute, id) => " --pin '{made.time(minute)}={id}'").join("")
+    revise = "pattern tracks --start {before.start} --from '{made.time(made.from)}'"
+    result = run_command("{revise} --keep week --out new{pins}")
+    written = read_file("new") else {
+      expect result.exit_code == 2 and made.may_refuse(result.stderr.split('"').list()[3])
+      return
+    }
+
+    rows = csv.rows(written, ',')[1..]
+    expect rows[..made.aired_rows.size] == made.aired_rows
+    later = rows[made.aired_rows.size..]
+    var heard = copy made.aired
+    check_rows(made.station, made.slots, later, result, edit heard)
+
+    ids = later.map(row => row[3])
+    for at, (minute, _) in made.slots {
+      if made.pins.get(minute) is some(id) { expect ids[at] == id }
+    }
+
+    expect changes_in(result) == made.changes(ids, changes_in(result))
+    expect run_command("{revise} --keep new --out again").stdout.ends_with("\n\nNo changes.\n")
+    expect read_file("again") == written
   })
 }

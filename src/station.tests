@@ -42,7 +42,7 @@ pub type Station {
   wishes: List<Wish>,
 }
 
-fn pick<T: Copy>(edit rng: Rng, items: [T]) -> T { items[rng.below(items.size)] }
+pub fn pick<T: Copy>(edit rng: Rng, items: [T]) -> T { items[rng.below(items.size)] }
 
 fn some_of(edit rng: Rng, items: [Text]) -> List<Text> {
   rng.sample(items, rng.between(0, items.size))
@@ -67,6 +67,34 @@ pub fn Station.draw(seed: Int) -> Station {
   played = station.played_categories()
   station.wishes = List.filled_by(rng.between(0, 5), _ => Wish.draw(edit rng, played))
   station
+}
+
+// Returns the station after the editor has pulled or moved some tracks, and added firm rules.
+pub fn Station.changed(self, edit rng: Rng) -> Station {
+  var now = copy self
+  now.library.retain(_ => rng.below(6) > 0)
+  for edit recording in now.library {
+    if rng.below(10) > 0 { continue }
+    recording.category = pick(edit rng, categories)
+    recording.cells[5] = recording.category
+  }
+
+  for _ in 0..rng.below(3) {
+    now.wishes.push(Wish { ..Wish.draw(edit rng, @played_categories()), is_firm: true })
+  }
+
+  // These are the rules that can reach across an open slot.
+  mood = pick(edit rng, moods)
+  meanings: List<Meaning> = [:follow(mood, pick(edit rng, moods)), :run(mood, rng.between(1, 3))]
+  for meaning in rng.sample(meanings, rng.below(3)) {
+    now.wishes.insert(rng.between(0, now.wishes.size), Wish { is_firm: true, meaning })
+  }
+
+  now
+}
+
+pub fn Station.recording(self, id: Str) -> Recording? {
+  @library.first_where(recording => recording.cells[0] == id)
 }
 
 fn Hours.draw(edit rng: Rng) -> Hours {
