@@ -48,6 +48,7 @@ fn Keeper.stand_without(edit self, given_up: Map<Int, Rule>) -> Clash? {
 fn Keeper.footing(self) -> Footing {
   var footing = Footing {}
   for slot, is_staying in @is_staying {
+    if not is_staying and @requests[slot] is :kept(ousted) { footing.ousted[slot] = ousted }
     track = @planner.board.track_in(slot) else continue
     if is_staying { footing.staying[slot] = track } else { footing.parting[slot] = track }
   }

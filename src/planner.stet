@@ -26,7 +26,12 @@ type Planner {
 // The tracks that a week is planned around, by slot. They have to keep the firm rules even if every
 // other slot ends up empty. `parting` tracks are only there to keep apart two that are staying, so
 // they may be exchanged, but their slots are never left empty.
-data Footing { staying: Map<Int, Int> = Map(), parting: Map<Int, Int> = Map() }
+data Footing {
+  staying: Map<Int, Int> = Map(),
+  parting: Map<Int, Int> = Map(),
+  // Kept tracks that had to go, which still get their slots if they fit.
+  ousted: Map<Int, Int> = Map(),
+}
 
 // A track that keeps the firm rules in some slot. `strains` has a number for each optional rule, so
 // the lower of two lists spares the rule that the editor gives up later.
@@ -74,10 +79,15 @@ fn attempt(brief: Brief, seed: Int, order: [Int], footing: Footing = Footing {})
   planner.fill_all(order.filter(slot => planner.board.track_in(slot) is none))
 
   // Nothing empties a slot from here on, so the parting tracks can be treated like any others.
-  movable = order.filter(slot => not footing.staying.has(slot))
+  var movable = order.filter(slot => not footing.staying.has(slot))
   planner.move_only(movable)
   planner.repair(movable)
   planner.settle(movable)
+  while planner.put_back(footing.ousted) {
+    movable.retain(slot => planner.is_movable[slot])
+    planner.settle(movable)
+  }
+
   planner.draft()
 }
 
@@ -173,6 +183,25 @@ fn Planner.improve(edit self, slot: Int) -> Bool {
 
   @board.place(slot, track)
   false
+}
+
+// The search for parting tracks isn't exhaustive, so the week may turn out to have room for a kept
+// track that was given up. Returns true if it had.
+fn Planner.put_back(edit self, ousted: Map<Int, Int>) -> Bool {
+  var has_changed = false
+  for slot, track in ousted {
+    if not @is_movable[slot] { continue }
+    newcomer = @board.lift(slot)
+    if @keeps_firm_rules(slot, track) {
+      @board.place(slot, track)
+      @is_movable[slot] = false
+      has_changed = true
+    } else if newcomer is some(other) {
+      @board.place(slot, other)
+    }
+  }
+
+  has_changed
 }
 
 // Each track is lifted only to measure it, and is put back.

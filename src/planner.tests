@@ -618,3 +618,17 @@ test "a slot that no track could fill beside a kept one is filled once that has 
   rows: List<Text> = ["A,Ann,a,calm", "B,Bo,b,calm", "C,Cy,c,loud", "C2,Di,c"]
   expect revised("A - C", "mon 0-1: a, b, c\n{no_jolt}", rows) == "A B C2, 2: no loud after calm"
 }
+
+// The search for parting tracks misses this pair, which the week's own filling then comes upon.
+test "a track that was given up is put back if the finished week has room for it" {
+  rows: List<Text> = [
+    "A,Ann,a,calm;sad",
+    "C,Cy,c,sad",
+    "C2,Di,c,calm",
+    "L,Ed,b,loud",
+    "L2,Flo,b,loud",
+    "S,Gus,b,sad",
+  ]
+  pattern_text = "mon 0-1: b, a, b, c, b, b\n{no_jolt}\nfirm: at most 1 sad in a row"
+  expect revised("L A L C L2 L", pattern_text, rows).starts_with("L A - C2 S L,")
+}
