@@ -9,24 +9,40 @@ const max_slots_retried = 4
 // A stretch of tracks that breaks a rule unless one of the `open` slots in it is filled.
 type Clash { rule: Rule, open: List<Int>, last_kept: Int?, end: Int }
 
-// Gives up one kept track at a time, since each may let others stay. Returns those by slot, with
-// the rule that they went for.
+// Returns what stays, and the rule for each slot whose kept track was given up.
 fn Keeper.find_footing(edit self) -> (Footing, Map<Int, Rule>) {
   var given_up = Map<Int, Rule>()
-  while @stand_without(given_up) is some(clash) {
-    slot = clash.last_kept
-      else fail BadPin { slot: clash.end, rule: clash.rule, is_across_gap: true }
-    given_up[slot] = clash.rule
+  if @give_up_tracks(edit given_up, spared: none) is some(clash) {
+    fail BadPin { slot: clash.end, rule: clash.rule, is_across_gap: true }
   }
 
-  // A gap may only have been shut by a track that was given up afterwards.
+  // A track may have gone because of one that was given up afterwards, so each gets a second try.
   var footing = @footing()
-  for slot in given_up.keys() {
-    rule = given_up.swap_remove(slot) else panic("it's one of the keys")
-    if @stand_without(given_up) is none { footing = @footing() } else { given_up[slot] = rule }
+  for slot in 0..@requests.size {
+    if not given_up.has(slot) { continue }
+    var trial = copy given_up
+    _ = trial.swap_remove(slot)
+    if @give_up_tracks(edit trial, spared: slot) is some(clash) {
+      if clash.last_kept == slot { given_up[slot] = clash.rule }
+    } else {
+      given_up = trial
+      footing = @footing()
+    }
   }
 
   (footing, given_up)
+}
+
+// Gives up one kept track at a time, since each may let others stay, until the rest can stand.
+// Returns the clash if it comes to one that only a pin or the spared track could end.
+fn Keeper.give_up_tracks(edit self, edit given_up: Map<Int, Rule>, spared: Int?) -> Clash? {
+  while @stand_without(given_up) is some(clash) {
+    slot = clash.last_kept else return clash
+    if slot == spared { return clash }
+    given_up[slot] = clash.rule
+  }
+
+  none
 }
 
 // Sets up the board with what would stay, and the tracks that part it. Returns the first clash that

@@ -632,3 +632,10 @@ test "a track that was given up is put back if the finished week has room for it
   pattern_text = "mon 0-1: b, a, b, c, b, b\n{no_jolt}\nfirm: at most 1 sad in a row"
   expect revised("L A L C L2 L", pattern_text, rows).starts_with("L A - C2 S L,")
 }
+
+test "a track that gives way to a pin isn't the reason for any that went before it did" {
+  rows: List<Text> = ["A,Ann,a,calm;loud", "A2,Di,a,calm", "B,Bo,b,calm", "C,Cy,c,loud"]
+  rules = "firm: at most 1 loud in a row\nfirm: no calm after calm"
+  expect revised("A B - A - B!", "mon 0-1: a, b, c, a, c, b\n{rules}", rows)
+    == "- B C A2 C B, 0: no calm after calm, 3: no calm after calm"
+}
