@@ -1,5 +1,5 @@
 #!/usr/bin/env python3
-"""Plans two weeks from a large library with the built program, and checks the files it writes.
+"""Plans and revises two weeks from a large library with the built program, and checks what it writes.
 
 The library is made here, so this script knows who is really on each track and which song it is,
 however the credits are spelled. It shares no code with the program.
@@ -84,13 +84,40 @@ def write_library():
     return tracks
 
 
-def plan(start, *options):
+def plan(start, out, *options):
+    """Returns the rows that were written, and the note."""
     command = [os.environ["PROGRAM"], "pattern.txt", "tracks.csv", "--start", str(start)]
-    done = subprocess.run([*command, "--out", f"{start}.csv", *options], capture_output=True, text=True)
+    done = subprocess.run([*command, "--out", out, *options], capture_output=True, text=True)
     assert done.returncode == 0, done.stdout + done.stderr
     assert "Too thin: new" in done.stdout and "Too thin: discovery" not in done.stdout, done.stdout
-    with open(f"{start}.csv", newline="", encoding="utf-8") as file:
-        return list(csv.DictReader(file))
+    with open(out, newline="", encoding="utf-8") as file:
+        return list(csv.DictReader(file)), done.stdout
+
+
+def check(rows):
+    assert len(rows) == 14 * 24 * len(HOUR)
+    plays = []
+    for index, row in enumerate(rows):
+        play = dict(tracks[row["id"]], minute=index * 60 // len(HOUR))
+        day, minute = divmod(play["minute"], DAY)
+        assert row["date"] == str(START + datetime.timedelta(day)), row
+        assert row["time"] == f"{minute // 60:02}:{minute % 60:02}", row
+        assert play["category"] == HOUR[index % len(HOUR)], row
+        assert not any(is_broken(plays, play) for is_broken in FIRM.values()), row
+        relaxed = [rule for rule, is_broken in OPTIONAL.items() if is_broken(plays, play)]
+        assert row["relaxed"] == "; ".join(relaxed), (row, relaxed)
+        plays.append(play)
+    return plays
+
+
+def check_changes(before, after, note):
+    """Checks that the note lists exactly what changed, and returns each old id with its reason."""
+    changed = [(old, new) for old, new in zip(before, after) if old["id"] != new["id"]]
+    lines = note.split("\nChanges\n")[1].splitlines()
+    listed = [line.removesuffix(")").split(" (") for line in lines]
+    expected = [f"- {old['date']} {old['time']}: {old['id']} -> {new['id']}" for old, new in changed]
+    assert [change for change, _ in listed] == expected, note
+    return [(old["id"], reason) for (old, _), (_, reason) in zip(changed, listed)]
 
 
 tracks = write_library()
@@ -99,20 +126,33 @@ with open("pattern.txt", "w") as file:
     file.writelines(f"firm: {rule}\n" for rule in FIRM)
     file.writelines(f"optional: {rule}\n" for rule in OPTIONAL)
 
-rows = plan(START) + plan(START + datetime.timedelta(7), "--after", f"{START}.csv")
-assert len(rows) == 14 * 24 * len(HOUR)
-
-plays = []
-for index, row in enumerate(rows):
-    play = dict(tracks[row["id"]], minute=index * 60 // len(HOUR))
-    day, minute = divmod(play["minute"], DAY)
-    assert row["date"] == str(START + datetime.timedelta(day)), row
-    assert row["time"] == f"{minute // 60:02}:{minute % 60:02}", row
-    assert play["category"] == HOUR[index % len(HOUR)], row
-    assert not any(is_broken(plays, play) for is_broken in FIRM.values()), row
-    relaxed = [rule for rule, is_broken in OPTIONAL.items() if is_broken(plays, play)]
-    assert row["relaxed"] == "; ".join(relaxed), (row, relaxed)
-    plays.append(play)
+NEXT = START + datetime.timedelta(7)
+first, _ = plan(START, "first.csv")
+second, _ = plan(NEXT, "second.csv", "--after", "first.csv")
+plays = check(first + second)
 
 discoveries = [play["song"] for play in plays if play["category"] == "discovery"]
 assert len(set(discoveries)) == len(discoveries), "a song came back while others had never played"
+
+# On Wednesday a fifth of the favorites are pulled. The first discovery of the next week is pinned
+# late on Sunday, so that week has to be revised too.
+pulled = {id for id, track in tracks.items() if track["category"] == "favorite" and int(id) % 5 == 0}
+with open("tracks.csv", newline="", encoding="utf-8") as file:
+    library = [row for row in csv.reader(file) if row[0] not in pulled]
+with open("tracks.csv", "w", newline="", encoding="utf-8") as file:
+    csv.writer(file).writerows(library)
+
+premiere = second[2]["id"]
+options = ["--from", "2027-01-13 14:00", "--pin", f"2027-01-17 23:48={premiere}"]
+new_first, first_note = plan(START, "new_first.csv", "--keep", "first.csv", *options)
+new_second, second_note = plan(NEXT, "new_second.csv", "--keep", "second.csv", "--after", "new_first.csv")
+check(new_first + new_second)
+
+aired = (2 * 24 + 14) * len(HOUR)
+assert new_first[:aired] == first[:aired] and new_first[-3]["id"] == premiere
+assert not any(row["id"] in pulled for row in new_first[aired:] + new_second)
+
+changes = check_changes(first, new_first, first_note) + check_changes(second, new_second, second_note)
+assert all((reason == "not in the library") == (id in pulled) for id, reason in changes), changes
+others = [(id, reason) for id, reason in changes if id not in pulled]
+assert (premiere, '"artist spacing 90m"') in others and len(others) < 10, others

@@ -10,7 +10,7 @@ import subprocess
 SLOTS = 7 * 24 * 15
 
 
-def count_filled(rule, track_count, artist_count):
+def count_filled(rule, track_count, artist_count, *more_options):
     with open("pattern.txt", "w") as file:
         print("daily:", ", ".join(["chill"] * 15), file=file)
         print(rule, file=file)
@@ -19,7 +19,7 @@ def count_filled(rule, track_count, artist_count):
         for n in range(track_count):
             print(f"{n},Song {n},Artist {n % artist_count},chill,calm", file=file)
 
-    options = ["--start", "2027-01-11", "--out", "week.csv"]
+    options = ["--start", "2027-01-11", "--out", "week.csv", *more_options]
     command = [os.environ["PROGRAM"], "pattern.txt", "tracks.csv", *options]
     done = subprocess.run(command, capture_output=True, text=True, timeout=40)
     assert "Too thin: chill" in done.stdout, (rule, done.stdout, done.stderr)
@@ -39,3 +39,8 @@ for rule, artist_count, most in [
     assert count_filled(f"optional: {rule}", 50_000, artist_count) == SLOTS, rule
 
 assert count_filled("firm: at most 2 calm in a row", 2000, 2000) == 2
+
+# Once the rule is made firm, nothing can part the kept tracks, so they're given up one by one.
+assert count_filled("optional: at most 2 calm in a row", 2000, 2000) == SLOTS
+os.rename("week.csv", "kept.csv")
+assert count_filled("firm: at most 2 calm in a row", 2000, 2000, "--keep", "kept.csv") == 2
