@@ -111,6 +111,12 @@ fn match_rows(slots: [Slot], rows: [KeptRow]) -> (List<Text>, List<KeptRow>) {
 // `broken` is the planner's account of the kept tracks that it moved. Panics if that leaves one
 // out, which is a bug.
 pub fn Revision.changes(self, finished: Week, broken: Map<Int, Rule>) -> List<Change> {
+  // A slot or a row is listed exactly if it doesn't have the id that it had.
+  claim result.map(change => (change.minute, change.old_id, change.new_id))
+    == @places
+      .map(place => (place.minute, place.kept_id, place.id_in(finished)))
+      .filter(((_, old_id, new_id)) => old_id != new_id)
+
   var changes = List<Change>()
   for place in @places {
     new_id = place.id_in(finished)
