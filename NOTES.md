@@ -87,7 +87,6 @@
   other, and those that pins need come first. If no track is found for it, the last kept track in the
   clash goes. If the clash has no kept track, the pin is refused: a kept track elsewhere isn't moved
   to let that slot be filled.
-- A kept track that goes takes no other with it, since only those that stay count against later ones.
 - An aired row that has a track needs its id, title, artist and category, as in an earlier week. The
   library isn't asked for them, since the id may have gone to another track.
 - Aired rows are written in order of time, under the playlist's usual columns. A column that the kept

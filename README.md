@@ -20,6 +20,62 @@ the weeks that are given, so the note says if one looks back further.
 The exit code is 0 for a full week, 1 if firm rules or a lack of tracks left slots empty, 2 for bad
 input and 3 if the output couldn't be written.
 
+## Revising a week
+Say that you pull track 201 on Wednesday afternoon. This changes only the slots that still had it:
+
+    grep -v '^201,' example/tracks.csv > tmp/tracks.csv
+    tmp/main example/pattern.txt tmp/tracks.csv --start 2027-01-11 --out tmp/week1b.csv \
+      --keep tmp/week1.csv --from "2027-01-13 14:00"
+
+The note then ends with `No changes.`, or with every row or slot whose id changed:
+
+    Changes
+    - 2027-01-14 15:50: 201 -> 152 (not in the library)
+    - 2027-01-17 07:50: 201 -> 113 (not in the library)
+
+Next, pin track 107 on Sunday night:
+
+    tmp/main example/pattern.txt tmp/tracks.csv --start 2027-01-11 --out tmp/week1c.csv \
+      --keep tmp/week1b.csv --from "2027-01-13 14:00" --pin "2027-01-17 23:10=107"
+
+Then revise the week after it, which was already planned, to fit both. Give `--after` only the latest
+version of the first week, or the plays of both versions will count.
+
+    tmp/main example/pattern.txt tmp/tracks.csv --start 2027-01-18 --out tmp/week2b.csv \
+      --keep tmp/week2.csv --after tmp/week1c.csv
+
+**`--keep FILE`** starts from this week's playlists, which you may have edited. Rows match slots by
+`date` and `time`, in order if they share a minute. The `id` alone chooses the track, and no other
+column is needed. A kept track stays in its slot unless one of these applies, and the first is listed:
+
+| Reason | |
+|-|-|
+| `no such slot` | The pattern no longer has the slot. |
+| `pinned` | A pin puts another track there. This is the reason for any change that a pin makes in its slot. |
+| `not in the library` | No track has that id. |
+| `wrong category` | The track isn't in the slot's category. |
+| A firm rule, in quotes | The track breaks it, alone or with earlier weeks, aired plays, pins, or kept tracks that stay before it. Of several, it's the first in the pattern. |
+
+Freed slots are filled as usual around what stays. So are those with a blank id or no row, whose reason
+is `was empty`. A slot stays empty rather than move a kept track, and tracks with open slots between
+them are neighbors for a mood rule only if those slots can't be filled. Optional rules never move a
+kept or pinned track, and the `relaxed` column is worked out afresh.
+
+**`--from TIME`** needs `--keep`, and says that the rows before that time have aired. They're copied as
+they stand, whatever the library and pattern now say. They count for rules and rotation like plays from
+`--after`, and need the same cells: id, title, artist and category. The note's counts and the exit code
+cover only the slots from that time on, but "Worth checking" covers the whole week.
+
+**`--pin TIME=ID`** puts a track in the first slot that starts at that minute. It may be repeated, and
+works with or without `--keep`. Kept tracks give way to a pin, even earlier ones.
+
+These are bad input:
+- A kept row whose date or time is unreadable or outside the week, or an `--out` that is the kept file.
+- A `--from` outside the week, after its last slot, or without `--keep`.
+- A pin with no slot still to be planned, an unknown id or the wrong category, or two for one slot that
+  differ.
+- A pin that breaks a firm rule, alone or with earlier weeks, aired plays or other pins.
+
 ## The tracks
 A CSV file, such as [example/tracks.csv](example/tracks.csv).
 
@@ -89,10 +145,12 @@ For the 4 songs, the first of those lines would be `optional: artist spacing 1h`
 **Checked on every run:** no firm rule is broken, and each track is in its slot's category. It's
 proved that only a week that passed this check is saved, and that the check finds exactly what the
 rules' definitions forbid. If the planner ever failed it, the program would stop and write nothing.
+All of this covers kept and pinned tracks as it does new ones, but aired rows aren't judged again.
 
 **Proved** of that week:
-- It has every slot that was worked out from the pattern, and was checked against every rule and
-  every earlier play that was read.
+- It has every slot that was worked out from the pattern, from `--from` on if that's given. It was
+  checked against every rule, and every earlier or aired play that was read.
+- The aired rows that were read are the ones that are passed on to be written with it.
 - Its rules end with yours, in your order. Any before them, which are the defaults, are optional.
 - The rules listed for a slot are exactly those that its track breaks.
 - So a performer or a song never comes back too soon unreported, across hours, midnight or the
@@ -102,12 +160,17 @@ rules' definitions forbid. If the planner ever failed it, the program would stop
 
 Those proofs start from the files as they were read, and end before the week is turned into CSV. They
 would hold of a week that was all empty slots. Of the reading, one step is proved: giving an earlier
-play the library's current tags drops none of its performers.
+play the library's current tags drops none of its performers. Of the note, one is: once the kept rows
+are matched to slots, the changes that are found are exactly those where the id differs.
 
 **Only tested:**
 - Reading the files, slot times, which categories get a default rule, writing the CSV, the exit code
   and which categories the note calls too thin. Two weeks of randomly drawn patterns and libraries
   are compared with a model that shares no code with the program, and so are two from 50,000 tracks.
+- Revising: which rows have aired and that they're copied unchanged, matching rows to slots, that pins
+  are placed, that a kept track moves only for the reason that's printed, and that revising again
+  changes nothing. Randomly drawn revisions are compared with the same model, and the two weeks from
+  50,000 tracks are revised too. Rows that share a minute, and most refusals, are tested on examples.
 - Telling which names are the same performer or song, on examples and on randomly drawn spellings
   and suffixes. NOTES.md says where that stops.
 - The quality of the plan, against a slow model: that rules give way in the order of that list and by
@@ -122,6 +185,8 @@ play the library's current tags drops none of its performers.
   Failed saves and two runs at once are simulated.
 
 The search isn't exhaustive. With barely enough tracks, it may relax a rule or leave a slot empty
-where a different week wouldn't have to. A week of 2,520 slots from 50,000 tracks takes under a
-second. If a huge category can't keep its rules it takes some seconds, or about half a minute if it
-falls just short of a firm one.
+where a different week wouldn't have to. It may likewise miss a way to fill the slots between two
+tracks that a firm mood rule keeps apart, and so move a kept track or refuse a pin.
+
+Planning or revising a week of 2,520 slots from 50,000 tracks takes under a second. If a huge category
+can't keep its rules it takes some seconds, or about half a minute if it falls just short of a firm one.
