@@ -1,10 +1,10 @@
 # Notes
 
 ## Open questions about the spec
-- Should a slot be filled if it only can be once a kept track has gone? Say a calm and a loud track are
-  kept around an open slot whose tracks are all calm, under `no loud after calm`. The loud one can't
-  stay whether that slot is filled or not, so it goes, with that rule as its reason. The slot is then
-  filled, although the two were only neighbors while it was empty.
+- What should a premiere do if it would break a firm rule in its slot, as a sad single would under
+  `no sad on mon-fri 06-09`, or an album's second track under `artist spacing 1h`? The ticket doesn't
+  say, and rule 1 comes first. So it waits for the first slot of its category where it keeps the firm
+  rules, and the next premiere in turn may have the slot. The note doesn't remark on the wait.
 
 ## Rules that must always hold
 1. A firm rule is never broken, even if that leaves a slot empty.
@@ -13,18 +13,22 @@
 3. Another recording of a song counts as that song.
 4. Every optional rule that was relaxed is listed beside its slot, and no other rule is.
 5. Optional rules give way in the editor's order, and only when the slot has no better track or its
-   track is kept or pinned.
+   track is kept, pinned or having its premiere.
 6. Every slot of the pattern is in the playlist, and holds only a track of its own category. Before
    `--from`, the aired rows take the place of the slots.
 7. Songs take turns, and the same one doesn't greet me every morning, unless the editor's rules and
-   their order, or the tracks that are kept or pinned, leave no other. README.md says when that is.
-8. Writing a filler in a blank `guests` or `song` cell never changes which track plays in any slot.
+   their order, or the tracks that are kept, pinned, held or having their premiere, leave no other.
+   README.md says when that is.
+8. Writing a filler in a blank `guests`, `song` or `premiere` cell never changes which track plays in
+   any slot.
 9. A real performer, lead or guest, never comes back too soon unreported, whatever filler or suffix
    is beside the name.
 10. What has aired is never changed.
 11. A revision moves no track without one of the reasons in README.md, and lists every change.
 12. No planned slot breaks a firm rule, or relaxes an optional one unlisted, whether the tracks
-    involved are aired, kept, pinned or new.
+    involved are aired, kept, pinned, premieres or new.
+13. No track is planned before its premiere, whether it's new, kept or pinned.
+14. A library without a `premiere` column gets the same answers as one whose column is blank.
 
 ## Other rules that a user would notice
 - The same files and options always give the same week.
@@ -35,9 +39,9 @@
 - When two plays are too close, the relaxed rule is listed beside the later one.
 - The editor's order alone decides whether spacing gives way so that the morning's song changes.
 - The hardest slots are those with the fewest songs or lead artists to choose from, once the hour's
-  banned moods are left out. If that order leaves a slot empty or relaxes a rule, the week is also
-  tried in order of time, up to 8 times. The try with the fewest empty slots is kept, and among those
-  the one that bends the rules least, taking the last to give way first.
+  banned moods and the tracks that are still held are left out. If that order leaves a slot empty or
+  relaxes a rule, the week is also tried in order of time, up to 8 times. The try with the fewest empty
+  slots is kept, and among those the one that bends the rules least, taking the last to give way first.
 - A try that doesn't help is the last, unless some category has from 1 to 300 empty slots. So a week
   that only relaxes rules may get fewer than 8.
 - Rules come before rotation. Among the tracks that suit the rules best, the song that has rested
@@ -87,6 +91,9 @@
   other, and those that pins need come first. If no track is found for it, the last kept track in the
   clash goes. If the clash has no kept track, the pin is refused: a kept track elsewhere isn't moved
   to let that slot be filled.
+- A slot that can only be filled once a kept track has gone is filled then. Say a calm and a loud track
+  are kept around an open slot whose tracks are all calm, under `no loud after calm`. The loud one
+  goes, with that rule as its reason, although the two were only neighbors while the slot was empty.
 - An aired row that has a track needs its id, title, artist and category, as in an earlier week. The
   library isn't asked for them, since the id may have gone to another track.
 - Aired rows are written in order of time, under the playlist's usual columns. A column that the kept
@@ -94,3 +101,15 @@
 - If more rows than slots share a minute, the last of them have no such slot. A row with a blank id
   and no slot is dropped without being listed.
 - Giving the same pin twice is fine. A pin of the track that's kept there isn't a change.
+- A premiere plays in the first slot of its category from its time on that isn't pinned to another
+  track or taken by a premiere ahead of it. It has none if its time is before the week, or if that slot
+  is before `--from`.
+- A premiere waits for firm rules only on account of the hour, earlier weeks, aired plays, pins and
+  premieres in earlier slots. Kept and new tracks give way to it as they do to a pin.
+- It also waits if a firm mood rule would be broken across slots that can't be filled. If it's only a
+  kept track elsewhere that keeps them from being filled, that stays, and the premiere gets no slot.
+- Turns before `--from` are worked out as if that part of the week were planned afresh, whatever aired.
+  So a premiere that's still in line at `--from` gets its slot, even if its time is earlier.
+- A pin of a premiere's own track is its premiere if it hasn't had a slot by then, and otherwise a
+  second play.
+- A row that has aired stands even if it's before its track's premiere.

@@ -613,7 +613,6 @@ test "across an empty slot, the last kept track gives way to a pin, or else the 
   expect revised("A! A! - C!", pattern_text, rows) == "pin 3: at most 2 calm in a row"
 }
 
-// This is the open question in NOTES.md.
 test "a slot that no track could fill beside a kept one is filled once that has gone" {
   rows: List<Text> = ["A,Ann,a,calm", "B,Bo,b,calm", "C,Cy,c,loud", "C2,Di,c"]
   expect revised("A - C", "mon 0-1: a, b, c\n{no_jolt}", rows) == "A B C2, 2: no loud after calm"
