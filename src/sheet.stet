@@ -5,7 +5,7 @@ import ./mistake { Mistake }
 import ./names
 
 // In the other columns, "-" or "None" may be a real title, name or tag.
-const columns_with_fillers: List<Text> = ["guests", "song"]
+const columns_with_fillers: List<Text> = ["guests", "song", "premiere"]
 
 pub type Row { pub readonly line: Int, cells: Map<Text, Text> }
 

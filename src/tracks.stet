@@ -1,8 +1,11 @@
 // The editor's library of tagged tracks.
+import time { Date }
+import ./calendar { Minute }
 import ./mistake { Mistake }
 import ./names
 import ./sheet { Row }
 
+// The playlists copy these columns. The library may also have a `premiere`.
 pub const columns: List<Text> = ["id", "title", "artist", "guests", "song", "category", "mood"]
 pub const required_columns: List<Text> = ["id", "title", "artist", "category"]
 
@@ -14,6 +17,7 @@ pub data Track {
   performers: List<Text>,  // Keys for the lead artist, and then for everyone else credited.
   category: Text,
   moods: List<Text>,
+  premiere: Minute? = none,
 }
 
 pub data Library { tracks: List<Track>, ignored_columns: List<Text> }
@@ -45,10 +49,21 @@ pub fn parse(text: Str) -> Library {
     lines_by_id[track.id] = row.line
 
     // The playlists copy these cells, fillers and all.
-    tracks.push(Track { ..track, cells: columns.map(column => Text(row.as_written(column))) })
+    cells = columns.map(column => Text(row.as_written(column)))
+    tracks.push(Track { ..track, cells, premiere: premiere_in(row) })
   }
 
-  Library { tracks, ignored_columns: file.columns.filter(column => not columns.has(column)) }
+  ignored_columns = file.columns.filter(column => not columns.has(column) and column != "premiere")
+  Library { tracks, ignored_columns }
+}
+
+fn premiere_in(row: Row) -> Minute? {
+  cell = row.cell("premiere")
+  if cell.is_empty() { return none }
+  if Date.parse(cell) is some(date) { return calendar.start_of(date) }
+  message = `expected a premiere such as "2027-01-15 08:00" or "2027-01-15"`
+  minute = calendar.parse_minute(cell) else fail Mistake { line: row.line, message }
+  minute
 }
 
 pub fn positions_by_id(library: [Track]) -> Map<Text, Int> {

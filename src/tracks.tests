@@ -92,7 +92,7 @@ test "a name that's only like a filler is a name" {
   expect track.performers.size > 1 and track.song != "rain"
 }
 
-test "a filler is blank under guests and song, and nowhere else" {
+test "a filler is blank under guests and song, and in no other cell that's copied" {
   (other, filler) = (each(fillers), each(fillers + ["N/A", "ＮＯ\u{200b}ne", "\u{200b}"]))
   row: List<Text> = [other, other, other, filler, filler, other, other]
   expect parse("{columns.join(",")}\n{row.join(",")}").tracks == [
@@ -105,4 +105,41 @@ test "a filler is blank under guests and song, and nowhere else" {
       moods: [names.tag_key(other)],
     },
   ]
+}
+
+fn with_premiere(cell: Str) -> Library {
+  parse("id,title,artist,category, Premiere\n1,Rain,Ann,new,\n2,Sun,Bo,new,{cell}")
+}
+
+test "a premiere is a time, or a date alone for its midnight" {
+  (cell, expected) = each(
+    ("2027-01-15 08:00", "2027-01-15 08:00"),
+    (" 2027-01-15  8:05:00 ", "2027-01-15 08:05"),
+    ("2027-01-15", "2027-01-15 00:00"),
+    ("0000-01-01", "0000-01-01 00:00"),
+    ("9999-12-31 23:59", "9999-12-31 23:59"),
+  )
+  library = with_premiere(cell)
+  expect library.tracks[1].premiere is some(minute) and calendar.minute_text(minute) == expected
+  expect library.ignored_columns.is_empty()
+}
+
+test "a blank or a filler is no premiere" {
+  expect with_premiere(each(fillers + ["", " ", "N/A"]))
+    == parse("{header}1,Rain,Ann,new\n2,Sun,Bo,new")
+}
+
+test "any other premiere is a mistake" {
+  cell = each(
+    "2027-02-30",
+    "2027-01-15 24:00",
+    "2027-01-15 8",
+    "2027-01-15 08:00 pm",
+    "2027-01-15T08:00",
+    "2027-01-15 -",
+    "15/01/2027",
+    "08:00",
+    "soon",
+  )
+  expect with_premiere(cell) fails Mistake { line: 3, .. }
 }
