@@ -9,7 +9,13 @@ import ./tracks { Track }
 pub const never_played = Int.max_value()
 
 // A track, with numbers in place of its song and performers.
-type Card { song: Int, performers: List<Int>, category: Text, moods: List<Text> }
+type Card {
+  song: Int,
+  performers: List<Int>,
+  category: Text,
+  moods: List<Text>,
+  premiere: Minute? = none,
+}
 
 // Tracks of one tone have the same moods, and those of one cast have the same performers as well.
 // These are kept apart from the cards, since a whole category's are read for each slot.
@@ -73,6 +79,7 @@ pub fn Board.new(library: [Track], history: [Play], slots: [Slot]) -> Board {
     performers: track.performers.map(performer => number_for(edit performers, performer)),
     category: track.category,
     moods: track.moods,
+    premiere: track.premiere,
   })
 
   drop_implied_performers(edit cards, performers.size)
@@ -138,14 +145,19 @@ pub fn Board.close_gaps(edit self) { @are_gaps_closed = true }
 
 pub fn Board.open_gaps(edit self) { @are_gaps_closed = false }
 
-// Offers the tracks of one category in order, those of unplayed songs first, until `offer` returns
-// false. A track whose song is unplayed suits any slot at least as well as the others of its cast,
-// so they're left out. If its performers are unplayed too, so are all the others of its tone.
-pub fn Board.offer_contenders(self, pool: [Int], offer: fn(Int) -> Bool) {
+pub fn Board.is_held(self, slot: Int, track: Int) -> Bool {
+  @cards[track].premiere is some(first) and @minute_of(slot) < first
+}
+
+// Offers the tracks of one category that are out by this slot, in order and those of unplayed songs
+// first, until `offer` returns false. A track whose song is unplayed suits the slot at least as
+// well as the others of its cast, so they're left out. If its performers are unplayed too, so are
+// all the others of its tone.
+pub fn Board.offer_contenders(self, slot: Int, pool: [Int], offer: fn(Int) -> Bool) {
   var is_outdone = List.filled(@kind_count, false), played = List<Int>()
   for track in pool {
     kinds = @kinds[track]
-    if is_outdone[kinds.tone] or is_outdone[kinds.cast] { continue }
+    if is_outdone[kinds.tone] or is_outdone[kinds.cast] or @is_held(slot, track) { continue }
     card = @cards[track]
     if not @by_song[card.song].slots.is_empty() {
       played.push(track)

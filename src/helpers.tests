@@ -6,12 +6,12 @@ import ./tracks { Track }
 
 pub const monday = Date { year: 2027, month: 1, day: 11 }
 
-// Each row is "title,artist,category,mood,guests", and may leave out the last two. Ids count
-// from 1.
+// Each row is "title,artist,category,mood,guests,premiere", and may leave out the last three. Ids
+// count from 1.
 pub fn library_text(rows: [Text]) -> Text {
-  var text = "id,title,artist,category,mood,guests\n"
+  var text = "id,title,artist,category,mood,guests,premiere\n"
   for index, row in rows {
-    text.add("{index + 1},{row}{",".repeat(4 - row.count(","))}\n")
+    text.add("{index + 1},{row}{",".repeat(5 - row.count(","))}\n")
   }
 
   text

@@ -2,7 +2,7 @@
 // new tracks to get in their way.
 part of planner
 
-// What the editor asks for in a slot. The track is of the slot's category.
+// What the editor asks for in a slot. The track is of the slot's category, and is out by then.
 pub type Request = open | kept(Int) | pinned(Int)
 
 // `tracks` is as from `plan`. `broken` has the rule that each kept track had to go for, by slot.

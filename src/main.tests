@@ -1153,3 +1153,41 @@ test "a made-up revision keeps the rules, and moves only what it has to" (seed: 
     expect read_file("again") == written
   })
 }
+
+test "a premiere that isn't a time is refused, and nothing is written" with scenarios {
+  with_files("fri 08-09: new, new", ["Rain,Ann,new", "Hail,Ed,new,,,2027-02-30"], () => {
+    problem = `expected a premiere such as "2027-01-15 08:00" or "2027-01-15"`
+    expect run_command(plan_week) == refused("tracks, line 3: {problem}")
+    expect read_file("week") is none
+  })
+}
+
+test "a track can be pinned from its premiere on, and not before" with scenarios {
+  with_files("fri 08-09: new, new", ["Rain,Ann,new", "Hail,Ed,new,,,2027-01-15 08:30"], () => {
+    expect run_command("{plan_week} --pin '2027-01-15 08:00=2'")
+      == refused(`--pin "2027-01-15 08:00=2": that's before the track's premiere`)
+    expect read_file("week") is none
+    expect run_command("{plan_week} --pin '2027-01-15 08:30=2'").exit_code == 0
+    expect column_in("week", 3) == ["1", "2"]
+  })
+}
+
+test "a kept track that's too early goes, even if its slot stays empty" with scenarios {
+  rows: List<Text> = ["Rain,Ann,new,sad,,2027-01-18"]
+  with_files("fri 08-09: new, old\nfirm: no sad on fri", rows, () => {
+    write_file("week", "date,time,id\n2027-01-15,08:00,1\n2027-01-15,08:30,1")
+    result = run_command(revise_week)
+    expect result.exit_code == 1
+      and changes_in(result) == [
+        "- 2027-01-15 08:00: 1 -> empty (before its premiere)",
+        "- 2027-01-15 08:30: 1 -> empty (wrong category)",
+      ]
+  })
+}
+
+test "a row that aired before its track's premiere stands" with scenarios {
+  with_files("mon-tue 0-1: new", ["Rain,Ann,new,,,2027-01-18", "Sun,Bo,new"], () => {
+    write_file("week", "date,time,id,title,artist,category\n2027-01-11,00:00,1,Rain,Ann,new")
+    expect run_command(revise_from_tuesday).exit_code == 0 and column_in("new", 3) == ["1", "2"]
+  })
+}

@@ -39,6 +39,7 @@ fn describe(change: Change) -> Text {
     :pinned => "pinned"
     :not_in_library => "not in the library"
     :wrong_category => "wrong category"
+    :before_premiere => "before its premiere"
     :breaks(rule) => "\"{rule}\""
     :was_empty => "was empty"
   }

@@ -25,6 +25,10 @@ pub fn parse(options: [Text], brief: Brief) -> Map<Int, Pin> {
       fail refusal(option, "the track isn't in the slot's category, \"{category}\"")
     }
 
+    if brief.library[track].is_held_at(minute) {
+      fail refusal(option, "that's before the track's premiere")
+    }
+
     if pinned.get(slot) is some(other) and other.track != track {
       fail refusal(option, "--pin \"{other.option}\" is for the same slot")
     }

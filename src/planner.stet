@@ -223,7 +223,7 @@ fn Planner.draft(edit self) -> Draft {
 
 fn Planner.best_choice(self, slot: Int) -> Choice? {
   var best: Choice? = none
-  @board.offer_contenders(@pool(slot), track => {
+  @board.offer_contenders(slot, @pool(slot), track => {
     // Most tracks can be passed over without asking the rules.
     if best is some(leader) and leader.keeps_every_rule() {
       if @board.rest(slot, track) <= leader.rest { return true }

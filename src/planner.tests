@@ -37,6 +37,21 @@ test "a song's recordings share its turn, and alternate" {
   expect week.count(title => title == "Rain") == 2
 }
 
+test "a track is held until its premiere, but its song's other recordings aren't" {
+  rows: List<Text> = ["Rain,Ann,a,,,2027-01-11 01:00", "Rain (Live),Ann,b"]
+  expect titles("mon 0-2: a, b", rows) == ["-", "Rain (Live)", "Rain", "Rain (Live)"]
+}
+
+test "a held track doesn't hide others that are like it" {
+  rows: List<Text> = ["Held,Ann,a,,,9999-12-31", "Out,{each("Ann", "Bo")},a"]
+  expect titles("mon 0-1: a, a", rows, each(0..8)) == ["Out", "Out"]
+}
+
+test "a held track isn't used to make room" {
+  rows: List<Text> = ["A,Ann,a", "B,Ann,b", "Held,Bo,b,,,2027-01-12"]
+  expect titles("mon 0-1: a, b\nfirm: artist spacing 1h", rows, each(0..4)) == ["A", "-"]
+}
+
 test "the seed sets the order of the first turn" {
   rows = songs("new", 20)
   expect titles("mon: new", rows, seed: 1) == titles("mon: new", rows, seed: 1)
@@ -194,7 +209,24 @@ test "a category with no tracks doesn't cost another one any slots" {
 type Name = a | b | c | d
 type Group = x | y
 type Mood = slow | loud
-type SampleTrack { song: Name, artist: Name, guest: Name?, category: Group, mood: Mood? }
+
+type SampleTrack {
+  song: Name,
+  artist: Name,
+  guest: Name?,
+  category: Group,
+  mood: Mood?,
+  premiere: Premiere,
+}
+
+table Premiere | cell: Str {
+  blank        | ""
+  filler       | "-"
+  last_week    | "2027-01-10 23:00"
+  on_a_slot    | "2027-01-11 23:20"
+  midweek      | "2027-01-12 00:01"
+  next_week    | "2027-01-18"
+}
 
 table SampleRule | text: Str {
   artist         | "artist spacing 40m"
@@ -215,7 +247,7 @@ type SampleRules = List<(SampleRule, Bool)> where it.size <= 5
 fn rows_of(samples: [SampleTrack]) -> List<Text> {
   samples.map(track => {
     tags = "{track.mood?.name else ""},{track.guest?.name else ""}"
-    "{track.song},{track.artist},{track.category},{tags}"
+    "{track.song},{track.artist},{track.category},{tags},{track.premiere.cell}"
   })
 }
 
@@ -268,9 +300,12 @@ fn plays_with(finished: Week, slot: Int, track: Track) -> (List<Play>, Int) {
   (before + [Play { minute: finished.entries[slot].slot.minute, track }] + after, before.size)
 }
 
+fn is_out(track: Track, minute: Int) -> Bool { (track.premiere else minute) <= minute }
+
 // Returns how far down the editor's list a track would have to go in one slot, with the rest of the
-// week as it is: 0 if it keeps every rule, and none if it breaks a firm one.
+// week as it is: 0 if it keeps every rule, and none if it breaks a firm one or isn't out yet.
 fn depth(finished: Week, slot: Int, track: Track) -> Int? {
+  if not is_out(track, finished.entries[slot].slot.minute) { return none }
   (plays, at) = plays_with(finished, slot, track)
   var deepest = 0
   for index, rule in finished.rules {
@@ -446,7 +481,9 @@ test "in whatever order slots are filled and refilled, the best rested track is 
 
     minute = brief.slots[slot].minute
     others = brief.history + placed.filter_map(play => play)
-    choices = planner.pool(slot).filter_map(track => planner.choice_of(slot, track))
+    choices = planner.pool(slot)
+      .filter(track => is_out(brief.library[track], minute))
+      .filter_map(track => planner.choice_of(slot, track))
     least_strain = choices.map(choice => choice.strains).min() else continue
     longest_rest = choices
       .filter(choice => choice.strains == least_strain)

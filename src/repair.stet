@@ -57,7 +57,7 @@ fn Planner.make_room(edit self, slot: Int) -> Int {
 // last keeps two tracks from pushing each other out forever.
 fn Planner.gentlest_push(edit self, slot: Int, spared: Int) -> Push? {
   var gentlest = List<Push>(), fewest = max_tracks_pushed_at_once
-  @board.offer_contenders(@pool(slot), track => {
+  @board.offer_contenders(slot, @pool(slot), track => {
     blockers = @board.blockers(@firm, slot, track)
 
     // An earlier week, a ban on this slot and a track that's staying can't be pushed aside.

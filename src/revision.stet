@@ -17,6 +17,7 @@ pub type Reason =
   | pinned
   | not_in_library
   | wrong_category
+  | before_premiere
   | breaks(rule: Text)
   | was_empty
 
@@ -72,6 +73,7 @@ pub fn Revision.new(brief: Brief, rows: [KeptRow], pinned: Map<Int, Pin>) -> Rev
       _ if pinned.get(at) is some(pin) => (:pinned(pin.track), :pinned)
       none => (:open, if ids[at].is_empty() { :was_empty } else { :not_in_library })
       some(track) if brief.library[track].category != slot.category => (:open, :wrong_category)
+      some(track) if brief.library[track].is_held_at(slot.minute) => (:open, :before_premiere)
       some(track) => (:kept(track), none)
     }
 

@@ -24,6 +24,10 @@ pub data Library { tracks: List<Track>, ignored_columns: List<Text> }
 
 pub fn Track.title(self) -> Str { @cells[1] }
 
+pub fn Track.is_held_at(self, minute: Minute) -> Bool {
+  @premiere is some(first) and minute < first
+}
+
 // Leaves fillers out of the cells too, so that two listings of one earlier play are equal.
 pub fn Track.from_row(row: Row) -> Track {
   title = row.required_cell("title")

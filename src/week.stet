@@ -26,6 +26,13 @@ pub type Week {
     }
   }
 
+  // No slot starts before its track's premiere.
+  claim every entry in @entries {
+    if entry.play is some(play) and play.track.premiere is some(premiere) {
+      premiere <= entry.slot.minute
+    }
+  }
+
   // A rule is listed beside a slot exactly if the slot's track breaks it.
   claim every at, entry in @entries {
     lists_what_it_breaks(entry, @rules, @history + plays_in(@entries[..at]))
@@ -43,7 +50,7 @@ spec fn lists_what_it_breaks(entry: Entry, all: [Rule], heard: [Play]) -> Bool {
 }
 
 // `chosen` has the position in the library of each slot's track. Panics if one of them breaks a
-// firm rule or is in the wrong category, which is a bug.
+// firm rule, is in the wrong category or is before its premiere, which is a bug.
 pub fn Week.new(brief: Brief, chosen: [Int?]) -> Week {
   require chosen.size == brief.slots.size
   require every at in 1..brief.history.size {
@@ -81,6 +88,7 @@ fn Week.add(edit self, slot: Slot, choice: Track?) {
 
 fn Week.checked_entry(self, slot: Slot, track: Track) -> Entry {
   if track.category != slot.category { panic("a track was planned outside its category") }
+  if track.is_held_at(slot.minute) { panic("a track was planned before its premiere") }
   if @heard.last() is some(last) and last.minute > slot.minute { panic("slots are out of order") }
 
   play = Play { minute: slot.minute, track }
