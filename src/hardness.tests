@@ -19,3 +19,13 @@ test "an hour that bans a mood has fewer choices" {
   rows = songs("new", 2) + songs("new", 2, "slow")
   expect order_of("mon 0-3: new\nfirm: no slow on mon 1-2", rows) == [1, 0, 2]
 }
+
+test "a track isn't a choice until its premiere" {
+  rows: List<Text> = [
+    "A,Ann,new,,,2027-01-18",
+    "A (Live),Ann,new",
+    "B,Bo,new,,,2027-01-11 01:30",
+    "C,Cy,new,,,2027-01-11 01:30",
+  ]
+  expect order_of("mon 0-2: old, new", songs("old", 2) + rows) == [1, 0, 2, 3]
+}
