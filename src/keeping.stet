@@ -5,8 +5,9 @@ part of planner
 // What the editor asks for in a slot. The track is of the slot's category, and is out by then.
 pub type Request = open | kept(Int) | pinned(Int)
 
-// `tracks` is as from `plan`. `broken` has the rule that each kept track had to go for, by slot.
-pub data Revised { tracks: List<Int?>, broken: Map<Int, Rule> }
+// `tracks` is as from `plan`. `broken` has the rule that each kept track had to go for, and
+// `premieres` the track in each unpinned slot that a premiere took. Both are by slot.
+pub data Revised { tracks: List<Int?>, broken: Map<Int, Rule>, premieres: Map<Int, Int> }
 
 pub data BadPin { slot: Int, rule: Rule, is_across_gap: Bool = false }
 
@@ -14,14 +15,15 @@ type Keeper {
   planner: Planner,
   requests: [Request],
   firm: List<Rule>,
+  premieres: Map<Int, Int> = Map(),     // Each takes the place of its slot's request.
   is_staying: List<Bool> = [],          // By slot, as of the last sift.
   last_parting: Map<Int, Int> = Map(),  // Saves searching for each parting track after every sift.
   has_failed: List<Bool>,               // Whether a search for one has ever failed in the slot.
 }
 
-pub fn revise(brief: Brief, requests: [Request], seed: Int) -> Revised {
-  if requests.all(request => request is :open) {
-    return Revised { tracks: plan(brief, seed), broken: Map() }
+pub fn revise(brief: Brief, requests: [Request], take lines: Lines, seed: Int) -> Revised {
+  if lines.by_category.is_empty() and requests.all(request => request is :open) {
+    return Revised { tracks: plan(brief, seed), broken: Map(), premieres: Map() }
   }
 
   var keeper = Keeper {
@@ -32,9 +34,15 @@ pub fn revise(brief: Brief, requests: [Request], seed: Int) -> Revised {
   }
 
   keeper.place_pins()
+  keeper.place_premieres(edit lines)
   (footing, given_up) = keeper.find_footing()
   tracks = plan_around(footing, brief, seed)
-  Revised { tracks, broken: keeper.broken_rules(tracks, given_up) }
+  Revised { tracks, broken: keeper.broken_rules(tracks, given_up), premieres: keeper.premieres }
+}
+
+fn Keeper.kept_in(self, slot: Int) -> Int? {
+  :kept(track) = @requests[slot] else return none
+  if @premieres.has(slot) { none } else { track }
 }
 
 // Returns the first firm rule in the pattern that the track would break in this vacant slot.
@@ -50,19 +58,19 @@ fn Keeper.place_pins(edit self) {
   }
 }
 
-fn Keeper.lift_all_but_pins(edit self) {
+fn Keeper.lift_all_but_pins_and_premieres(edit self) {
   for slot, request in @requests {
-    if request is not :pinned(_) { _ = @planner.board.lift(slot) }
+    if request is not :pinned(_) and not @premieres.has(slot) { _ = @planner.board.lift(slot) }
   }
 }
 
-// Places each kept track that fits with the pins and with those before it, supposing that every
-// open slot will be filled.
+// Places each kept track that fits with the pins, the premieres and those before it, supposing
+// that every open slot will be filled.
 fn Keeper.sift(edit self, given_up: Map<Int, Rule>) {
-  @lift_all_but_pins()
+  @lift_all_but_pins_and_premieres()
   @planner.board.open_gaps()
-  for slot, request in @requests {
-    :kept(track) = request else continue
+  for slot in 0..@requests.size {
+    track = @kept_in(slot) else continue
     if not given_up.has(slot) and @planner.keeps_firm_rules(slot, track) {
       @planner.board.place(slot, track)
     }
@@ -75,7 +83,7 @@ fn Keeper.sift(edit self, given_up: Map<Int, Rule>) {
 // week. Its new tracks and later kept ones only part their neighbors, so a stranger stands for
 // each.
 fn Keeper.broken_rules(edit self, tracks: [Int?], given_up: Map<Int, Rule>) -> Map<Int, Rule> {
-  @lift_all_but_pins()
+  @lift_all_but_pins_and_premieres()
   @planner.board.close_gaps()
   for slot, track in tracks {
     if track is not none and @planner.board.track_in(slot) is none {
@@ -84,8 +92,8 @@ fn Keeper.broken_rules(edit self, tracks: [Int?], given_up: Map<Int, Rule>) -> M
   }
 
   var broken = Map<Int, Rule>()
-  for slot, request in @requests {
-    :kept(track) = request else continue
+  for slot in 0..@requests.size {
+    track = @kept_in(slot) else continue
     stand_in = @planner.board.lift(slot)
     if tracks[slot] == track {
       @planner.board.place(slot, track)

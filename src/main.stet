@@ -125,14 +125,20 @@ fn run(options: Options) -> Week {
   brief = revision.remainder(whole, kept.aired_plays, from)
   pinned = pins.parse(options.pin, brief) catch e { fail Failure.bad_input(e.message) }
   asked = Revision.new(brief, kept.later_rows, pinned)
-  revised = planner.revise(brief, asked.requests, seed: options.start.day_number()) catch bad {
+  lines = planner.line_up(whole, options.start)
+  revised = planner.revise(
+    brief,
+    asked.requests,
+    lines,
+    seed: options.start.day_number(),
+  ) catch bad {
     fail Failure.bad_input(pins.explain(bad, pinned).message)
   }
 
   finished = Week.new(brief, revised.tracks)
   var editors_note = note.write(whole, finished, options.start, library.ignored_columns)
   if options.keep is not none {
-    editors_note.add(note.list_changes(asked.changes(finished, revised.broken)))
+    editors_note.add(note.list_changes(asked.changes(finished, revised)))
   }
 
   io.save(out, playlist.to_csv(kept.aired_rows, finished)) catch e {

@@ -1191,3 +1191,169 @@ test "a row that aired before its track's premiere stands" with scenarios {
     expect run_command(revise_from_tuesday).exit_code == 0 and column_in("new", 3) == ["1", "2"]
   })
 }
+
+test "a single is held until Friday, and revising that week changes nothing" with scenarios {
+  pattern_text = """
+    mon 06-07: new
+    tue 12-13: new
+    wed 18-19: new
+    fri 08-09: new
+    """
+  tracks_text = """
+    id,title,artist,category,premiere
+    1,Rain,Ann,new,
+    2,Sun,Bo,new,2027-01-15 08:00
+    3,Rain (Remix),Cy,new,2027-01-18
+    """
+  with_files(pattern_text, [], () => {
+    write_file("tracks", tracks_text)
+    result = run_command(plan_week)
+    expect result.exit_code == 0
+    expect result.stdout == """
+      Week of 2027-01-11: 4 slots, 0 empty, 0 with a relaxed rule.
+
+      Category  Songs  Artists  Slots  Most plays  Unplayed  Relaxed  Empty
+      new           2        3      4           3         0        0      0
+
+      No category is too thin.
+
+      Worth checking
+      - Nothing is known of the week before, so pass its playlists with --after.
+
+      """
+    expect column_in("week", 3) == ["1", "1", "1", "2"]
+
+    again = run_command(revise_week)
+    expect again.exit_code == 0 and read_file("new") == read_file("week")
+    expect again.stdout == "{result.stdout}\nNo changes.\n"
+  })
+}
+
+test "a premiere is the reason for any change in its slot" with scenarios {
+  pattern_text = "fri 08-09: new, old, old, new"
+  tracks_text = """
+    id,title,artist,category,premiere
+    1,Rain,Ann,new,
+    3,Moon,Cy,old,
+    4,Wind,Di,old,
+    9,Hail,Ed,new,2027-01-15 08:01
+    """
+  week_text = """
+    date,time,id
+    2027-01-15,08:00,9
+    2027-01-15,08:15,3
+    2027-01-15,08:30,4
+    2027-01-15,08:45,2
+    """
+  with_week(pattern_text, tracks_text, week_text, () => {
+    result = run_command(revise_week)
+    expect result.exit_code == 0
+    expect result.stdout == """
+      Week of 2027-01-11: 4 slots, 0 empty, 0 with a relaxed rule.
+
+      Category  Songs  Artists  Slots  Most plays  Unplayed  Relaxed  Empty
+      new           2        2      2           1         0        0      0
+      old           2        2      2           1         0        0      0
+
+      No category is too thin.
+
+      Worth checking
+      - Nothing is known of the week before, so pass its playlists with --after.
+
+      Changes
+      - 2027-01-15 08:00: 9 -> 1 (before its premiere)
+      - 2027-01-15 08:45: 2 -> 9 (premiere)
+
+      """
+    expect column_in("new", 3) == ["1", "3", "4", "9"]
+  })
+}
+
+test "premieres take slots in turn, and pass over a pin" with scenarios {
+  pattern_text = "fri 06-07: new, new, new, new, new"
+  tracks_text = """
+    id,title,artist,category,premiere
+    7,Rain,Ann,new,2027-01-15 06:00
+    3,Moon,Cy,new,2027-01-15 06:00
+    8,Sun,Bo,new,2027-01-15
+    4,Wind,Di,new,-
+    5,Snow,Ed,new,N/A
+    """
+  week_text = """
+    date,time,id
+    2027-01-15,06:48,5
+    """
+  with_week(pattern_text, tracks_text, week_text, () => {
+    result = run_command("{revise_week} --pin '2027-01-15 06:12=4'")
+    expect result.exit_code == 0
+    expect result.stdout == """
+      Week of 2027-01-11: 5 slots, 0 empty, 0 with a relaxed rule.
+
+      Category  Songs  Artists  Slots  Most plays  Unplayed  Relaxed  Empty
+      new           5        5      5           1         0        0      0
+
+      No category is too thin.
+
+      Worth checking
+      - Nothing is known of the week before, so pass its playlists with --after.
+
+      Changes
+      - 2027-01-15 06:00: empty -> 8 (premiere)
+      - 2027-01-15 06:12: empty -> 4 (pinned)
+      - 2027-01-15 06:24: empty -> 7 (premiere)
+      - 2027-01-15 06:36: empty -> 3 (premiere)
+
+      """
+    expect column_in("new", 3) == ["8", "4", "7", "3", "5"]
+  })
+}
+
+test "a premiere relaxes an optional rule, and that's listed" with scenarios {
+  pattern_text = """
+    fri 08-10: new
+    optional: no calm on fri 08-09
+    """
+  tracks_text = """
+    id,title,artist,category,mood,premiere
+    1,Rain,Ann,new,bright,
+    2,Sun,Bo,new,bright,
+    9,Hail,Ed,new,calm,2027-01-15
+    """
+  week_text = """
+    date,time,id
+    2027-01-15,08:00,1
+    2027-01-15,09:00,2
+    """
+  with_week(pattern_text, tracks_text, week_text, () => {
+    result = run_command(revise_week)
+    expect result.exit_code == 0
+    expect result.stdout == """
+      Week of 2027-01-11: 2 slots, 0 empty, 1 with a relaxed rule.
+
+      Category  Songs  Artists  Slots  Most plays  Unplayed  Relaxed  Empty
+      new           3        3      2           1         1        1      0
+
+      Too thin: new
+      - "no calm on fri 08-09" was relaxed in 1 of its slots.
+
+      Worth checking
+      - Nothing is known of the week before, so pass its playlists with --after.
+
+      Changes
+      - 2027-01-15 08:00: 1 -> 9 (premiere)
+
+      """
+    expect column_in("new", 3) == ["9", "2"]
+    expect column_in("new", 10) == ["no calm on fri 08-09", ""]
+  })
+}
+
+test "a premiere waits for a firm rule with the week before" with scenarios {
+  rows: List<Text> = ["Rain,Ann,new,,,2027-01-11", "Sun,Bo,new"]
+  with_files("mon 0-2: new\nfirm: artist spacing 1h", rows, () => {
+    write_file("last", "date,time,id,title,artist,category\n2027-01-10,23:30,9,Hail,Ann,new")
+    write_file("week", "date,time,id\n2027-01-11,00:00,2\n2027-01-11,01:00,2")
+    expect changes_in(run_command("{revise_week} --after last"))
+      == ["- 2027-01-11 01:00: 2 -> 1 (premiere)"]
+  })
+}

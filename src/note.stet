@@ -37,6 +37,7 @@ fn describe(change: Change) -> Text {
   reason: Text = match change.reason {
     :no_such_slot => "no such slot"
     :pinned => "pinned"
+    :premiere => "premiere"
     :not_in_library => "not in the library"
     :wrong_category => "wrong category"
     :before_premiere => "before its premiere"

@@ -1,5 +1,6 @@
-// Kept and pinned tracks with open slots between them would be neighbors if those stayed empty.
-// Where that would break a firm mood rule, this finds a track to part them, or else gives one up.
+// Kept tracks, pins and premieres with open slots between them would be neighbors if those stayed
+// empty. Where that would break a firm mood rule, this finds a track to part them, or else gives
+// one up.
 part of planner
 
 // A gap grows with each kept track that's given up at its end. This bounds the search, by how many
@@ -7,13 +8,18 @@ part of planner
 const max_slots_retried = 4
 
 // A stretch of tracks that breaks a rule unless one of the `open` slots in it is filled.
-type Clash { rule: Rule, open: List<Int>, last_kept: Int?, end: Int }
+type Clash { rule: Rule, open: List<Int>, last_kept: Int?, last_premiere: Int?, end: Int }
 
 // Returns what stays, and the rule for each slot whose kept track was given up.
 fn Keeper.find_footing(edit self) -> (Footing, Map<Int, Rule>) {
   var given_up = Map<Int, Rule>()
-  if @give_up_tracks(edit given_up, spared: none) is some(clash) {
-    fail BadPin { slot: clash.end, rule: clash.rule, is_across_gap: true }
+  while @give_up_tracks(edit given_up, spared: none) is some(clash) {
+    slot = clash.last_premiere
+      else fail BadPin { slot: clash.end, rule: clash.rule, is_across_gap: true }
+
+    // Nothing has to give way to a premiere that has lost its slot, so this starts again.
+    _ = @premieres.swap_remove(slot)
+    given_up.clear()
   }
 
   // A track may have gone because of one that was given up afterwards, so each gets a second try.
@@ -34,7 +40,7 @@ fn Keeper.find_footing(edit self) -> (Footing, Map<Int, Rule>) {
 }
 
 // Gives up one kept track at a time, since each may let others stay, until the rest can stand.
-// Returns the clash if it comes to one that only a pin or the spared track could end.
+// Returns the clash if it comes to one that only a pin, a premiere or the spared track could end.
 fn Keeper.give_up_tracks(edit self, edit given_up: Map<Int, Rule>, spared: Int?) -> Clash? {
   while @stand_without(given_up) is some(clash) {
     slot = clash.last_kept else return clash
@@ -46,8 +52,8 @@ fn Keeper.give_up_tracks(edit self, edit given_up: Map<Int, Rule>, spared: Int?)
 }
 
 // Sets up the board with what would stay, and the tracks that part it. Returns the first clash that
-// can't be parted. One among pins comes last, as giving up a kept track may yet free a track for
-// it.
+// can't be parted. One among pins and premieres comes last, as giving up a kept track may yet free
+// a track for it.
 fn Keeper.stand_without(edit self, given_up: Map<Int, Rule>) -> Clash? {
   @sift(given_up)
   @planner.board.close_gaps()
@@ -64,7 +70,7 @@ fn Keeper.stand_without(edit self, given_up: Map<Int, Rule>) -> Clash? {
 fn Keeper.footing(self) -> Footing {
   var footing = Footing {}
   for slot, is_staying in @is_staying {
-    if not is_staying and @requests[slot] is :kept(ousted) { footing.ousted[slot] = ousted }
+    if not is_staying and @kept_in(slot) is some(ousted) { footing.ousted[slot] = ousted }
     track = @planner.board.track_in(slot) else continue
     if is_staying { footing.staying[slot] = track } else { footing.parting[slot] = track }
   }
@@ -82,7 +88,8 @@ fn Keeper.clashes(self) -> List<Clash> {
       clashes.push(Clash {
         rule,
         open: slots.filter(slot => not @is_staying[slot]),
-        last_kept: slots.last_where(slot => @is_staying[slot] and @requests[slot] is :kept(_)),
+        last_kept: slots.last_where(slot => @is_staying[slot] and @kept_in(slot) is not none),
+        last_premiere: slots.last_where(slot => @premieres.has(slot)),
         end,
       })
     }

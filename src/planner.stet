@@ -1,9 +1,11 @@
 // Chooses a track for each slot.
-part keeping, parting, repair
+part keeping, parting, premieres, repair
 
 import random
+import time { Date }
 import ./board { Board }
 import ./brief { Brief }
+import ./calendar { Minute }
 import ./hardness { hardest_first }
 import ./pattern { Slot }
 import ./rules { Demand, Rule }

@@ -558,6 +558,7 @@ test "what's staying stays, and each other slot has the best track that fits aro
 
 // `week` has a word for each slot: a title to keep, one to pin with "!" after it, or "-" for none.
 // Returns the revised week in the same words, followed by the rule that each kept track went for.
+// A slot that a premiere took has "*" after its title.
 fn revised(week: Str, pattern_text: Str, rows: [Text]) -> Text {
   brief = brief_of(pattern_text, rows)
   requests: List<Request> = week.words().map(word => {
@@ -566,9 +567,14 @@ fn revised(week: Str, pattern_text: Str, rows: [Text]) -> Text {
     if word.ends_with("!") { Request.pinned(track) } else { Request.kept(track) }
   })
 
-  outcome = revise(brief, requests, each(0..4)) catch e { return "pin {e.slot}: {e.rule.text}" }
+  outcome = revise(brief, requests, line_up(brief, monday), each(0..4)) catch e {
+    return "pin {e.slot}: {e.rule.text}"
+  }
+
   reasons = outcome.broken.map((slot, rule) => ", {slot}: {rule.text}")
-  titles_of(brief, outcome.tracks).join(" ") + reasons.join("")
+  var words = titles_of(brief, outcome.tracks)
+  for slot, _ in outcome.premieres { words[slot].add("*") }
+  words.join(" ") + reasons.join("")
 }
 
 test "only the kept tracks that stay count against later ones" {
@@ -674,4 +680,57 @@ test "a track that gives way to a pin isn't the reason for any that went before 
   rules = "firm: at most 1 loud in a row\nfirm: no calm after calm"
   expect revised("A B - A - B!", "mon 0-1: a, b, c, a, c, b\n{rules}", rows)
     == "- B C A2 C B, 0: no calm after calm, 3: no calm after calm"
+}
+
+// The week's first minute.
+const opening = "2027-01-11"
+
+test "a premiere takes the first slot of its category from its time on" {
+  (time, expected) = each(
+    ("2027-01-10 23:59", "A B A B"),
+    (opening, "P* B A B"),
+    ("2027-01-11 00:01", "A B P* B"),
+    ("2027-01-11 00:30", "A B P* B"),
+    ("2027-01-11 00:31", "A B A B"),
+  )
+  rows: List<Text> = ["A,Ann,a", "B,Bo,b", "P,Cy,a,,,{time}"]
+  expect revised("A B A B", "mon 0-1: a, b, a, b", rows) == expected
+}
+
+test "after its premiere, a track takes its turn like any other" {
+  rows: List<Text> = ["A,Ann,a", "P,Cy,a,,,2027-01-11 02:00"]
+  expect revised("- - - - - - - -", "mon 0-8: a", rows) == "A A P* A P A P A"
+}
+
+test "a pin of a premiere's own track is its premiere, unless it has had one" {
+  rows: List<Text> = ["A,Ann,a", "P,Bo,a,,,{opening}", "Q,Cy,a,,,{opening}"]
+  expect revised("Q! A A", "mon 0-3: a", rows) == "Q P* A"
+  expect revised("A P! A", "mon 0-3: a", rows) == "P* P Q*"
+}
+
+test "kept tracks give way to a premiere for a firm rule, even earlier ones" {
+  rows: List<Text> = ["A,Ann,a", "A2,Bo,a", "B,Cy,b", "P,Ann,b,,,{opening}"]
+  expect revised("A B", "mon 0-1: a, b\nfirm: artist spacing 1h", rows)
+    == "A2 P*, 0: artist spacing 1h"
+  expect revised("A B", "mon 0-1: a, b\noptional: artist spacing 1h", rows) == "A P*"
+}
+
+test "a premiere waits for a slot where it keeps the firm rules, and the next goes ahead" {
+  rows: List<Text> = ["A,Di,a", "P,Ann,a,sad,,{opening}", "Q,Bo,a,,,{opening}"]
+  expect revised("A A A A", "mon 0-4: a\nfirm: no sad on mon 0-2", rows) == "Q* A P* A"
+  expect revised("A A A A", "mon 0-4: a\nfirm: no sad on mon", rows) == "Q* A A A"
+}
+
+test "a premiere waits for a pin or an earlier premiere by its artist" {
+  rows: List<Text> = ["A,Di,a", "B,Ann,a", "P,Ann,a,,,{opening}", "Q,Ann,a,,,{opening}"]
+  pattern_text = "mon 0-3: a, a\nfirm: artist spacing 1h"
+  expect revised("- - - - - -", pattern_text, rows).starts_with("P* A Q* ")
+  expect revised("- B! - - - -", pattern_text, rows) == "A B A P* A Q*"
+}
+
+test "a premiere gets no slot if a kept track elsewhere has the one track that could part it" {
+  rows: List<Text> = ["A,Ann,a,calm", "B,Bo,b", "C,Cy,c", "P,Di,c,loud,,{opening}", "D,Bo,d"]
+  pattern_text = "mon 0-1: a, b, c, d\n{no_jolt}\nfirm: artist spacing 1h"
+  expect revised("A! - C -", pattern_text, rows) == "A B P* -"
+  expect revised("A! - C D", pattern_text, rows) == "A - C D"
 }

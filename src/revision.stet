@@ -6,15 +6,16 @@ import ./calendar { Minute }
 import ./mistake { BadOption }
 import ./pattern { Slot }
 import ./pins { Pin }
-import ./planner { Request }
+import ./planner { Request, Revised }
 import ./playlist { KeptRow }
-import ./rules { Play, Rule }
+import ./rules { Play }
 import ./tracks
 import ./week { Week }
 
 pub type Reason =
   | no_such_slot
   | pinned
+  | premiere
   | not_in_library
   | wrong_category
   | before_premiere
@@ -110,9 +111,9 @@ fn match_rows(slots: [Slot], rows: [KeptRow]) -> (List<Text>, List<KeptRow>) {
   (ids, spare)
 }
 
-// `broken` is the planner's account of the kept tracks that it moved. Panics if that leaves one
+// `revised` has the planner's account of the kept tracks that it moved. Panics if that leaves one
 // out, which is a bug.
-pub fn Revision.changes(self, finished: Week, broken: Map<Int, Rule>) -> List<Change> {
+pub fn Revision.changes(self, finished: Week, revised: Revised) -> List<Change> {
   // A slot or a row is listed exactly if it doesn't have the id that it had.
   claim result.map(change => (change.minute, change.old_id, change.new_id))
     == @places
@@ -123,16 +124,17 @@ pub fn Revision.changes(self, finished: Week, broken: Map<Int, Rule>) -> List<Ch
   for place in @places {
     new_id = place.id_in(finished)
     if new_id == place.kept_id { continue }
-    reason = place.reason_given(broken) else panic("a track was moved for no reason")
+    reason = place.reason_given(revised) else panic("a track was moved for no reason")
     changes.push(Change { minute: place.minute, old_id: place.kept_id, new_id, reason })
   }
 
   changes
 }
 
-fn Place.reason_given(self, broken: Map<Int, Rule>) -> Reason? {
+fn Place.reason_given(self, revised: Revised) -> Reason? {
+  if @slot is some(slot) and revised.premieres.has(slot) { return :premiere }
   if @reason is not none { return @reason }
-  rule = try broken.get(try @slot)
+  rule = try revised.broken.get(try @slot)
   :breaks(rule.text)
 }
 

@@ -1,0 +1,42 @@
+// Gives each of the week's premieres a slot. That's settled before any kept track is placed, so the
+// slots don't depend on the week that's being revised.
+part of planner
+
+// The premieres that have yet to get a slot, by category and in turn.
+pub type Lines { by_category: Map<Text, List<Int>> = Map() }
+
+pub fn line_up(whole: Brief, start: Date) -> Lines {
+  var due = List<(Minute, Int)>()
+  for number, track in whole.library {
+    premiere = track.premiere else continue
+    if calendar.is_in_week(premiere, start) { due.push((premiere, number)) }
+  }
+
+  in_turn = due.sorted().map(((_, track)) => track)
+  Lines { by_category: in_turn.group_by(track => whole.library[track].category) }
+}
+
+// Each slot goes to the first in its line that fits, and those that don't fit wait for the next.
+fn Keeper.place_premieres(edit self, edit lines: Lines) {
+  for slot, request in @requests {
+    edit line = lines.by_category.get(@planner.slots[slot].category) else continue
+    if request is :pinned(pinned) {
+      line.retain(track => track != pinned)
+    } else if @admit_first(slot, line) is some(at) {
+      _ = line.remove(at)
+    }
+  }
+}
+
+// Returns the position in the line of the premiere that got the slot.
+fn Keeper.admit_first(edit self, slot: Int, line: [Int]) -> Int? {
+  for at, track in line {
+    if @planner.board.is_held(slot, track) { break }
+    if not @planner.keeps_firm_rules(slot, track) { continue }
+    @planner.board.place(slot, track)
+    @premieres[slot] = track
+    return at
+  }
+
+  none
+}
