@@ -26,18 +26,21 @@ pub fn revise(brief: Brief, requests: [Request], take lines: Lines, seed: Int) -
     return Revised { tracks: plan(brief, seed), broken: Map(), premieres: Map() }
   }
 
-  var keeper = Keeper {
-    planner: Planner.new(brief, seed),
-    requests,
-    firm: brief.rules.filter(rule => rule.is_firm),
-    has_failed: List.filled(requests.size, false),
-  }
-
+  var keeper = Keeper.new(brief, requests, seed)
   keeper.place_pins()
   keeper.place_premieres(edit lines)
   (footing, given_up) = keeper.find_footing()
   tracks = plan_around(footing, brief, seed)
   Revised { tracks, broken: keeper.broken_rules(tracks, given_up), premieres: keeper.premieres }
+}
+
+fn Keeper.new(brief: Brief, requests: [Request], seed: Int) -> Keeper {
+  Keeper {
+    planner: Planner.new(brief, seed),
+    requests,
+    firm: brief.rules.filter(rule => rule.is_firm),
+    has_failed: List.filled(requests.size, false),
+  }
 }
 
 fn Keeper.kept_in(self, slot: Int) -> Int? {

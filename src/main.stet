@@ -125,13 +125,9 @@ fn run(options: Options) -> Week {
   brief = revision.remainder(whole, kept.aired_plays, from)
   pinned = pins.parse(options.pin, brief) catch e { fail Failure.bad_input(e.message) }
   asked = Revision.new(brief, kept.later_rows, pinned)
-  lines = planner.line_up(whole, options.start)
-  revised = planner.revise(
-    brief,
-    asked.requests,
-    lines,
-    seed: options.start.day_number(),
-  ) catch bad {
+  seed = options.start.day_number()
+  lines = planner.line_up(whole, options.start, from, seed)
+  revised = planner.revise(brief, asked.requests, lines, seed) catch bad {
     fail Failure.bad_input(pins.explain(bad, pinned).message)
   }
 

@@ -1357,3 +1357,63 @@ test "a premiere waits for a firm rule with the week before" with scenarios {
       == ["- 2027-01-11 01:00: 2 -> 1 (premiere)"]
   })
 }
+
+test "a premiere gets no slot before the week, or before --from" with scenarios {
+  pattern_text = "fri 08-09: new, new, old"
+  tracks_text = """
+    id,title,artist,category,premiere
+    1,Rain,Ann,new,
+    2,Sun,Bo,new,
+    3,Moon,Cy,old,
+    8,Snow,Di,old,2027-01-10 23:00
+    9,Hail,Ed,new,2027-01-15
+    """
+  week_text = """
+    date,time,id,title,artist,category
+    2027-01-15,08:00,1,Rain,Ann,new
+    2027-01-15,08:20,2,Sun,Bo,new
+    2027-01-15,08:40,3,Moon,Cy,old
+    """
+  with_week(pattern_text, tracks_text, week_text, () => {
+    result = run_command("{revise_week} --from '2027-01-15 08:10'")
+    expect result.exit_code == 0
+    expect result.stdout == """
+      Week of 2027-01-11: 2 slots, 0 empty, 0 with a relaxed rule.
+
+      Category  Songs  Artists  Slots  Most plays  Unplayed  Relaxed  Empty
+      new           3        3      1           1         2        0      0
+      old           2        2      1           1         1        0      0
+
+      No category is too thin.
+
+      Worth checking
+      - Nothing is known of the week before, so pass its playlists with --after.
+
+      No changes.
+
+      """
+    expect column_in("new", 3) == ["1", "2", "3"]
+  })
+}
+
+test "a premiere that's still in line at --from gets its slot" with scenarios {
+  rows: List<Text> = ["Rain,Ann,new", "Sun,Bo,new,,,2027-01-11", "Snow,Cy,new,,,2027-01-11"]
+  with_files("mon-wed 0-1: new", rows, () => {
+    plays = List.filled_by(3, day => "2027-01-{11 + day},00:00,1,Rain,Ann,new\n")
+    write_file("week", "date,time,id,title,artist,category\n{plays.join("")}")
+    expect changes_in(run_command(revise_from_tuesday)) == ["- 2027-01-12 00:00: 1 -> 3 (premiere)"]
+  })
+}
+
+test "an album's premieres stay where they waited to, however many have aired" with scenarios {
+  album = List.filled_by(3, n => "Track {n},Ann,new,,,2027-01-15")
+  with_files("fri 06-09: new, new, new\nfirm: artist spacing 1h", album + songs("new", 4), () => {
+    expect run_command(plan_week).exit_code == 0
+    ids = column_in("week", 3)
+    expect [ids[0], ids[3], ids[6]] == ["1", "2", "3"]
+    for time in column_in("week", 2) {
+      expect run_command("{revise_week} --from '2027-01-15 {time}'").stdout
+        .ends_with("No changes.\n")
+    }
+  })
+}

@@ -5,7 +5,8 @@ part of planner
 // The premieres that have yet to get a slot, by category and in turn.
 pub type Lines { by_category: Map<Text, List<Int>> = Map() }
 
-pub fn line_up(whole: Brief, start: Date) -> Lines {
+// Leaves out the premieres whose slots are before `from`.
+pub fn line_up(whole: Brief, start: Date, from: Minute?, seed: Int) -> Lines {
   var due = List<(Minute, Int)>()
   for number, track in whole.library {
     premiere = track.premiere else continue
@@ -13,7 +14,17 @@ pub fn line_up(whole: Brief, start: Date) -> Lines {
   }
 
   in_turn = due.sorted().map(((_, track)) => track)
-  Lines { by_category: in_turn.group_by(track => whole.library[track].category) }
+  var lines = Lines { by_category: in_turn.group_by(track => whole.library[track].category) }
+
+  // Going through the aired slots again keeps each later premiere where it was first planned.
+  if from is some(first) and not due.is_empty() {
+    aired = Brief { ..whole, slots: whole.slots.filter(slot => slot.minute < first) }
+    requests = List.filled(aired.slots.size, Request.open)
+    var keeper = Keeper.new(aired, requests, seed)
+    keeper.place_premieres(edit lines)
+  }
+
+  lines
 }
 
 // Each slot goes to the first in its line that fits, and those that don't fit wait for the next.
