@@ -145,6 +145,8 @@ pub fn Board.close_gaps(edit self) { @are_gaps_closed = true }
 
 pub fn Board.open_gaps(edit self) { @are_gaps_closed = false }
 
+pub fn Board.tone_of(self, track: Int) -> Int { @kinds[track].tone }
+
 pub fn Board.is_held(self, slot: Int, track: Int) -> Bool {
   @cards[track].premiere is some(first) and @minute_of(slot) < first
 }

@@ -26,9 +26,12 @@ pub fn revise(brief: Brief, requests: [Request], take lines: Lines, seed: Int) -
     return Revised { tracks: plan(brief, seed), broken: Map(), premieres: Map() }
   }
 
-  var keeper = Keeper.new(brief, requests, seed)
+  only_pins = requests.map(request => if request is :pinned(_) { request } else { Request.open })
+  var keeper = Keeper.new(brief, only_pins, seed)
   keeper.place_pins()
   keeper.place_premieres(edit lines)
+
+  keeper.requests = requests
   (footing, given_up) = keeper.find_footing()
   tracks = plan_around(footing, brief, seed)
   Revised { tracks, broken: keeper.broken_rules(tracks, given_up), premieres: keeper.premieres }

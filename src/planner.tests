@@ -734,3 +734,32 @@ test "a premiere gets no slot if a kept track elsewhere has the one track that c
   expect revised("A! - C -", pattern_text, rows) == "A B P* -"
   expect revised("A! - C D", pattern_text, rows) == "A - C D"
 }
+
+test "a premiere waits if it can't be parted from a pin or another premiere" {
+  pattern_text = "mon 0-1: a, b, c, d, c\n{no_jolt}"
+  rows: List<Text> = ["C,Cy,c", "D,Di,d", "P,Ed,c,loud,,{opening}"]
+  expect revised("A! - C D C", pattern_text, rows + ["A,Ann,a,calm"]) == "A - C D P*"
+  expect revised("- - C D C", pattern_text, rows + ["A,Ann,a,calm,,{opening}"]) == "A* - C D P*"
+  expect revised("A! - C D C", pattern_text, rows + ["A,Ann,a,calm", "B,Bo,b"]) == "A B P* D C"
+}
+
+test "a kept track that can't be parted from a premiere gives way to it" {
+  rows: List<Text> = ["A,Ann,a,calm", "A2,Bo,a", "P,Ed,c,loud,,{opening}"]
+  expect revised("A - -", "mon 0-1: a, b, c\n{no_jolt}", rows) == "A2 - P*, 0: no loud after calm"
+}
+
+test "a premiere waits rather than take the one artist that could part two pins" {
+  rows: List<Text> = ["A,Ann,a,calm", "B,Bo,b", "C,Cy,c,loud", "D,Di,d", "P,Bo,d,,,{opening}"]
+  pattern_text = "mon 0-1: a, b, c, d\nmon 2-3: d\n{no_jolt}\nfirm: artist spacing 1h"
+  expect revised("A! - C! D D", pattern_text, rows) == "A B C D P*"
+}
+
+test "a pin that can't be parted is refused, whatever premieres there are" {
+  rows: List<Text> = ["A,Ann,a,calm", "C,Cy,c,loud", "P,Bo,d,,,{opening}"]
+  expect revised("A! - C! -", "mon 0-1: a, b, c, d\n{no_jolt}", rows) == "pin 2: no loud after calm"
+}
+
+test "a premiere that's the only way to part two pins does so" {
+  rows: List<Text> = ["A,Ann,a,calm", "C,Cy,c,loud", "P,Bo,b,,,{opening}"]
+  expect revised("A! - C!", "mon 0-1: a, b, c\n{no_jolt}", rows) == "A P* C"
+}

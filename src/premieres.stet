@@ -28,26 +28,48 @@ pub fn line_up(whole: Brief, start: Date, from: Minute?, seed: Int) -> Lines {
 }
 
 // Each slot goes to the first in its line that fits, and those that don't fit wait for the next.
+// The requests have no kept tracks yet.
 fn Keeper.place_premieres(edit self, edit lines: Lines) {
+  if lines.by_category.is_empty() { return }
+
+  // Pins that can't be parted are no premiere's fault, and kept tracks may yet part them.
+  could_part_pins = @can_part_all()
   for slot, request in @requests {
     edit line = lines.by_category.get(@planner.slots[slot].category) else continue
     if request is :pinned(pinned) {
       line.retain(track => track != pinned)
-    } else if @admit_first(slot, line) is some(at) {
+    } else if @admit_first(slot, line, must_part: could_part_pins) is some(at) {
       _ = line.remove(at)
     }
   }
+
+  @has_failed.fill(false)
 }
 
 // Returns the position in the line of the premiere that got the slot.
-fn Keeper.admit_first(edit self, slot: Int, line: [Int]) -> Int? {
+fn Keeper.admit_first(edit self, slot: Int, line: [Int], must_part: Bool) -> Int? {
+  // Searching for parting tracks is slow, so only one track with the same moods is tried.
+  var failed_tones = List<Int>()
   for at, track in line {
     if @planner.board.is_held(slot, track) { break }
-    if not @planner.keeps_firm_rules(slot, track) { continue }
+    tone = @planner.board.tone_of(track)
+    if failed_tones.has(tone) or not @planner.keeps_firm_rules(slot, track) { continue }
+
     @planner.board.place(slot, track)
     @premieres[slot] = track
-    return at
+    if not must_part or @can_part_all() { return at }
+
+    _ = @planner.board.lift(slot)
+    _ = @premieres.swap_remove(slot)
+    failed_tones.push(tone)
   }
 
   none
+}
+
+// Says whether the pins and premieres could stand, and leaves only them on the board.
+fn Keeper.can_part_all(edit self) -> Bool {
+  clash = @stand_without(Map())
+  @sift(Map())
+  clash is none
 }
