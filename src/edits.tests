@@ -13,6 +13,19 @@ pub data Edits {
   pins: Map<Int, Text>,
 }
 
+// Stands for planning the whole week, with nothing kept or pinned.
+pub fn Edits.afresh(made_up: Station) -> Edits {
+  Edits {
+    station: made_up,
+    from: 0,
+    aired_rows: [],
+    aired: [],
+    slots: made_up.slots(0),
+    kept: Map(),
+    pins: Map(),
+  }
+}
+
 // `rows` is the week that was planned for the station as it was before.
 pub fn Edits.draw(before: Station, rows: [List<Text>], edit rng: Rng) -> Edits {
   now = before.changed(edit rng)
@@ -54,11 +67,6 @@ pub fn Edits.kept_file(self, header: [Text], edit rng: Rng) -> Text {
   station.csv_line(header) + rows.map(row => station.csv_line(row)).join("")
 }
 
-pub fn Edits.time(self, minute: Int) -> Text {
-  cells = @station.time_cells(minute)
-  "{cells[0]} {cells[2]}"
-}
-
 fn Edits.kept_in(self, minute: Int) -> Text { @kept.get(minute) else "" }
 
 // Stands for a track that has nothing to do with any other.
@@ -93,36 +101,101 @@ pub fn Edits.may_refuse(self, rule: Str) -> Bool {
   })
 }
 
+pub fn Edits.has_early_pin(self) -> Bool {
+  @pins.any((minute, id) => @station.recording(id) is some(pinned) and not pinned.is_out_at(minute))
+}
+
+// Returns the id in each unpinned slot that a premiere has to take, by minute. Returns none if that
+// depends on whether open slots can be filled, which is left to examples.
+pub fn Edits.premieres(self) -> Map<Int, Text>? {
+  due = @station.library
+    .filter(recording => recording.premiere is some(time) and time >= 0)
+    .sorted_by(recording => recording.premiere else 0)
+  if due.is_empty() { return Map<Int, Text>() }
+
+  var earlier = Edits.afresh(@station), waiting = copy due, waits = 0
+  earlier.slots.retain(slot => slot.0 < @from)
+  _ = try earlier.take_turns(edit waiting, edit waits)
+  taken = try @take_turns(edit waiting, edit waits)
+  if waits == 0 { @plain_turns(due) } else { taken }
+}
+
+// This is all there is to it, so long as no firm rule gets in the way.
+fn Edits.plain_turns(self, due: [Recording]) -> Map<Int, Text> {
+  var taken = Map<Int, Text>()
+  for recording in due {
+    id = recording.cells[0]
+    for (minute, category) in @station.slots(0) {
+      if category != recording.category or not recording.is_out_at(minute) { continue }
+      if taken.has(minute) or (@pins.get(minute) else id) != id { continue }
+      taken[minute] = id
+      break
+    }
+  }
+
+  taken.retain((minute, _) => minute >= @from and not @pins.has(minute))
+  taken
+}
+
+fn Edits.take_turns(self, edit waiting: List<Recording>, edit waits: Int) -> Map<Int, Text>? {
+  var taken = Map<Int, Text>(), ids = @slots.map(slot => Text(@pins.get(slot.0) else ""))
+  if @first_broken(ids) is not none { return none }
+  for at, (minute, category) in @slots {
+    for recording in waiting {
+      if ids[at] != "" { break }
+      if recording.category != category or not recording.is_out_at(minute) { continue }
+      ids[at] = recording.cells[0]
+      if @first_broken(ids) is none {
+        taken[minute] = ids[at]
+      } else {
+        parted = ids.map(id => if id == "" { Text(stranger) } else { id })
+        if @first_broken(parted) is none { return none }
+        ids[at] = ""
+        waits += 1
+      }
+    }
+
+    waiting.retain(recording => recording.cells[0] != ids[at] or not recording.is_out_at(minute))
+  }
+
+  taken
+}
+
 // Returns the list of changes that has to end the note, given the id that each slot now has and the
 // lines that were printed.
-pub fn Edits.changes(self, ids: [Text], printed: [Text]) -> List<Text> {
+pub fn Edits.changes(self, ids: [Text], premieres: Map<Int, Text>, printed: [Text]) -> List<Text> {
   var lines = List<Text>()
   for minute in Set.of(@kept.keys() + @slots.map(slot => slot.0)).keys().sorted() {
     slot = @slots.find_where(slot => slot.0 == minute)
     both = [@kept_in(minute), slot.map(at => ids[at]) else ""]
     if both[0] == both[1] { continue }
-    start =
-      "- {@time(minute)}: {both.map(id => if id == "" { "empty" } else { id }).join(" -> ")} ("
+    start = "- {@station.time(minute)}: {both.map(id => if id == "" { "empty" } else { id }).join(" -> ")} ("
     given = printed.filter_map(line => line.strip_prefix(start)?.trim_suffix(")")).first() else ""
-    reason = if slot is some(at) { @reason(ids, at, given) } else { "no such slot" }
+    reason = if slot is some(at) { @reason(ids, premieres, at, given) } else { "no such slot" }
     lines.push("{start}{reason})")
   }
 
   lines
 }
 
-fn Edits.reason(self, ids: [Text], at: Int, given: Str) -> Text {
+fn Edits.reason(self, ids: [Text], premieres: Map<Int, Text>, at: Int, given: Str) -> Text {
   (minute, category) = @slots[at]
   if @pins.has(minute) { return "pinned" }
+  if premieres.has(minute) { return "premiere" }
   if @kept_in(minute) == "" { return "was empty" }
   recording = @station.recording(@kept_in(minute)) else return "not in the library"
   if recording.category != category { return "wrong category" }
-  if @could_stay(ids, at) { return "it could have stayed" }
+  if not recording.is_out_at(minute) { return "before its premiere" }
+  if @could_stay(ids, premieres, at) { return "it could have stayed" }
 
-  // Only pins and earlier kept tracks count against it. The others just part their neighbors.
+  // Only pins, premieres and earlier kept tracks count against it. The others just part their
+  // neighbors.
   var counted = List.filled_by(ids.size, other => {
     time = @slots[other].0
-    counts = ids[other] == "" or @pins.has(time) or (other < at and ids[other] == @kept_in(time))
+    counts = ids[other] == ""
+      or @pins.has(time)
+      or premieres.has(time)
+      or (other < at and ids[other] == @kept_in(time))
     if counts { ids[other] } else { Text(stranger) }
   })
 
@@ -143,15 +216,16 @@ fn Edits.reason(self, ids: [Text], at: Int, given: Str) -> Text {
 }
 
 // Says whether a kept track could be put back, with at most one new track changed or added near it.
-fn Edits.could_stay(self, ids: [Text], at: Int) -> Bool {
+fn Edits.could_stay(self, ids: [Text], premieres: Map<Int, Text>, at: Int) -> Bool {
   var restored = copy ids
   restored[at] = @kept_in(@slots[at].0)
   if @first_broken(restored) is none { return true }
   for other in max(at - 2, 0)..min(at + 3, ids.size) {
     (minute, category) = @slots[other]
     is_staying = @pins.has(minute) or (ids[other] != "" and ids[other] == @kept_in(minute))
-    if other == at or is_staying { continue }
+    if other == at or is_staying or premieres.has(minute) { continue }
     for recording in @station.library.filter(recording => recording.category == category) {
+      if not recording.is_out_at(minute) { continue }
       restored[other] = recording.cells[0]
       if @first_broken(restored) is none { return true }
     }

@@ -552,6 +552,7 @@ fn check_rows(
     broken = wishes.filter(wish => made_up.is_broken(wish, heard, now))
     relaxed = broken.map(wish => wish.words()).join("; ")
     expect recording.category == category and not broken.any(wish => wish.is_firm)
+    expect recording.is_out_at(minute)
     expect rows[at] == made_up.time_cells(minute) + recording.cells + [relaxed]
     heard.push(now)
     if not broken.is_empty() {
@@ -1116,10 +1117,7 @@ test "pins that clash across a slot are refused only if it can't be filled" with
   })
 }
 
-test "a made-up revision keeps the rules, and moves only what it has to" (seed: u32)
-    with scenarios {
-  before = Station.draw(seed)
-  var rng = random.new(seed)
+fn check_revision(before: Station, edit rng: random.Rng) {
   with_files(before.pattern_file(), [], () => {
     write_file("tracks", before.tracks_file())
     _ = run_command("pattern tracks --start {before.start} --out week")
@@ -1129,9 +1127,16 @@ test "a made-up revision keeps the rules, and moves only what it has to" (seed: 
     write_file("tracks", made.station.tracks_file())
     write_file("week", made.kept_file(planned[0], edit rng))
 
-    pins = made.pins.map((minute, id) => " --pin '{made.time(minute)}={id}'").join("")
-    revise = "pattern tracks --start {before.start} --from '{made.time(made.from)}'"
+    pins = made.pins.map((minute, id) => " --pin '{made.station.time(minute)}={id}'").join("")
+    revise = "pattern tracks --start {before.start} --from '{made.station.time(made.from)}'"
     result = run_command("{revise} --keep week --out new{pins}")
+    if made.has_early_pin() {
+      expect result.exit_code == 2
+        and result.stderr.contains("premiere")
+        and read_file("new") is none
+      return
+    }
+
     written = read_file("new") else {
       expect result.exit_code == 2 and made.may_refuse(result.stderr.split('"').list()[3])
       return
@@ -1148,9 +1153,75 @@ test "a made-up revision keeps the rules, and moves only what it has to" (seed: 
       if made.pins.get(minute) is some(id) { expect ids[at] == id }
     }
 
-    expect changes_in(result) == made.changes(ids, changes_in(result))
-    expect run_command("{revise} --keep new --out again").stdout.ends_with("\n\nNo changes.\n")
-    expect read_file("again") == written
+    if made.premieres() is some(premieres) {
+      check_premieres(made, premieres, ids)
+      expect changes_in(result) == made.changes(ids, premieres, changes_in(result))
+    }
+
+    // A premiere would take back a slot that's no longer pinned.
+    has_premieres = made.station.library.any(recording => recording.premiere is not none)
+    again = run_command("{revise} --keep new --out again{if has_premieres { pins } else { "" }}")
+    expect again.stdout.ends_with("\n\nNo changes.\n") and read_file("again") == written
+  })
+}
+
+fn check_premieres(made: Edits, premieres: Map<Int, Text>, ids: [Text]) {
+  for at, (minute, _) in made.slots {
+    if premieres.get(minute) is some(id) { expect ids[at] == id }
+  }
+}
+
+test "a made-up revision keeps the rules, and moves only what it has to" (seed: u32)
+    with scenarios {
+  var rng = random.new(seed)
+  check_revision(Station.draw(seed), edit rng)
+}
+
+test "a made-up revision holds premieres, and gives each its slot" (seed: u32) with scenarios {
+  var rng = random.new(seed)
+  check_revision(Station.draw(seed).with_premieres(edit rng), edit rng)
+}
+
+test "made-up premieres are held and get their slots, and no revision moves them" (seed: u32)
+    with scenarios {
+  var rng = random.new(seed)
+  made_up = Station.draw(seed).with_premieres(edit rng)
+  with_files(made_up.pattern_file(), [], () => {
+    write_file("tracks", made_up.tracks_file())
+    var heard = List<Heard>()
+    check_week(made_up, 0, "", edit heard)
+    check_week(made_up, 1, " --after week0", edit heard)
+
+    made = Edits.afresh(made_up)
+    if made.premieres() is some(premieres) {
+      check_premieres(made, premieres, choices_in("week0")[1..].map(row => row[3]))
+    }
+
+    from = made_up.time(station.pick(edit rng, made.slots).0)
+    revise = "pattern tracks --start {made_up.start} --keep week0 --out new --from '{from}'"
+    expect run_command(revise).stdout.ends_with("\n\nNo changes.\n")
+  })
+}
+
+test "a premiere column of blanks and fillers changes nothing" (seed: u32) with scenarios {
+  made_up = Station.draw(seed)
+  var rng = random.new(seed)
+  with_files(made_up.pattern_file(), [], () => {
+    plan = "pattern tracks --start {made_up.start}"
+    write_file("tracks", made_up.tracks_file())
+    plain = run_command("{plan} --out plain")
+
+    var rows = csv.rows(made_up.tracks_file(), ',')
+    for at, edit row in rows {
+      row.push(if at == 0 { "premiere" } else { "" })
+    }
+
+    write_file(
+      "tracks",
+      station.with_fillers(rows.map(row => station.csv_line(row)).join(""), edit rng),
+    )
+    expect run_command("{plan} --out filled") == plain
+      and choices_in("filled") == choices_in("plain")
   })
 }
 

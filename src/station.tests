@@ -18,7 +18,10 @@ pub data Recording {
   people: List<Int>,
   category: Text,
   moods: List<Text>,
+  premiere: Int? = none,
 }
+
+pub fn Recording.is_out_at(self, minute: Int) -> Bool { minute >= (@premiere else minute) }
 
 // Minutes count from the start of the first week.
 pub data Heard { minute: Int, recording: Recording }
@@ -40,6 +43,7 @@ pub type Station {
   pub readonly library: List<Recording>,
   lines: List<(Hours, List<Text>)>,
   wishes: List<Wish>,
+  premiere_cells: Map<Text, Text> = Map(),  // By id. If it's empty, there's no such column.
 }
 
 pub fn pick<T: Copy>(edit rng: Rng, items: [T]) -> T { items[rng.below(items.size)] }
@@ -88,6 +92,29 @@ pub fn Station.changed(self, edit rng: Rng) -> Station {
   meanings: List<Meaning> = [:follow(mood, pick(edit rng, moods)), :run(mood, rng.between(1, 3))]
   for meaning in rng.sample(meanings, rng.below(3)) {
     now.wishes.insert(rng.between(0, now.wishes.size), Wish { is_firm: true, meaning })
+  }
+
+  if @premiere_cells.is_empty() { now } else { now.with_premieres(edit rng) }
+}
+
+// Returns the station after the editor has written or cleared some premieres.
+pub fn Station.with_premieres(self, edit rng: Rng) -> Station {
+  var now = copy self
+  starts = (@slots(0) + @slots(1).first_items(3)).map(slot => slot.0)
+  crowded = pick(edit rng, starts)
+  for edit recording in now.library {
+    id = copy recording.cells[0]
+    if rng.below(2) == 0 { continue }
+    near = pick(edit rng, [crowded, pick(edit rng, starts)])
+    minute = pick(edit rng, [near, near, near + 1, near - 1, near - near % 1440, -1])
+    recording.premiere = if rng.below(4) == 0 { none } else { minute }
+    now.premiere_cells[id] = if recording.premiere is none {
+      blank_cell(edit rng)
+    } else if minute % 1440 == 0 {
+      "{@date_at(minute)}"
+    } else {
+      @time(minute)
+    }
   }
 
   now
@@ -146,13 +173,13 @@ fn blank_cell(edit rng: Rng) -> Text {
   }
 }
 
-// Writes a library or a playlist again, with fillers in most of its blank guests and song cells.
+// Writes a library or a playlist again, with fillers in most of the blank cells that take them.
 pub fn with_fillers(text: Str, edit rng: Rng) -> Text {
   var rows = csv.rows(text, ',')
   header = copy rows[0]
   for edit row in rows {
     for at, column in header {
-      if column is not "guests" | "song" or row[at] != "" { continue }
+      if column is not "guests" | "song" | "premiere" or row[at] != "" { continue }
       space = pick(edit rng, ["", " ", "\t", "\u{a0}"])
       row[at] = "{space}{blank_cell(edit rng)}{space}"
     }
@@ -183,8 +210,17 @@ pub fn csv_line(cells: [Text]) -> Text {
 }
 
 pub fn Station.tracks_file(self) -> Text {
-  "id,title,artist,guests,song,category,mood\n"
-    + @library.map(recording => csv_line(recording.cells)).join("")
+  header = "id,title,artist,guests,song,category,mood"
+  if @premiere_cells.is_empty() {
+    return "{header}\n" + @library.map(recording => csv_line(recording.cells)).join("")
+  }
+
+  "premiere,{header}\n"
+    + @library
+      .map(recording => {
+        csv_line([Text(@premiere_cells.get(recording.cells[0]) else "")] + recording.cells)
+      })
+      .join("")
 }
 
 pub fn Station.pattern_file(self) -> Text {
@@ -247,13 +283,18 @@ pub fn Station.slots(self, week: Int) -> List<(Int, Text)> {
 }
 
 pub fn Station.date_at(self, minute: Int) -> Date {
-  @start.plus_days(minute / 1440) else panic("the calendar goes on")
+  @start.plus_days(minute.floor_div(1440)) else panic("the calendar goes on")
 }
 
 pub fn Station.time_cells(self, minute: Int) -> List<Text> {
   date = @date_at(minute)
-  clock = "{(minute / 60 % 24).zero_pad(2)}:{(minute % 60).zero_pad(2)}"
+  clock = "{(minute.floor_mod(1440) / 60).zero_pad(2)}:{minute.floor_mod(60).zero_pad(2)}"
   ["{date}", day_names[date.weekday() - 1], clock]
+}
+
+pub fn Station.time(self, minute: Int) -> Text {
+  cells = @time_cells(minute)
+  "{cells[0]} {cells[2]}"
 }
 
 // Returns the default rules, and then the editor's.
