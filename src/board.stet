@@ -9,13 +9,7 @@ import ./tracks { Track }
 pub const never_played = Int.max_value()
 
 // A track, with numbers in place of its song and performers.
-type Card {
-  song: Int,
-  performers: List<Int>,
-  category: Text,
-  moods: List<Text>,
-  premiere: Minute? = none,
-}
+type Card { song: Int, performers: List<Int>, category: Text, moods: List<Text> }
 
 // Tracks of one tone have the same moods, and those of one cast have the same performers as well.
 // These are kept apart from the cards, since a whole category's are read for each slot.
@@ -28,6 +22,8 @@ pub type Board {
   cards: List<Card>,
   kinds: List<Kinds>,
   kind_count: Int,
+  premieres: List<Minute?>,  // For each track of the library.
+  last_premiere: Minute?,    // Saves looking at those in the slots where all are out.
   first_slot: Int,
   minutes: List<Minute>,  // The time of each slot, from the first on.
   placed: List<Int?>,     // The track in each.
@@ -79,7 +75,6 @@ pub fn Board.new(library: [Track], history: [Play], slots: [Slot]) -> Board {
     performers: track.performers.map(performer => number_for(edit performers, performer)),
     category: track.category,
     moods: track.moods,
-    premiere: track.premiere,
   })
 
   drop_implied_performers(edit cards, performers.size)
@@ -95,6 +90,8 @@ pub fn Board.new(library: [Track], history: [Play], slots: [Slot]) -> Board {
     cards,
     kinds,
     kind_count: kind_numbers.size,
+    premieres: library.map(track => track.premiere),
+    last_premiere: library.filter_map(track => track.premiere).max(),
     first_slot: -history.size,
     minutes: history.map(play => play.minute) + slots.map(slot => slot.minute),
     placed: List<Int?>.filled(history.size + slots.size, none),
@@ -148,7 +145,7 @@ pub fn Board.open_gaps(edit self) { @are_gaps_closed = false }
 pub fn Board.tone_of(self, track: Int) -> Int { @kinds[track].tone }
 
 pub fn Board.is_held(self, slot: Int, track: Int) -> Bool {
-  @cards[track].premiere is some(first) and @minute_of(slot) < first
+  @premieres[track] is some(first) and @minute_of(slot) < first
 }
 
 // Offers the tracks of one category that are out by this slot, in order and those of unplayed songs
@@ -156,10 +153,12 @@ pub fn Board.is_held(self, slot: Int, track: Int) -> Bool {
 // well as the others of its cast, so they're left out. If its performers are unplayed too, so are
 // all the others of its tone.
 pub fn Board.offer_contenders(self, slot: Int, pool: [Int], offer: fn(Int) -> Bool) {
+  is_any_held = @last_premiere is some(last) and @minute_of(slot) < last
   var is_outdone = List.filled(@kind_count, false), played = List<Int>()
   for track in pool {
     kinds = @kinds[track]
-    if is_outdone[kinds.tone] or is_outdone[kinds.cast] or @is_held(slot, track) { continue }
+    if is_outdone[kinds.tone] or is_outdone[kinds.cast] { continue }
+    if is_any_held and @is_held(slot, track) { continue }
     card = @cards[track]
     if not @by_song[card.song].slots.is_empty() {
       played.push(track)
