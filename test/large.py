@@ -84,20 +84,31 @@ def write_library():
     return tracks
 
 
-def plan(start, out, *options):
+def plan(start, out, *options, is_discovery_thin=False, exit_code=0):
     """Returns the rows that were written, and the note."""
     command = [os.environ["PROGRAM"], "pattern.txt", "tracks.csv", "--start", str(start)]
     done = subprocess.run([*command, "--out", out, *options], capture_output=True, text=True)
-    assert done.returncode == 0, done.stdout + done.stderr
-    assert "Too thin: new" in done.stdout and "Too thin: discovery" not in done.stdout, done.stdout
+    assert done.returncode == exit_code, done.stdout + done.stderr
+    assert "Too thin: new" in done.stdout, done.stdout
+    assert ("Too thin: discovery" in done.stdout) == is_discovery_thin, done.stdout
     with open(out, newline="", encoding="utf-8") as file:
         return list(csv.DictReader(file)), done.stdout
+
+
+def is_out_of_songs(rows, index):
+    """Says whether each song of the slot's category plays less than 3 hours from it."""
+    reach = 3 * len(HOUR) - 1
+    heard = {tracks[row["id"]]["song"] for row in rows[max(index - reach, 0) : index + reach + 1] if row["id"]}
+    return all(track["song"] in heard for track in tracks.values() if track["category"] == rows[index]["category"])
 
 
 def check(rows):
     assert len(rows) == 14 * 24 * len(HOUR)
     plays = []
     for index, row in enumerate(rows):
+        if not row["id"]:
+            assert is_out_of_songs(rows, index), row
+            continue
         play = dict(tracks[row["id"]], minute=index * 60 // len(HOUR))
         day, minute = divmod(play["minute"], DAY)
         assert row["date"] == str(START + datetime.timedelta(day)), row
@@ -142,17 +153,59 @@ with open("tracks.csv", newline="", encoding="utf-8") as file:
 with open("tracks.csv", "w", newline="", encoding="utf-8") as file:
     csv.writer(file).writerows(library)
 
-premiere = second[2]["id"]
-options = ["--from", "2027-01-13 14:00", "--pin", f"2027-01-17 23:48={premiere}"]
+pinned = second[2]["id"]
+options = ["--from", "2027-01-13 14:00", "--pin", f"2027-01-17 23:48={pinned}"]
 new_first, first_note = plan(START, "new_first.csv", "--keep", "first.csv", *options)
 new_second, second_note = plan(NEXT, "new_second.csv", "--keep", "second.csv", "--after", "new_first.csv")
 check(new_first + new_second)
 
 aired = (2 * 24 + 14) * len(HOUR)
-assert new_first[:aired] == first[:aired] and new_first[-3]["id"] == premiere
+assert new_first[:aired] == first[:aired] and new_first[-3]["id"] == pinned
 assert not any(row["id"] in pulled for row in new_first[aired:] + new_second)
 
 changes = check_changes(first, new_first, first_note) + check_changes(second, new_second, second_note)
 assert all((reason == "not in the library") == (id in pulled) for id, reason in changes), changes
 others = [(id, reason) for id, reason in changes if id not in pulled]
-assert (premiere, '"artist spacing 90m"') in others and len(others) < 10, others
+assert (pinned, '"artist spacing 90m"') in others and len(others) < 10, others
+
+# Then every discovery gets a premiere. Most are long past, a tenth are in the second week, which is
+# far more than it has slots for, and a tenth are after it.
+rng = random.Random(2)
+times = {}
+with open("tracks.csv", "w", newline="", encoding="utf-8") as file:
+    out = csv.writer(file)
+    out.writerow(library[0] + ["premiere"])
+    for row in library[1:]:
+        cell = rng.choice(FILLERS)
+        if row[4] == "discovery":
+            times[row[0]] = rng.choice([-DAY] * 8 + [rng.randrange(11 * DAY, 14 * DAY), 15 * DAY])
+            day, minute = divmod(times[row[0]], DAY)
+            cell = f"{START + datetime.timedelta(day)} {minute // 60:02}:{minute % 60:02}"
+        out.writerow(row + [cell])
+
+held_first, _ = plan(START, "held_first.csv")
+
+# Premieres play whatever the optional rules prefer, so some of those are relaxed. In a kept week, a
+# cover's premiere also ousts a new song, whose slot no other can take.
+for keep, exit_code in ([], 0), (["--keep", "new_second.csv"], 1):
+    options = ["--after", "held_first.csv", *keep]
+    held_second, _ = plan(NEXT, "held_second.csv", *options, is_discovery_thin=True, exit_code=exit_code)
+    rows = held_first + held_second
+    waiting = sorted((id for id in times if times[id] > 0), key=times.get)
+    premieres = []  # With a stranger after each, since other slots part them.
+    for row, play in zip((row for row in rows if row["id"]), check(rows)):
+        now = play["minute"]
+        assert times.get(row["id"], now) <= now, row
+        if play["category"] != "discovery" or times[waiting[0]] > now:
+            continue
+        fitting = (
+            id
+            for id in waiting
+            if times[id] <= now
+            and not any(is_broken(premieres, dict(tracks[id], minute=now)) for is_broken in FIRM.values())
+        )
+        if id := next(fitting, None):
+            assert row["id"] == id, (row, id)
+            waiting.remove(id)
+            premieres += [play, dict(people=set(), song=None, mood="", minute=now)]
+    assert len(premieres) > 400
