@@ -65,6 +65,17 @@ claim before playlist.to_csv(_, finished) {
   }
 }
 
+// It plays only tracks of the library that was read, and none before the premiere that's given
+// there.
+claim before playlist.to_csv(_, finished) {
+  last tracks.parse returned library and every entry in finished.entries {
+    if entry.play is some(play) {
+      library.tracks.has(play.track)
+        and (play.track.premiere else entry.slot.minute) <= entry.slot.minute
+    }
+  }
+}
+
 // The rows that have aired are written as they were read, and the week was checked against them.
 claim before playlist.to_csv(aired_rows, finished) {
   every playlist.parse_kept(_, _, _, _) returned kept {

@@ -64,6 +64,10 @@ pub fn Week.new(brief: Brief, chosen: [Int?]) -> Week {
     entry.play?.track == chosen[at].map(track => brief.library[track])
   }
 
+  claim every entry in result.entries {
+    if entry.play is some(play) { brief.library.has(play.track) }
+  }
+
   var week = Week { rules: brief.rules, history: brief.history, heard: brief.history }
   for at, slot in brief.slots {
     week.add(slot, chosen[at].map(track => brief.library[track]))
