@@ -101,15 +101,14 @@
 - If more rows than slots share a minute, the last of them have no such slot. A row with a blank id
   and no slot is dropped without being listed.
 - Giving the same pin twice is fine. A pin of the track that's kept there isn't a change.
-- A premiere plays in the first slot of its category from its time on that isn't pinned to another
-  track or taken by a premiere ahead of it. It has none if its time is before the week, or if that slot
-  is before `--from`.
 - A premiere waits for firm rules only on account of the hour, earlier weeks, aired plays, pins and
-  premieres in earlier slots. Kept and new tracks give way to it as they do to a pin.
+  premieres in earlier slots. New tracks give way to it as they do to a pin, even if that leaves their
+  slots empty.
 - It also waits if a firm mood rule would be broken across slots that can't be filled. If it's only a
   kept track elsewhere that keeps them from being filled, that stays, and the premiere gets no slot.
-- Turns before `--from` are worked out as if that part of the week were planned afresh, whatever aired.
-  So a premiere that's still in line at `--from` gets its slot, even if its time is earlier.
+- Turns before `--from` are worked out as if that part of the week were planned afresh, without pins and
+  whatever aired. So a premiere that's still in line at `--from`, or waiting for a firm rule, gets its
+  slot, even if its time is earlier.
 - A pin of a premiere's own track is its premiere if it hasn't had a slot by then, and otherwise a
   second play.
 - A row that has aired stands even if it's before its track's premiere.

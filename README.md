@@ -17,8 +17,8 @@ that were relaxed there. A note on which categories are too thin is printed, wit
 `--after` carries spacing and rotation on from an earlier week, and may be repeated. Rules only see
 the weeks that are given, so the note says if one looks back further.
 
-The exit code is 0 for a full week, 1 if firm rules or a lack of tracks left slots empty, 2 for bad
-input and 3 if the output couldn't be written.
+The exit code is 0 for a full week, 1 if firm rules, held tracks or a lack of tracks left slots empty,
+2 for bad input and 3 if the output couldn't be written.
 
 ## Revising a week
 Say that you pull track 201 on Wednesday afternoon. This changes only the slots that still had it:
@@ -52,9 +52,11 @@ column is needed. A kept track stays in its slot unless one of these applies, an
 |-|-|
 | `no such slot` | The pattern no longer has the slot. |
 | `pinned` | A pin puts another track there. This is the reason for any change that a pin makes in its slot. |
+| `premiere` | A premiere takes the slot. This is the reason for any change in an unpinned slot that one takes. |
 | `not in the library` | No track has that id. |
 | `wrong category` | The track isn't in the slot's category. |
-| A firm rule, in quotes | The track breaks it, alone or with earlier weeks, aired plays, pins, or kept tracks that stay before it. Of several, it's the first in the pattern. |
+| `before its premiere` | The slot starts before the track's premiere. |
+| A firm rule, in quotes | The track breaks it, alone or with earlier weeks, aired plays, pins, premieres, or kept tracks that stay before it. Of several, it's the first in the pattern. |
 
 Freed slots are filled as usual around what stays. So are those with a blank id or no row, whose reason
 is `was empty`. A slot stays empty rather than move a kept track, and tracks with open slots between
@@ -74,7 +76,33 @@ These are bad input:
 - A `--from` outside the week, after its last slot, or without `--keep`.
 - A pin with no slot still to be planned, an unknown id or the wrong category, or two for one slot that
   differ.
+- A pin before its track's premiere.
 - A pin that breaks a firm rule, alone or with earlier weeks, aired plays or other pins.
+
+## Premieres
+Say that a single comes out on Friday at 08:00. Add it to the library with that time under `premiere`:
+
+    sed '1s/$/,premiere/; 2,$s/$/,/' example/tracks.csv > tmp/single.csv
+    echo '202,First Light,Lena Marsh,,,new,bright,2027-01-15 08:00' >> tmp/single.csv
+    tmp/main example/pattern.txt tmp/single.csv --start 2027-01-11 --out tmp/friday.csv
+
+Track 202 first plays on Friday at 08:00, and then takes its turn with the other new songs. To fit it
+into the week that you had already planned, add `--keep tmp/week1.csv`, and the note ends with:
+
+    Changes
+    - 2027-01-15 08:00: 106 -> 202 (premiere)
+
+- The track is held out of every slot that starts before its time, even one that then stays empty.
+  Other recordings of its song aren't held, and the note counts a held track like any other.
+- It plays in the first slot of its category that starts at or after its time, whatever rotation and
+  the optional rules would prefer. Kept tracks give way to it, even earlier ones.
+- Premieres that want the same slot take that category's slots in turn: earliest time first, and then
+  in the library's order. A slot that's pinned to another track is passed over, so give that pin again
+  when you revise the week.
+- A firm rule is never broken for a premiere, which waits for the first slot where it keeps them all.
+  Had the single been sad, `no sad on mon-fri 06-09` would have held it until 09:10.
+- It gets no such slot if its time is before the week, if the week has none left, or if that slot is
+  before `--from`. It then only rotates.
 
 ## The tracks
 A CSV file, such as [example/tracks.csv](example/tracks.csv).
@@ -85,9 +113,11 @@ A CSV file, such as [example/tracks.csv](example/tracks.csv).
 | `guests` | Other performers, separated by `;`. Credits such as "feat. Bo" in the artist or the title count too. |
 | `song` | The song that this is a recording of, if the title doesn't say. "Rain", "Rain (Live)" and "Rain - 2011 Remaster" are already one song, whoever performs them. Write "Rain" to add a translation, or "Rain by Cy" to set an unrelated song apart. |
 | `mood` | Any tags, separated by `;`. |
+| `premiere` | When the track comes out, such as `2027-01-15 08:00`, or a date alone for 00:00. Anything else but a blank is bad input. The playlists don't copy it. |
 
-A `guests` or `song` cell counts as blank if it holds only dashes (hyphen, en or em), "n/a" or
-"none", in any case. That goes for earlier weeks' files too. The playlists copy it as written.
+A `guests`, `song` or `premiere` cell counts as blank if it holds only dashes (hyphen, en or em), "n/a"
+or "none", in any case. That goes for earlier weeks' files too. The playlists copy the first two as
+written.
 
 Each part of a credit counts as a performer, so "Ann & The Cats" is spaced from "Ann" and from "Cats".
 These parts are the exceptions, in any case and with any dots:
@@ -142,10 +172,11 @@ repeat shift below it:
 For the 4 songs, the first of those lines would be `optional: artist spacing 1h`.
 
 ## What's proved, and what's tested
-**Checked on every run:** no firm rule is broken, and each track is in its slot's category. It's
-proved that only a week that passed this check is saved, and that the check finds exactly what the
-rules' definitions forbid. If the planner ever failed it, the program would stop and write nothing.
-All of this covers kept and pinned tracks as it does new ones, but aired rows aren't judged again.
+**Checked on every run:** no firm rule is broken, each track is in its slot's category, and no slot
+starts before its track's premiere, as that was read from the library. It's proved that only a week
+that passed this check is saved, and that the check finds exactly what the rules' definitions forbid.
+If the planner ever failed it, the program would stop and write nothing. All of this covers kept and
+pinned tracks and premieres as it does new ones, but aired rows aren't judged again.
 
 **Proved** of that week:
 - It has every slot that was worked out from the pattern, from `--from` on if that's given. It was
@@ -171,6 +202,10 @@ are matched to slots, the changes that are found are exactly those where the id 
   are placed, that a kept track moves only for the reason that's printed, and that revising again
   changes nothing. Randomly drawn revisions are compared with the same model, and the two weeks from
   50,000 tracks are revised too. Rows that share a minute, and most refusals, are tested on examples.
+- Premieres: reading their times, which slot each gets, and the two reasons for a change. Randomly
+  drawn ones are compared with the model, in new weeks and in revisions, and so are some thousands
+  among the 50,000 tracks. Where a mood rule reaches across open slots, the slot that one gets is
+  tested on examples alone.
 - Telling which names are the same performer or song, on examples and on randomly drawn spellings
   and suffixes. NOTES.md says where that stops.
 - The quality of the plan, against a slow model: that rules give way in the order of that list and by
@@ -186,7 +221,9 @@ are matched to slots, the changes that are found are exactly those where the id 
 
 The search isn't exhaustive. With barely enough tracks, it may relax a rule or leave a slot empty
 where a different week wouldn't have to. It may likewise miss a way to fill the slots between two
-tracks that a firm mood rule keeps apart, and so move a kept track or refuse a pin.
+tracks that a firm mood rule keeps apart, and so move a kept track, refuse a pin, or delay a premiere
+or leave it without a slot.
 
 Planning or revising a week of 2,520 slots from 50,000 tracks takes under a second. If a huge category
-can't keep its rules it takes some seconds, or about half a minute if it falls just short of a firm one.
+is held or can't keep its rules it takes some seconds, or about half a minute if it falls just short of
+a firm one.
