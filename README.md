@@ -172,27 +172,29 @@ repeat shift below it:
 For the 4 songs, the first of those lines would be `optional: artist spacing 1h`.
 
 ## What's proved, and what's tested
-**Checked on every run:** no firm rule is broken, each track is in its slot's category, and no slot
-starts before its track's premiere, as that was read from the library. It's proved that only a week
-that passed this check is saved, and that the check finds exactly what the rules' definitions forbid.
-If the planner ever failed it, the program would stop and write nothing. All of this covers kept and
-pinned tracks and premieres as it does new ones, but aired rows aren't judged again.
+**Checked on every run:** no firm rule is broken, each track is in its slot's category, and no track
+plays before its premiere. That goes for new, kept and pinned tracks and premieres alike, but aired
+rows aren't judged again. It's proved that the check finds exactly what the rules forbid, and that only
+a week that passed it is saved. If the planner ever failed it, the program would stop and write nothing.
 
 **Proved** of that week:
-- It has every slot that was worked out from the pattern, from `--from` on if that's given. It was
-  checked against every rule, and every earlier or aired play that was read.
-- The aired rows that were read are the ones that are passed on to be written with it.
-- Its rules end with yours, in your order. Any before them, which are the defaults, are optional.
+- It has every slot of the pattern, from `--from` on if that's given.
+- It was checked against all your rules, and against every play from `--after` or before `--from`.
+- Your rules are listed in your order, after any defaults, and a default is never firm.
 - The rules listed for a slot are exactly those that its track breaks.
 - So a performer or a song never comes back too soon unreported, across hours, midnight or the
   earlier weeks given. That includes rules with `for`, and every day of a repeat shift.
 - Nor does a mood go unreported in a banned hour, after the wrong mood or in too long a run, even
   across empty slots.
+- Planning leaves the aired rows as they were read.
+- An earlier play loses none of its performers when it takes the library's current tags.
 
-Those proofs start from the files as they were read, and end before the week is turned into CSV. They
-would hold of a week that was all empty slots. Of the reading, one step is proved: giving an earlier
-play the library's current tags drops none of its performers. Of the note, one is: once the kept rows
-are matched to slots, the changes that are found are exactly those where the id differs.
+The proofs don't cover reading the files or writing the CSV. So they take on trust the slots, rules and
+premiere times that were read, and which names are the same performer or song. Nor do they say that any
+slot is filled, or that a pin, a kept track or a premiere gets its slot.
+
+Of the note's list of changes, only the comparison is proved: it finds exactly the places where the old
+and new ids differ. Looking up those ids, giving the reasons and printing the list are only tested.
 
 **Only tested:**
 - Reading the files, slot times, which categories get a default rule, writing the CSV, the exit code
@@ -200,8 +202,9 @@ are matched to slots, the changes that are found are exactly those where the id 
   are compared with a model that shares no code with the program, and so are two from 50,000 tracks.
 - Revising: which rows have aired and that they're copied unchanged, matching rows to slots, that pins
   are placed, that a kept track moves only for the reason that's printed, and that revising again
-  changes nothing. Randomly drawn revisions are compared with the same model, and the two weeks from
-  50,000 tracks are revised too. Rows that share a minute, and most refusals, are tested on examples.
+  with the same `--from` and pins changes nothing. Randomly drawn revisions are compared with the same
+  model, and the two weeks from 50,000 tracks are revised too. Rows that share a minute, and most
+  refusals, are tested on examples.
 - Premieres: reading their times, which slot each gets, and the two reasons for a change. Randomly
   drawn ones are compared with the model, in new weeks and in revisions, and so are some thousands
   among the 50,000 tracks. Where a mood rule reaches across open slots, the slot that one gets is
