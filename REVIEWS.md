@@ -105,3 +105,123 @@ These may be deliberate. I tried each, and each could hurt an editor.
 - **A firm rule or a premiere can be off with exit 0,** and only a remark under "Worth checking". That
   goes for `no loud after dark`, and for a column spelled `première`, whose tracks play early.
 - **A title such as `=1+1` is copied as it is,** so a spreadsheet may run it as a formula.
+
+## 2027-01-09, second review, at 7735d9a
+The code is the same as above, so those four bugs stand. This looked at rotation, the morning's first
+song, runs of weeks and the note.
+
+Tried: 2,000 random stations of up to 270 tracks, each planned for three weeks with `--after` and then
+revised twice with `--from`, against a checker of my own; about 45,000 small stations, for who opens
+each morning; 5,000 sets of mood rules that have a known answer; about 25 libraries of 300 to 50,000
+tracks; some 250 spellings of credits and titles; and odd headers, dates and options. Nothing panicked.
+In the 2,000, no firm rule was broken, no slot stayed empty or relaxed a rule where a track kept them
+all, and the note's table, its list of changes and the exit code were right. There are four more bugs,
+worst first. Every command has `--start 2027-01-11` unless it says otherwise.
+
+### 5. Guests, or many recordings of each song, turn seconds of planning into minutes
+Unlike bug 2, neither library has any moods. The pattern is `daily:` with `new, fav, disc` five times
+over, and `firm: artist spacing 1d`. This prints the tracks, with 340 artists where 360 are needed:
+
+    import random
+    R = random.Random(1)
+    print("id,title,artist,guests,category")
+    for i in range(50000):
+        guest = f"Artist{R.randrange(340)}" if R.random() < 0.3 else ""
+        print(f"{i},Song {i},Artist{R.randrange(340)},{guest},{['new', 'fav', 'disc'][i % 3]}")
+
+- **Right:** about half a minute, which README.md gives for falling just short of a firm rule. With
+  the `guests` column blank it takes 23 s.
+- **Seen:** 364 s, with 176 slots empty. The first 10,000 tracks alone took 52 s.
+
+For recordings, the rule is `firm: song spacing 7d`, and there are 2,400 songs where 2,520 are needed:
+
+    import random
+    R = random.Random(1)
+    print("id,title,artist,category")
+    for i in range(50000):
+        print(f"{i},Song {R.randrange(2400)},Artist{R.randrange(5000)},{['new', 'fav', 'disc'][i % 3]}")
+
+- **Right:** about half a minute again.
+- **Seen:** 312 s, with the 120 empty slots that can't be helped. The first 20,000 tracks took 83 s.
+
+### 6. One song opens all seven mornings, although others could at no cost
+
+    daily 06-08: a, a
+    optional: at most 1 calm in a row
+
+    id,title,artist,category,mood
+    1,Rain,Ann,a,calm
+    2,Sun,Bo,a,calm
+    3,Moon,Bo,a,calm
+    4,Wind,Bo,a,
+    5,Snow,Bo,a,
+
+- **Right:** the first song changes, by rule 7 in NOTES.md. Neither of README.md's exceptions applies:
+  spacing doesn't need all the songs, and several can take 06:00. Swap the two tracks in each hour of
+  the program's week and give that to `--keep`. It's accepted, the mornings open with 4, 5, 5, 4, 4, 5
+  and 5, and the repeat shift is relaxed in 18 slots, just as before.
+- **Seen:** track 1 at 06:00 every day, with exit 0 and the repeat shift relaxed in 18 slots.
+
+This is rare. Of the stations that I read, the avoidable cases had a mood rule and very few artists or
+very few songs without that mood.
+
+### 7. A song repeats while another that keeps every rule never plays
+The pattern is `mon 08-10: b, a`, and the tracks are:
+
+    id,title,artist,category
+    1,Rain,Ann,a
+    2,Sun,Bo,a
+    3,Moon,Cy,b
+    4,Wind,Ann,b
+
+- **Right:** each song once, as in 4, 2, 3, 1, which relaxes nothing. NOTES.md says that songs take
+  turns unless the rules leave no other, and that of the tracks that suit the rules best, the one that
+  has rested longest plays.
+- **Seen:** 3, 2, 3, 1, with "No category is too thin". Track 4 would keep every rule at 08:00 with no
+  other slot changed.
+
+In 53 of the 2,000 stations, a song went unplayed although it fitted the slot of one that repeated.
+
+### 8. Three kinds of title get past a firm rule
+Under `mon 08-09: a, b`, give `a` only the first track and `b` only the second.
+
+| Firm rule | First | Second |
+|-|-|-|
+| `song spacing 1h` | "Rain〈Live〉", "Rain《Live》" or "Rain \<Live>" by Ann | "Rain" by Bo |
+| `song spacing 1h` | "Ft. Worth Blues" by Ann | "Ft. Worth Blues feat. Cy" by Bo |
+| `artist spacing 1h` | "Rain feat. [Alexandros]" by Ann | "Sun" by [Alexandros] |
+
+- **Right:** one slot stays empty. NOTES.md says that a bracket always starts an ending. The other two
+  are caught if the credit is in brackets, as in "Ft. Worth Blues (feat. Cy)" and
+  "Rain (feat. [Alexandros])".
+- **Seen:** both play, 30 minutes apart, with exit 0.
+
+### For the owner to decide
+These follow the rules as they're written, or fall in a gap that's named. I tried each, and each could
+hurt an editor.
+- **One song can fill a whole week, with exit 0.** Take `daily 06-22: a, a, a, a`,
+  `optional: no loud after calm` and 200 songs by 200 artists, of which the first is calm and the rest
+  loud. The first week ends on the calm one. The next week, with `--after`, plays it in all 448 slots,
+  since the default rules give way before the mood rule is relaxed even once. If half are calm, each
+  week plays only one half, and the note says "No category is too thin".
+- **Mood rules can be relaxed, or slots left empty, with plenty of tracks.** README.md warns of that
+  only "with barely enough tracks". With 100 songs for each mood of each category, it happened in 98 of
+  5,454 stations that had a perfect week. Four had empty slots, and one of those had 88 of 448.
+- **Making mood rules firm can wipe out a kept week.** With tracks that are all calm or loud, adding
+  `no loud after calm` and `at most 2 calm in a row` left 2,518 of 2,520 slots empty, since nothing can
+  follow two calm tracks that are kept. Each change is listed.
+- **A default rule can make a song play twice in an hour.** With 8 songs, `daily 06-07: a, a, a, a` and
+  `firm: artist spacing 30m`, Monday is 4, 7, 4, 7, which spares the default repeat shift. The note says
+  that nothing is too thin.
+- **One song also opens every morning if the station isn't on around the clock,** where README.md
+  doesn't say so. It does with 12 songs under `daily 06-10: a, a, a` and `firm: song spacing 1d`.
+- **One id can play twice within a firm rule, with no remark.** That happens if its title is corrected
+  in the library after it aired ("Rian" to "Rain"). It also does if only the id of a kept row was
+  edited, as README.md allows, and that row is then before `--from`: the old title and artist count.
+- **The `song` column can do the opposite of what was meant.** Writing "Rain" beside "Lluvia" parts it
+  from "Lluvia (Live)", if that cell is blank. Writing "Intro (Ann)" and "Intro (Bo)" leaves two songs
+  as one.
+- **More credits that aren't matched:** "Rain (feat. Bo of The Cats)", "Rain (feat. Bo Remix)",
+  "Rain (Live/with Bo)" and "Rain w/ Bo" aren't spaced from Bo. Nor is "Ann duet with Bo" from Ann, or
+  "Bowie, David" from "David Bowie". The Arabic comma doesn't part names.
+- **A second `--keep` silently replaces the first,** although `--after` and `--pin` add up.
