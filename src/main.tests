@@ -1488,3 +1488,64 @@ test "an album's premieres stay where they waited to, however many have aired" w
     }
   })
 }
+
+test "a premiere that passed over a pin keeps its slot once the pin has aired" with scenarios {
+  rows: List<Text> = [
+    "Rain,Ann,new",
+    "Sun,Bo,new,,,2027-01-15 08:00",
+    "Moon,Cy,new,,,2027-01-15 08:00",
+    "Wind,Di,new",
+  ]
+  with_files("fri 08-09: new, new, new", rows, () => {
+    expect run_command("{plan_week} --pin '2027-01-15 08:00=1'").exit_code == 0
+    expect column_in("week", 3) == ["1", "2", "3"]
+
+    result = run_command("{revise_week} --from '2027-01-15 08:10'")
+    expect result.exit_code == 0 and result.stdout.ends_with("\n\nNo changes.\n")
+    expect read_file("new") == read_file("week")
+  })
+}
+
+test "a track that aired out of turn has had its premiere, and the other hasn't" with scenarios {
+  tracks_text = """
+    id,title,artist,category,premiere
+    1,Rain,Ann,new,
+    5,Snow,Ed,new,2027-01-15 08:00
+    2,Sun,Bo,new,2027-01-15 08:00
+    4,Wind,Di,new,
+    """
+  week_text = """
+    date,time,id,title,artist,category
+    2027-01-15,08:00,2,Sun,Bo,new
+    2027-01-15,08:20,1,Rain,Ann,new
+    2027-01-15,08:40,4,Wind,Di,new
+    """
+  with_week("fri 08-09: new, new, new", tracks_text, week_text, () => {
+    result = run_command("{revise_week} --from '2027-01-15 08:10'")
+    expect result.exit_code == 0 and changes_in(result) == ["- 2027-01-15 08:20: 1 -> 5 (premiere)"]
+  })
+}
+
+test "a play before a track's time isn't its premiere, and a late one is" with scenarios {
+  pattern_text = "mon 08-09: new\ntue 12-13: new\nwed 18-19: new\nfri 06-07: new, new"
+  tracks_text = """
+    id,title,artist,category,premiere
+    1,Rain,Ann,new,
+    2,Sun,Bo,new,2027-01-12
+    3,Moon,Cy,new,2027-01-11
+    4,Wind,Di,new,
+    5,Snow,Ed,new,
+    """
+  week_text = """
+    date,time,id,title,artist,category
+    2027-01-11,08:00,2,Sun,Bo,new
+    2027-01-12,12:00,1,Rain,Ann,new
+    2027-01-13,18:00,3,Moon,Cy,new
+    2027-01-15,06:00,4,Wind,Di,new
+    2027-01-15,06:30,5,Snow,Ed,new
+    """
+  with_week(pattern_text, tracks_text, week_text, () => {
+    result = run_command("{revise_week} --from '2027-01-15 00:00'")
+    expect result.exit_code == 0 and changes_in(result) == ["- 2027-01-15 06:00: 4 -> 2 (premiere)"]
+  })
+}
