@@ -105,17 +105,22 @@ pub fn Edits.has_early_pin(self) -> Bool {
   @pins.any((minute, id) => @station.recording(id) is some(pinned) and not pinned.is_out_at(minute))
 }
 
+pub fn Edits.has_had_premiere(self, recording: Recording) -> Bool {
+  @aired.any(heard => {
+    heard.recording.cells[0] == recording.cells[0] and recording.is_out_at(heard.minute)
+  })
+}
+
 // Returns the id in each unpinned slot that a premiere has to take, by minute. Returns none if that
 // depends on whether open slots can be filled, which is left to examples.
 pub fn Edits.premieres(self) -> Map<Int, Text>? {
   due = @station.library
     .filter(recording => recording.premiere is some(time) and time >= 0)
+    .filter(recording => not @has_had_premiere(recording))
     .sorted_by(recording => recording.premiere else 0)
   if due.is_empty() { return Map<Int, Text>() }
 
-  var earlier = Edits.afresh(@station), waiting = copy due, waits = 0
-  earlier.slots.retain(slot => slot.0 < @from)
-  _ = try earlier.take_turns(edit waiting, edit waits)
+  var waiting = copy due, waits = 0
   taken = try @take_turns(edit waiting, edit waits)
   if waits == 0 { @plain_turns(due) } else { taken }
 }
@@ -125,7 +130,7 @@ fn Edits.plain_turns(self, due: [Recording]) -> Map<Int, Text> {
   var taken = Map<Int, Text>()
   for recording in due {
     id = recording.cells[0]
-    for (minute, category) in @station.slots(0) {
+    for (minute, category) in @slots {
       if category != recording.category or not recording.is_out_at(minute) { continue }
       if taken.has(minute) or (@pins.get(minute) else id) != id { continue }
       taken[minute] = id
@@ -133,7 +138,7 @@ fn Edits.plain_turns(self, due: [Recording]) -> Map<Int, Text> {
     }
   }
 
-  taken.retain((minute, _) => minute >= @from and not @pins.has(minute))
+  taken.retain((minute, _) => not @pins.has(minute))
   taken
 }
 

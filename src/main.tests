@@ -1153,6 +1153,11 @@ fn check_revision(before: Station, edit rng: random.Rng) {
       if made.pins.get(minute) is some(id) { expect ids[at] == id }
     }
 
+    // This holds even where the model can't say which slot a premiere gets.
+    for recording in made.station.library.filter(recording => made.has_had_premiere(recording)) {
+      expect not result.stdout.contains("-> {recording.cells[0]} (premiere)")
+    }
+
     if made.premieres() is some(premieres) {
       check_premieres(made, premieres, ids)
       expect changes_in(result) == made.changes(ids, premieres, changes_in(result))
@@ -1547,5 +1552,25 @@ test "a play before a track's time isn't its premiere, and a late one is" with s
   with_week(pattern_text, tracks_text, week_text, () => {
     result = run_command("{revise_week} --from '2027-01-15 00:00'")
     expect result.exit_code == 0 and changes_in(result) == ["- 2027-01-15 06:00: 4 -> 2 (premiere)"]
+  })
+}
+
+// Each of six singles is out by 06:00, and any of them may have aired in each hour before that.
+test "whatever aired, just the singles that haven't had a premiere get one, in turn" (seed: u32)
+    with scenarios {
+  var rng = random.new(seed)
+  singles = List.filled_by(6, at => (rng.between(0, 6), at + 1))
+  aired = List.filled_by(6, _ => rng.between(1, 6))
+  rows = singles.map(((hour, id)) => "Song {id},Act {id},new,,,2027-01-11 {hour}:00")
+  with_files("mon 0-14: new", rows, () => {
+    plays = List.filled_by(6, hour => "2027-01-11,{hour}:00,{aired[hour]},Rain,Ann,new\n")
+    write_file("week", "date,time,id,title,artist,category\n{plays.join("")}")
+    changes = changes_in(run_command("{revise_week} --from '2027-01-11 06:00'"))
+
+    in_line = singles.sorted().filter(((hour, id)) => not aired[hour..].has(id))
+    expect changes.filter(line => line.ends_with("(premiere)"))
+      == List.filled_by(in_line.size, at => {
+        "- 2027-01-11 {(6 + at).zero_pad(2)}:00: empty -> {in_line[at].1} (premiere)"
+      })
   })
 }
