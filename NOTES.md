@@ -1,10 +1,7 @@
 # Notes
 
 ## Open questions about the spec
-- What should a premiere do if it would break a firm rule in its slot, as a sad single would under
-  `no sad on mon-fri 06-09`, or an album's second track under `artist spacing 1h`? The ticket doesn't
-  say, and rule 1 comes first. So it waits for the first slot of its category where it keeps the firm
-  rules, and the next premiere in turn may have the slot. The note doesn't remark on the wait.
+None.
 
 ## Rules that must always hold
 1. A firm rule is never broken, even if that leaves a slot empty.
@@ -29,6 +26,8 @@
     involved are aired, kept, pinned, premieres or new.
 13. No track is planned before its premiere, whether it's new, kept or pinned.
 14. A library without a `premiere` column gets the same answers as one whose column is blank.
+15. A revision never gives a second premiere to a track that has had one, and never drops one from
+    the line that hasn't.
 
 ## Other rules that a user would notice
 - The same files and options always give the same week.
@@ -106,9 +105,7 @@
   slots empty.
 - It also waits if a firm mood rule would be broken across slots that can't be filled. If it's only a
   kept track elsewhere that keeps them from being filled, that stays, and the premiere gets no slot.
-- Turns before `--from` are worked out as if that part of the week were planned afresh, without pins and
-  whatever aired. So a premiere that's still in line at `--from`, or waiting for a firm rule, gets its
-  slot, even if its time is earlier.
+- While a premiere waits, the next in turn may have the slot. The note doesn't remark on the wait.
 - A pin of a premiere's own track is its premiere if it hasn't had a slot by then, and otherwise a
   second play.
 - A row that has aired stands even if it's before its track's premiere.

@@ -101,8 +101,10 @@ into the week that you had already planned, add `--keep tmp/week1.csv`, and the 
   when you revise the week.
 - A firm rule is never broken for a premiere, which waits for the first slot where it keeps them all.
   Had the single been sad, `no sad on mon-fri 06-09` would have held it until 09:10.
-- It gets no such slot if its time is before the week, if the week has none left, or if that slot is
-  before `--from`. It then only rotates.
+- With `--from`, what aired decides. A track has had its premiere if an aired row has its id at or
+  after its time. Any other is still in line, and takes its turn from `--from` on.
+- It gets no such slot if its time is before the week, or if the week has none left. It then only
+  rotates.
 
 ## The tracks
 A CSV file, such as [example/tracks.csv](example/tracks.csv).

@@ -1434,7 +1434,8 @@ test "a premiere waits for a firm rule with the week before" with scenarios {
   })
 }
 
-test "a premiere gets no slot before the week, or before --from" with scenarios {
+test "a premiere before the week gets no slot, but one that was missed before --from does"
+    with scenarios {
   pattern_text = "fri 08-09: new, new, old"
   tracks_text = """
     id,title,artist,category,premiere
@@ -1465,10 +1466,11 @@ test "a premiere gets no slot before the week, or before --from" with scenarios 
       Worth checking
       - Nothing is known of the week before, so pass its playlists with --after.
 
-      No changes.
+      Changes
+      - 2027-01-15 08:20: 2 -> 9 (premiere)
 
       """
-    expect column_in("new", 3) == ["1", "2", "3"]
+    expect column_in("new", 3) == ["1", "9", "3"]
   })
 }
 
@@ -1477,7 +1479,8 @@ test "a premiere that's still in line at --from gets its slot" with scenarios {
   with_files("mon-wed 0-1: new", rows, () => {
     plays = List.filled_by(3, day => "2027-01-{11 + day},00:00,1,Rain,Ann,new\n")
     write_file("week", "date,time,id,title,artist,category\n{plays.join("")}")
-    expect changes_in(run_command(revise_from_tuesday)) == ["- 2027-01-12 00:00: 1 -> 3 (premiere)"]
+    expect changes_in(run_command(revise_from_tuesday))
+      == ["- 2027-01-12 00:00: 1 -> 2 (premiere)", "- 2027-01-13 00:00: 1 -> 3 (premiere)"]
   })
 }
 

@@ -567,7 +567,7 @@ fn revised(week: Str, pattern_text: Str, rows: [Text]) -> Text {
     if word.ends_with("!") { Request.pinned(track) } else { Request.kept(track) }
   })
 
-  outcome = revise(brief, requests, line_up(brief, monday, none, 0), each(0..4)) catch e {
+  outcome = revise(brief, requests, line_up(brief, monday), each(0..4)) catch e {
     return "pin {e.slot}: {e.rule.text}"
   }
 

@@ -5,26 +5,18 @@ part of planner
 // The premieres that have yet to get a slot, by category and in turn.
 pub type Lines { by_category: Map<Text, List<Int>> = Map() }
 
-// Leaves out the premieres whose slots are before `from`.
-pub fn line_up(whole: Brief, start: Date, from: Minute?, seed: Int) -> Lines {
-  var due = List<(Minute, Int)>()
-  for number, track in whole.library {
+// A track has had its premiere if its id has aired at or after its time.
+pub fn line_up(brief: Brief, start: Date) -> Lines {
+  var last_heard = Map<Text, Minute>(), due = List<(Minute, Int)>()
+  for play in brief.history { last_heard[play.track.id] = play.minute }
+  for number, track in brief.library {
     premiere = track.premiere else continue
+    if last_heard.get(track.id) is some(minute) and minute >= premiere { continue }
     if calendar.is_in_week(premiere, start) { due.push((premiere, number)) }
   }
 
   in_turn = due.sorted().map(((_, track)) => track)
-  var lines = Lines { by_category: in_turn.group_by(track => whole.library[track].category) }
-
-  // Going through the aired slots again keeps each later premiere where it was first planned.
-  if from is some(first) and not due.is_empty() {
-    aired = Brief { ..whole, slots: whole.slots.filter(slot => slot.minute < first) }
-    requests = List.filled(aired.slots.size, Request.open)
-    var keeper = Keeper.new(aired, requests, seed)
-    keeper.place_premieres(edit lines)
-  }
-
-  lines
+  Lines { by_category: in_turn.group_by(track => brief.library[track].category) }
 }
 
 // Each slot goes to the first in its line that fits, and those that don't fit wait for the next.
