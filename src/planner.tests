@@ -763,3 +763,9 @@ test "a premiere that's the only way to part two pins does so" {
   rows: List<Text> = ["A,Ann,a,calm", "C,Cy,c,loud", "P,Bo,b,,,{opening}"]
   expect revised("A! - C!", "mon 0-1: a, b, c\n{no_jolt}", rows) == "A P* C"
 }
+
+test "a premiere that loses its slot to a kept track elsewhere waits for the next" {
+  rows: List<Text> = ["A,Ann,a,calm", "B,Bo,b", "C,Cy,c", "P,Di,c,loud,,{opening}", "D,Bo,d"]
+  pattern_text = "mon 0-1: a, b, c, d\nmon 2-3: c\n{no_jolt}\nfirm: artist spacing 1h"
+  expect revised("A! - C D C", pattern_text, rows) == "A - C D P*"
+}
