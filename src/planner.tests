@@ -769,3 +769,36 @@ test "a premiere that loses its slot to a kept track elsewhere waits for the nex
   pattern_text = "mon 0-1: a, b, c, d\nmon 2-3: c\n{no_jolt}\nfirm: artist spacing 1h"
   expect revised("A! - C D C", pattern_text, rows) == "A - C D P*"
 }
+
+type Wanted = open | kept | pinned | premiere
+
+// Monday's hour is crowded, but the later days have room for every premiere.
+test "however Monday is kept and pinned, every premiere gets one slot" {
+  wanted = List.filled_by(4, _ => each(Wanted.all))
+  moods = each(["calm", "", "loud", ""], ["", "calm", "", "loud"])
+  artists = each(["Ann", "Bo", "Cy", "Bo"], ["Bo", "Ann", "Bo", "Cy"], ["Bo", "Ann", "Cy", "Bo"])
+  rows = List.filled_by(4, n => {
+    premiere = if wanted[n] is :premiere { opening } else { "" }
+    "Song {n},{artists[n]},{Char("abcd"[n])},{moods[n]},,{premiere}"
+  })
+
+  hours = "mon 0-1: a, b, c, d\ntue-wed 0-1: z, a, z, b\nthu-fri 0-1: z, c, z, d"
+  brief = brief_of("{hours}\n{no_jolt}\nfirm: artist spacing 1h", rows + songs("z", 2))
+  var requests = List.filled(brief.slots.size, Request.open), due = List<Int>()
+  for n, wish in wanted {
+    match wish {
+      :open => {}
+      :kept => requests[n] = :kept(n)
+      :pinned => requests[n] = :pinned(n)
+      :premiere => due.push(n)
+    }
+  }
+
+  outcome = revise(brief, requests, line_up(brief, monday), 0) catch _ {
+    expect wanted.count(wish => wish is :pinned) > 1
+    return
+  }
+
+  expect outcome.premieres.values().sorted() == due
+  for slot, track in outcome.premieres { expect outcome.tracks[slot] == track }
+}
