@@ -104,7 +104,7 @@ None.
   premieres in earlier slots. New tracks give way to it as they do to a pin, even if that leaves their
   slots empty.
 - It also waits if a firm mood rule would be broken across slots that can't be filled. If it's only a
-  kept track elsewhere that keeps them from being filled, that stays, and the premiere gets no slot.
+  kept track elsewhere that keeps them from being filled, that stays, and no premiere gets that slot.
 - While a premiere waits, the next in turn may have the slot. The note doesn't remark on the wait.
 - A pin of a premiere's own track is its premiere if it hasn't had a slot by then, and otherwise a
   second play.

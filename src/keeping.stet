@@ -16,12 +16,13 @@ type Keeper {
   requests: [Request],
   firm: List<Rule>,
   premieres: Map<Int, Int> = Map(),     // Each takes the place of its slot's request.
+  lost_slots: Set<Int> = Set(),         // Where a premiere couldn't stand among the kept tracks.
   is_staying: List<Bool> = [],          // By slot, as of the last sift.
   last_parting: Map<Int, Int> = Map(),  // Saves searching for each parting track after every sift.
   has_failed: List<Bool>,               // Whether a search for one has ever failed in the slot.
 }
 
-pub fn revise(brief: Brief, requests: [Request], take lines: Lines, seed: Int) -> Revised {
+pub fn revise(brief: Brief, requests: [Request], lines: Lines, seed: Int) -> Revised {
   if lines.by_category.is_empty() and requests.all(request => request is :open) {
     return Revised { tracks: plan(brief, seed), broken: Map(), premieres: Map() }
   }
@@ -29,12 +30,21 @@ pub fn revise(brief: Brief, requests: [Request], take lines: Lines, seed: Int) -
   only_pins = requests.map(request => if request is :pinned(_) { request } else { Request.open })
   var keeper = Keeper.new(brief, only_pins, seed)
   keeper.place_pins()
-  keeper.place_premieres(edit lines)
+  loop {
+    keeper.requests = only_pins
+    keeper.place_premieres(lines)
+    placed = keeper.premieres.size
 
-  keeper.requests = requests
-  (footing, given_up) = keeper.find_footing()
-  tracks = plan_around(footing, brief, seed)
-  Revised { tracks, broken: keeper.broken_rules(tracks, given_up), premieres: keeper.premieres }
+    keeper.requests = requests
+    (footing, given_up) = keeper.find_footing()
+
+    // A premiere that lost its slot is still in line, so the turns are taken again without that
+    // slot.
+    if keeper.premieres.size < placed { continue }
+    tracks = plan_around(footing, brief, seed)
+    broken = keeper.broken_rules(tracks, given_up)
+    return Revised { tracks, broken, premieres: keeper.premieres }
+  }
 }
 
 fn Keeper.new(brief: Brief, requests: [Request], seed: Int) -> Keeper {

@@ -19,6 +19,7 @@ fn Keeper.find_footing(edit self) -> (Footing, Map<Int, Rule>) {
 
     // Nothing has to give way to a premiere that has lost its slot, so this starts again.
     _ = @premieres.swap_remove(slot)
+    @lost_slots.add(slot)
     given_up.clear()
   }
 

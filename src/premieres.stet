@@ -1,5 +1,5 @@
 // Gives each of the week's premieres a slot. That's settled before any kept track is placed, so the
-// slots don't depend on the week that's being revised.
+// slots only depend on the week that's being revised if a premiere loses one to it.
 part of planner
 
 // The premieres that have yet to get a slot, by category and in turn.
@@ -21,8 +21,10 @@ pub fn line_up(brief: Brief, start: Date) -> Lines {
 
 // Each slot goes to the first in its line that fits, and those that don't fit wait for the next.
 // The requests have no kept tracks yet.
-fn Keeper.place_premieres(edit self, edit lines: Lines) {
+fn Keeper.place_premieres(edit self, take lines: Lines) {
   if lines.by_category.is_empty() { return }
+  @premieres.clear()
+  @has_failed.fill(false)
 
   // Pins that can't be parted are no premiere's fault, and kept tracks may yet part them.
   could_part_pins = @can_part_all()
@@ -30,7 +32,8 @@ fn Keeper.place_premieres(edit self, edit lines: Lines) {
     edit line = lines.by_category.get(@planner.slots[slot].category) else continue
     if request is :pinned(pinned) {
       line.retain(track => track != pinned)
-    } else if @admit_first(slot, line, must_part: could_part_pins) is some(at) {
+    } else if not @lost_slots.has(slot)
+        and @admit_first(slot, line, must_part: could_part_pins) is some(at) {
       _ = line.remove(at)
     }
   }
