@@ -1577,3 +1577,32 @@ test "whatever aired, just the singles that haven't had a premiere get one, in t
       })
   })
 }
+
+// Keeps a track half an hour before "Rain" by Bo and [Alexandros].
+// Returns the changes that the firm rule makes.
+fn changes_beside_bo(title: Str, artist: Str, rule: Str) -> List<Text> {
+  var changes = List<Text>()
+  rows: List<Text> = ["{title},{artist},a", "Rain,Bo,b,,[Alexandros]", "Moon,Cy,b"]
+  with_files("mon 06-07: a, b\nfirm: {rule}", rows, () => {
+    write_file("week", "date,time,id\n2027-01-11,06:00,1\n2027-01-11,06:30,2")
+    result = run_command(revise_week)
+    expect result.exit_code == 0
+    changes = changes_in(result)
+  })
+
+  changes
+}
+
+test "artist spacing counts a guest whatever follows \"feat\", and after \"versus\""
+    with scenarios {
+  (title, artist) = each(
+    (each("Rain (feat:Bo)", "Wind (ft-Bo)", "Snow - feat：Bo", "Hail feat. [Alexandros]"), "Ann"),
+    ("Mist", "Ann versus Bo"),
+  )
+  expect changes_beside_bo(title, artist, "artist spacing 1h")
+    == [`- 2027-01-11 06:30: 2 -> 3 ("artist spacing 1h")`]
+}
+
+test "a word that only ends in \"ft\" credits nobody" with scenarios {
+  expect changes_beside_bo("Fog (Soft-Bo)", "Ann", "artist spacing 1h").is_empty()
+}
