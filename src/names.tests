@@ -358,3 +358,58 @@ test "any other part that two names share still counts" {
 }
 
 expect not is_same_performer("{each("X", "!!!", "The The")} & Friends", "Friends")
+
+// Each has the text before a guest word, and the text after the guest's name.
+const titles_with_credit: List<(Text, Text)> = [
+  ("Rain ", ""),
+  ("Rain-", " (Live)"),
+  ("Rain (", ")"),
+  ("Rain [", "] - Live"),
+  ("Rain (Demo, ", ") [Live]"),
+  ("Rain - ", " (Live)"),
+  ("Rain (with Cy ", ")"),
+  ("Rain feat. Cy ", " - Live"),
+]
+
+const odd_acts: List<Text> = ["[Alexandros]", "(G)I-DLE", "D.M.X.", "!!!", "The The", "X"]
+
+test "a guest is found whatever punctuation follows the guest word" (seed: u32) {
+  var rng = random.new(seed)
+  for _ in 0..20 {
+    act = one_of(plain_acts + odd_acts, edit rng)
+    mark = any_mark(edit rng)
+
+    // Nothing could tell a mark from the start of "!!!", and a bracket would need closing.
+    if fold(mark) is "(" | ")" or (act == "!!!" and fold(mark) is "!" | "...") { continue }
+    gap = one_of([" ", ". ", mark, "{mark} ", ".:", ".- ", " - ", " : "], edit rng)
+    credit = "{one_of(["feat", "Ft", "FEATURING"], edit rng)}{gap}{act}"
+    (before, after) = titles_with_credit[rng.below(titles_with_credit.size)]
+    for keys in [
+      performer_keys("Di {credit}", "", "Rain"),
+      performer_keys("Di", credit, "Rain"),
+      performer_keys("Di", "", "{before}{credit}{after}"),
+    ] {
+      expect keys[0] == "di" and keys.has(performer_keys(act, "", "")[0])
+      expect not keys.any(key => key.contains("live"))
+    }
+  }
+}
+
+test "a name in brackets is a guest wherever a title's credit needs a name" {
+  others = each("", "Bo & ", "Bo, ", "Bo and ", "Cy (UK) with ", "Bo vs. ")
+  title = "Rain {each("", "- ")}feat. {others}[Alexandros]{each("", " (Live)", " - Live")}"
+  expect performer_keys("Ann", "", title) == performer_keys("Ann", "{others}[Alexandros]", "Rain")
+}
+
+test "\"versus\" parts names as \"vs\" does" (seed: u32) {
+  var rng = random.new(seed)
+  sides = rng.sample(acts + odd_acts, 2).map(act => with_suffixes(act, edit rng))
+  long = sides.join(one_of([" versus ", " Versus. "], edit rng))
+  short = sides.join(" vs ")
+  expect performer_keys(long, "", "") == performer_keys(short, "", "")
+  expect performer_keys("Di", "", "Rain (ft. {long})")
+    == performer_keys("Di", "", "Rain (ft. {short})")
+}
+
+// The punctuation may also be inside a name.
+expect is_same_performer("FT-Island", "FTIsland")
