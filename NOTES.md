@@ -28,6 +28,7 @@ None.
 14. A library without a `premiere` column gets the same answers as one whose column is blank.
 15. A revision never gives a second premiere to a track that has had one, and never drops one from
     the line that hasn't.
+16. A guest or a recording is spaced the same in every spelling that README.md or these notes give.
 
 ## Other rules that a user would notice
 - The same files and options always give the same week.
@@ -54,7 +55,7 @@ None.
   the `song` column can join it to "Rain On Me". Nothing else starts one, so that column is also
   needed for "Rain: Live" and "Rain—Live", and to join "(Just Like) Rain" to "Rain".
 - Names of performers and songs ignore case, accents and punctuation. A credit is split at commas,
-  "&", "and", "with", "x" and the like, so "Ann & The Cats" is spaced from both "Ann" and "Cats".
+  "&", "and", "with", "x", "vs", "versus" and the like, so "Ann & The Cats" is spaced from both "Ann" and "Cats".
   Up to 8 pieces that only punctuation parts are also read as one name, so "AC/DC" is spaced from
   "AC-DC", and "Ann, Lee" from "Ann Lee". The note counts lead artists by their first piece, so
   to it "AC/DC" and "AC-DC" are two.
@@ -69,7 +70,9 @@ None.
 - A filler ignores width and invisible characters too, and has to be the whole cell. So "Bo; -" still
   has a guest called "-". A row that holds nothing but fillers is skipped, as a blank one is.
 - A title's credit runs to a spaced dash, or to the brackets that follow it. So "Rain (feat. Cy (UK)
-  & Bo) (Live)" credits Cy and Bo, and "Rain (feat. Cy - Bo)" only Cy.
+  & Bo) (Live)" credits Cy and Bo, and "Rain (feat. Cy - Bo)" only Cy. It goes on past a dash right after
+  "feat", and past a bracket where a name is due, as in "Rain feat. Bo & [Alexandros]". So "No Mean
+  Feat (Live)" has a guest called "Live".
 - A play from an earlier week takes the library's current tags if its id, its title and one of its
   performers still match, and otherwise those in its own row. If the id and title match, the
   performers in both count. A play on or after the start date is refused, and one that two files

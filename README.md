@@ -121,6 +121,9 @@ A `guests`, `song` or `premiere` cell counts as blank if it holds only dashes (h
 or "none", in any case. That goes for earlier weeks' files too. The playlists copy the first two as
 written.
 
+A space or any punctuation may follow "feat", "ft" or "featuring". "Ann presents Bo" isn't split, so it
+needs the `guests` column.
+
 Each part of a credit counts as a performer, so "Ann & The Cats" is spaced from "Ann" and from "Cats".
 These parts are the exceptions, in any case and with any dots:
 - "Jr" or "Sr", after a comma that follows a name.

@@ -11,7 +11,7 @@ const dashes = "-–—―"
 const filler_dashes = "-‐–—"
 const filler_words: List<Text> = ["n/a", "none"]
 const opening_marks = "( \"'“‘«"
-const joining_words: List<Text> = guest_words + ["and", "with", "vs"]
+const joining_words: List<Text> = guest_words + ["and", "with", "vs", "versus"]
 
 // This keeps a long list of guests from having a key for each of its stretches.
 const max_pieces_in_name = 8
@@ -64,7 +64,8 @@ fn title_sections(title: Str) -> List<List<Text>> {
 
 fn is_dash(word: Str) -> Bool { word.chars.all(char => dashes.chars.has(char)) }
 
-// Puts spaces around a guest word that punctuation joins to an earlier word, as in "Rain-feat. Bo".
+// Puts spaces between a guest word and the words that punctuation joins it to, as in
+// "Rain-feat:Bo".
 fn free_guest_words(text: Str) -> Text {
   if not guest_words.any(word => text.contains(word)) { return text }
 
@@ -72,23 +73,44 @@ fn free_guest_words(text: Str) -> Text {
   while not rest.is_empty() {
     (gap, from_word) = unicode.split_prefix_where(rest, is_gap)
     (word, after) = unicode.split_prefix_where(from_word, char => not is_gap(char))
-    is_guest_word = guest_words.has(word) and not spaced.is_empty()
-    spaced.add(if is_guest_word { "{gap} {word} " } else { "{gap}{word}" })
-    rest = if is_guest_word { after.trim_prefix(".") } else { after }
+    if guest_words.has(word) {
+      spaced.add(if spaced.is_empty() { "{gap}{word} " } else { "{gap} {word} " })
+      rest = from_guests_name(after)
+    } else {
+      spaced.add("{gap}{word}")
+      rest = after
+    }
   }
 
   spaced
 }
 
+// Skips what parts a guest word from the name. That can't be all the punctuation, since a name may
+// be nothing else, as "!!!" is.
+fn from_guests_name(text: Str) -> Str {
+  mark = text.chars.first() else return text
+  is_parting = is_mark(mark) and mark is not '(' | ')' and not text.starts_with("{mark}{mark}")
+  rest = if is_parting { text[mark.utf8_size()..] } else { text }
+  unicode.split_prefix_where(rest, char => char is ' ' | ':' or dashes.chars.has(char)).1
+}
+
 // Finds the guests in a title such as "Rain (with Ann)" or "Rain ft. Ann - Live".
 fn credits_in_title(title: Str) -> List<Text> {
   var credits = List<Text>()
-  for section, parts in title_sections(title) {
+  sections = title_sections(title)
+  for section, parts in sections {
     for index, part in parts {
       is_ending = section > 0 or index > 0
       words = unicode.words(part)
       at = words.find_where(word => starts_credit(plain_word(word), is_ending)) else continue
-      credits.push(without_endings(([words[at + 1..].join(" ")] + parts[index + 1..]).join("(")))
+      credit = ([words[at + 1..].join(" ")] + parts[index + 1..]).join("(")
+      credits.push(without_endings(credit, opening_word: words[at]))
+    }
+
+    // The dash in "Rain feat. - Bo" only leads to the name.
+    last_word = unicode.words(parts[parts.size - 1]).last() else continue
+    if guest_words.has(last_word) and sections.get(section + 1) is some(next) {
+      credits.push(without_endings(next.join("("), opening_word: last_word))
     }
   }
 
@@ -100,24 +122,32 @@ fn starts_credit(word: Str, is_ending: Bool) -> Bool {
 }
 
 // Takes the endings off a credit such as "Bo) (Live)" or "Bo (Live)". A bracket that the credit
-// goes on past, as in "Cy (UK) & Bo" or "f(x))", is part of a name.
-fn without_endings(credit: Str) -> Text {
-  var depth = 0, end = 0
+// goes on past, as in "Cy (UK) & Bo" or "f(x))", is part of a name. So is one that follows a link,
+// as in "Bo & (Alexandros)".
+fn without_endings(credit: Str, opening_word: Str) -> Text {
+  var depth = 0, end = 0, is_in_name = false
   for at, byte in credit.bytes {
     if byte == '(' and depth < 0 { break }
+    if byte == '(' and depth == 0 { is_in_name = ends_with_link("{opening_word} {credit[..at]}") }
     if byte == '(' { depth += 1 } else if byte == ')' { depth -= 1 }
-    if depth < 0 or (depth == 0 and byte is not ')' | ' ') { end = at + 1 }
+    if depth < 0 or is_in_name or (depth == 0 and byte is not ')' | ' ') { end = at + 1 }
   }
 
   credit[..end]
 }
 
+fn ends_with_link(text: Str) -> Bool {
+  tokens_of(text).last() is some(last) and is_link(last) and bare(last) != ")"
+}
+
 // Splits a credit such as "Ann, Bo & The Cats feat. Di" into its performers.
 fn keys_in_credit(credit: Str) -> List<Text> {
   folded = fold(credit)
-  var keys = keys_in_pieces(spell_out_with(folded))
+  freed = free_guest_words(folded)
+  var keys = keys_in_pieces(spell_out_with(freed))
 
-  // "w/" may also be part of a name.
+  // A guest word may also be part of a name, as in "FT-Island", and so may "w/".
+  if freed != folded { keys.append(keys_in_pieces(spell_out_with(folded))) }
   if folded.contains("w/") { keys.append(keys_in_pieces(folded.replace("w/", "w"))) }
 
   // A name such as "And" or "+" has nothing left by now.
