@@ -1606,3 +1606,19 @@ test "artist spacing counts a guest whatever follows \"feat\", and after \"versu
 test "a word that only ends in \"ft\" credits nobody" with scenarios {
   expect changes_beside_bo("Fog (Soft-Bo)", "Ann", "artist spacing 1h").is_empty()
 }
+
+test "song spacing holds for an ending in angle brackets, but a lone \"<\" starts none"
+    with scenarios {
+  title = each("Rain〈Live〉", "Rain《Live》", "Rain <Live>", "Rain <3 You")
+  expect changes_beside_bo(title, "Ann", "song spacing 1h").join("")
+    == if title == "Rain <3 You" { "" } else { `- 2027-01-11 06:30: 2 -> 3 ("song spacing 1h")` }
+}
+
+test "song spacing holds for a title that starts with a guest word and has a guest" with scenarios {
+  rows: List<Text> = ["Ft. Worth Blues,Ann,a", "Ft. Worth Blues feat. Cy,Bo,b", "Moon,Di,b"]
+  with_files("mon 06-07: a, b\nfirm: song spacing 1h", rows, () => {
+    write_file("week", "date,time,id\n2027-01-11,06:00,1\n2027-01-11,06:30,2")
+    expect changes_in(run_command(revise_week))
+      == [`- 2027-01-11 06:30: 2 -> 3 ("song spacing 1h")`]
+  })
+}
