@@ -420,3 +420,27 @@ test "\"versus\" parts names as \"vs\" does" (seed: u32) {
 
 // The punctuation may also be inside a name.
 expect is_same_performer("FT-Island", "FTIsland")
+
+const title_starts: List<Text> = ["", "", "Ft. ", "Feat ", "“Featuring” ", "I <3 ", "1 > ", "<Go> "]
+const bracket_pairs: List<Text> = ["()", "[]", "\{}", "（）", "【】", "〈〉", "《》", "<>", "＜＞"]
+
+fn any_ending(edit rng: Rng) -> Text {
+  text = one_of(["Live", "feat. Bo", "ft:Bo"], edit rng)
+  pair = one_of(bracket_pairs, edit rng).char_list()
+  bracketed = "{pair[0]}{text}{pair[1]}"
+  one_of([bracketed, " {bracketed}", " - {text}", " feat. Bo", " Ft-Bo"], edit rng)
+}
+
+test "however a title starts, no endings change its song or hide its guest" (
+  words: Words,
+  seed: u16,
+) {
+  var rng = random.new(seed)
+  name = words.map(word => word.fancy).join(" ")
+  for start in title_starts {
+    ending = List.filled_by(rng.between(1, 3), _ => any_ending(edit rng)).join("")
+    expect song_key("{start}{name}{ending}") == song_key("{start}{name}")
+    expect song_key("{start}{name} Again{ending}") != song_key("{start}{name}")
+    expect performer_keys("Ann", "", "{start}{name}{ending}").has("bo") == ending.contains("Bo")
+  }
+}
