@@ -54,6 +54,9 @@ None.
   a spaced dash after the first word always starts an ending, so "Rain (On Me)" is "Rain", and only
   the `song` column can join it to "Rain On Me". Nothing else starts one, so that column is also
   needed for "Rain: Live" and "Rain—Live", and to join "(Just Like) Rain" to "Rain".
+- "〈", "《" and "<" are brackets too, but "<" only if a ">" of its own follows. So "Rain <3 You <Live>"
+  is "Rain <3 You". A title's first word never starts an ending, so "Ft. Worth Blues feat. Cy" is
+  "Ft. Worth Blues".
 - Names of performers and songs ignore case, accents and punctuation. A credit is split at commas,
   "&", "and", "with", "x", "vs", "versus" and the like, so "Ann & The Cats" is spaced from both "Ann" and "Cats".
   Up to 8 pieces that only punctuation parts are also read as one name, so "AC/DC" is spaced from

@@ -121,6 +121,9 @@ A `guests`, `song` or `premiere` cell counts as blank if it holds only dashes (h
 or "none", in any case. That goes for earlier weeks' files too. The playlists copy the first two as
 written.
 
+An ending comes after the name, so "[Live] Rain" needs the `song` column. A `song` cell loses its
+ending too, so "Intro (Ann)" and "Intro (Bo)" are one song there as well.
+
 A space or any punctuation may follow "feat", "ft" or "featuring". "Ann presents Bo" isn't split, so it
 needs the `guests` column.
 

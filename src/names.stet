@@ -36,13 +36,13 @@ pub fn is_filler(text: Str) -> Bool {
 // Returns a key that all recordings of a song share, such as "Rain" and "RAIN! (Live) - 2019".
 pub fn song_key(title: Str) -> Text {
   words = plain_words(title_sections(title)[0][0].replace("&", " and "))
-  name = if words.find_where(word => guest_words.has(word)) is some(at) and at > 0 {
-    words[..at]
-  } else {
-    words[..]
+
+  // The first word is part of the name even if it's a guest word, as in "Ft. Worth Blues".
+  for at in 1..words.size {
+    if guest_words.has(words[at]) { return spelled_together(words[..at]) }
   }
 
-  spelled_together(name)
+  spelled_together(words)
 }
 
 // Returns keys for the performers on a track, starting with the lead artist's. A performer may have
@@ -130,7 +130,7 @@ fn without_endings(credit: Str, opening_word: Str) -> Text {
     if byte == '(' and depth < 0 { break }
     if byte == '(' and depth == 0 { is_in_name = ends_with_link("{opening_word} {credit[..at]}") }
     if byte == '(' { depth += 1 } else if byte == ')' { depth -= 1 }
-    if depth < 0 or is_in_name or (depth == 0 and byte is not ')' | ' ') { end = at + 1 }
+    if depth < 0 or (depth == 0 and (is_in_name or byte is not ')' | ' ')) { end = at + 1 }
   }
 
   credit[..end]
@@ -276,7 +276,7 @@ fn as_seen(text: Str) -> Text {
 // Also evens out case, accents, brackets and abbreviations that run into a name.
 fn fold(text: Str) -> Text {
   var folded = "", previous = ' '
-  for char in text_search.fold(as_seen(text)).chars {
+  for char in with_angles_paired(text_search.fold(as_seen(text))) {
     if is_change_of_script(previous, char) { folded.push(' ') }
     folded.push_char(as_round_bracket(char))
     previous = char
@@ -293,10 +293,24 @@ fn is_change_of_script(first: Char, second: Char) -> Bool {
 
 fn is_other_script(char: Char) -> Bool { char.utf8_size() > 1 and not is_gap(char) }
 
+// Makes round brackets of each ">" and the nearest "<" before it. The "<" in "I <3 You" has none.
+fn with_angles_paired(text: Str) -> List<Char> {
+  var chars = text.char_list(), unpaired = List<Int>()
+  for at in 0..chars.size {
+    if chars[at] == '<' { unpaired.push(at) }
+    if chars[at] == '>' and unpaired.pop() is some(start) {
+      chars[start] = '('
+      chars[at] = ')'
+    }
+  }
+
+  chars
+}
+
 table as_round_bracket(char: Char) -> Char {
-  '[' or '{' or '【' or '〔' or '〖' => '('
-  ']' or '}' or '】' or '〕' or '〗' => ')'
-  else                               => char
+  '[' or '{' or '【' or '〔' or '〖' or '〈' or '《' => '('
+  ']' or '}' or '】' or '〕' or '〗' or '〉' or '》' => ')'
+  else => char
 }
 
 fn spell_out_with(text: Str) -> Text { text.replace(" w/", " with ").replace("(w/", "(with ") }

@@ -24,6 +24,7 @@ test "recordings of a song share its key" {
 // Only the song column can tell that these are one song, as NOTES.md says.
 expect song_key("Rain (On Me)") != song_key("Rain On Me")
 
+expect song_key("AC<AC>AC") == "ac" and song_key("AC>AC<AC") == "acacac"
 expect song_key("...Featuring Rain") == song_key("Featuring Rain")
 expect song_key("Salt & Honey") == song_key("Salt and Honey")
 expect song_key("(Just Like) Rain (Live)") == song_key("Just Like Rain")
@@ -172,6 +173,7 @@ test "punctuation inside a performer's words makes no difference" (words: Words,
 fn spell_in_title(words: [Word], edit rng: Rng) -> Text {
   var text = spell(words, edit rng)
   for mark in ["(", "[", "\{", "（", " - ", " – ", " — ", "&"] { text = text.replace(mark, ",") }
+  if text.cut('<').1 is some(rest) and rest.has('>') { text = text.replace("<", ",") }
   text
 }
 
@@ -405,6 +407,9 @@ test "a name in brackets is a guest wherever a title's credit needs a name" {
 
 expect not performer_keys("Ann", "", "Rain ({each("Dealing With", "Little Feat")}) (Live)")
   .has("live")
+
+// If each unclosed credit ran to the end of the title, a long one would take minutes to read.
+expect performer_keys("Ann", "", "Rain {"(w/".repeat(100)}") == ["ann"]
 
 test "\"versus\" parts names as \"vs\" does" (seed: u32) {
   var rng = random.new(seed)
