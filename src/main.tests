@@ -1622,3 +1622,26 @@ test "song spacing holds for a title that starts with a guest word and has a gue
       == [`- 2027-01-11 06:30: 2 -> 3 ("song spacing 1h")`]
   })
 }
+
+test "slots whose tracks are all held get their own line in the note" with scenarios {
+  pattern_text = "mon-tue 08-09: new\nfri 08-09: new, new\nfirm: artist spacing 1h"
+  with_files(pattern_text, ["Rain,Ann,new,,,2027-01-15"], () => {
+    result = run_command(plan_week)
+    expect result.exit_code == 1
+    expect result.stdout == """
+      Week of 2027-01-11: 4 slots, 3 empty, 0 with a relaxed rule.
+
+      Category  Songs  Artists  Slots  Most plays  Unplayed  Relaxed  Empty
+      new           1        1      4           1         0        0      3
+
+      Too thin: new
+      - Every track was held in 2 of its slots, starting at 08:00 on 2027-01-11.
+      - No track kept the firm rules in 1 of its slots, starting at 08:30 on 2027-01-15.
+      - "artist spacing 1h" needs at least 2 artists, and it has 1.
+
+      Worth checking
+      - Nothing is known of the week before, so pass its playlists with --after.
+
+      """
+  })
+}
