@@ -539,12 +539,12 @@ fn check_rows(
   wishes = made_up.all_wishes()
   expect rows.size == slots.size
 
-  var thin = Set<Text>(), empty_count = 0, relaxed_count = 0
+  var thin = Set<Text>(), empty = List<(Int, Text)>(), relaxed_count = 0
   for at, (minute, category) in slots {
     recording = made_up.recording(rows[at][3]) else {
       expect rows[at] == made_up.time_cells(minute) + ["", "", "", "", "", category, "", ""]
       thin.add(category)
-      empty_count += 1
+      empty.push((minute, category))
       continue
     }
 
@@ -561,11 +561,33 @@ fn check_rows(
     }
   }
 
-  expect result.exit_code == if empty_count == 0 { 0 } else { 1 }
+  expect result.exit_code == if empty.is_empty() { 0 } else { 1 }
   lines = result.stdout.lines()
-  expect lines[0].ends_with(", {empty_count} empty, {relaxed_count} with a relaxed rule.")
+  expect lines[0].ends_with(", {empty.size} empty, {relaxed_count} with a relaxed rule.")
   expect Set.of(lines.filter_map(line => line.strip_prefix("Too thin: ")).map(name => Text(name)))
     == thin
+  for category in thin {
+    minutes = empty.filter(slot => slot.1 == category).map(slot => slot.0)
+    check_causes(made_up, category, minutes, result.stdout)
+  }
+}
+
+// Checks what the note says of a thin category's empty slots, which start at these minutes.
+fn check_causes(made_up: Station, category: Str, minutes: [Int], printed: Str) {
+  pool = made_up.library.filter(recording => recording.category == category)
+  if pool.is_empty() { return }
+
+  held = minutes.filter(minute => not pool.any(recording => recording.is_out_at(minute)))
+  shut = minutes.filter(minute => not held.has(minute))
+  var expected = List<Text>()
+  for (cause, slots) in [("Every track was held", held), ("No track kept the firm rules", shut)] {
+    first = made_up.time_cells(slots.first() else continue)
+    expected.push("- {cause} in {slots.size} of its slots, starting at {first[2]} on {first[0]}.")
+  }
+
+  findings = (printed.cut_text("Too thin: {category}\n").1 else "").cut_text("\n\n").0.lines()
+  expect findings.filter(line => line.contains("starting at")).join("\n") == expected.join("\n")
+  expect shut.is_empty() or made_up.all_wishes().any(wish => wish.is_firm)
 }
 
 test "two weeks of a made-up station keep its pattern and its rules" (seed: u32) with scenarios {
