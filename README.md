@@ -93,7 +93,8 @@ into the week that you had already planned, add `--keep tmp/week1.csv`, and the 
     - 2027-01-15 08:00: 106 -> 202 (premiere)
 
 - The track is held out of every slot that starts before its time, even one that then stays empty.
-  Other recordings of its song aren't held, and the note counts a held track like any other.
+  Other recordings of its song aren't held, and the note counts a held track like any other. Slots
+  where all of a category's tracks are held get their own line there.
 - It plays in the first slot of its category that starts at or after its time, whatever rotation and
   the optional rules would prefer. Kept tracks give way to it, even earlier ones.
 - Premieres that want the same slot take that category's slots in turn: earliest time first, and then

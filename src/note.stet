@@ -83,9 +83,13 @@ fn findings(thin: Supply) -> List<Text> {
   if thin.songs == 0 { return ["It has no tracks, so its slots are all empty."] }
 
   var lines = List<Text>()
-  if thin.empty_slots.first() is some(first) {
+  for (cause, minutes) in [
+    ("Every track was held", thin.empty_slots[..thin.held_slots]),
+    ("No track kept the firm rules", thin.empty_slots[thin.held_slots..]),
+  ] {
+    first = minutes.first() else continue
     lines.push(
-      "No track kept the firm rules in {thin.empty_slots.size} of its slots, starting at "
+      "{cause} in {minutes.size} of its slots, starting at "
         + "{calendar.clock_text(first)} on {calendar.date_of(first)}."
     )
   }

@@ -17,6 +17,7 @@ pub data Supply {
   unplayed_songs: Int,
   most_plays: Int,  // Of any one song.
   empty_slots: List<Minute>,
+  held_slots: Int,  // How many of those, from the first on, start while every track is held.
   relaxed_slots: Int,
   slots_by_relaxed_rule: Map<Text, Int>,
   shortages: List<Shortage>,
@@ -54,6 +55,7 @@ fn measure_category(brief: Brief, category: Str, entries: [Entry]) -> Supply {
   }
 
   minutes = entries.map(entry => entry.slot.minute)
+  empty_slots = entries.filter(entry => entry.play is none).map(entry => entry.slot.minute)
   Supply {
     category,
     songs,
@@ -61,7 +63,8 @@ fn measure_category(brief: Brief, category: Str, entries: [Entry]) -> Supply {
     slots: entries.size,
     unplayed_songs: songs - plays_by_song.size,
     most_plays: plays_by_song.values().max() else 0,
-    empty_slots: entries.filter(entry => entry.play is none).map(entry => entry.slot.minute),
+    empty_slots,
+    held_slots: empty_slots.partition_point(minute => pool.all(track => track.is_held_at(minute))),
     relaxed_slots: entries.count(entry => not entry.relaxed.is_empty()),
     slots_by_relaxed_rule,
     shortages: brief.rules.filter_map(rule => shortage(rule, category, minutes, songs, artists)),
