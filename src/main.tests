@@ -1667,3 +1667,15 @@ test "slots whose tracks are all held get their own line in the note" with scena
       """
   })
 }
+
+test "a song doesn't repeat in a slot that an unheard one could take" with scenarios {
+  with_files("mon 08-10: b, a", ["Rain,Ann,a", "Sun,Bo,a", "Moon,Cy,b", "Wind,Ann,b"], () => {
+    result = run_command(plan_week)
+    expect result.exit_code == 0 and column_in("week", 3) == ["4", "2", "3", "1"]
+    expect summary_of(result) == [
+      "Week of 2027-01-11: 4 slots, 0 empty, 0 with a relaxed rule.",
+      "b 2 2 2 1 0 0 0",
+      "a 2 2 2 1 0 0 0",
+    ]
+  })
+}
