@@ -527,6 +527,24 @@ fn check_week(made_up: Station, number: Int, options: Str, edit heard: List<Hear
   result = run_command("pattern tracks --start {start} --out week{number}{options}")
   rows = csv.rows(read_file("week{number}") else panic("{result.stderr}"), ',')[1..]
   check_rows(made_up, made_up.slots(number), rows, result, edit heard)
+  check_turns(made_up, number, heard, _ => false)
+}
+
+// Checks that no song repeats where an unheard one could play. `heard` ends with this week's plays.
+fn check_turns(made_up: Station, number: Int, heard: [Heard], is_fixed: fn(Heard) -> Bool) {
+  start = number * 7 * 1440
+  songs_this_week = heard.filter(play => play.minute >= start).map(play => play.recording.song)
+  unheard = made_up.library.filter(other => heard.all(play => play.recording.song != other.song))
+  for at, play in heard {
+    may_be_premiere = play.recording.premiere is some(time) and time >= start
+    if play.minute < start or may_be_premiere or is_fixed(play) { continue }
+    if songs_this_week.count(song => song == play.recording.song) == 1 { continue }
+    for other in unheard {
+      if other.category == play.recording.category and other.is_out_at(play.minute) {
+        expect made_up.would_clash(heard, at, other)
+      }
+    }
+  }
 }
 
 fn check_rows(
@@ -1169,6 +1187,11 @@ fn check_revision(before: Station, edit rng: random.Rng) {
     later = rows[made.aired_rows.size..]
     var heard = copy made.aired
     check_rows(made.station, made.slots, later, result, edit heard)
+    check_turns(made.station, 0, heard, play => {
+      play.minute < made.from
+        or made.pins.has(play.minute)
+        or made.kept.get(play.minute) == play.recording.cells[0]
+    })
 
     ids = later.map(row => row[3])
     for at, (minute, _) in made.slots {

@@ -1,5 +1,6 @@
 import ./calendar
 import ./helpers { brief_of, library_of, monday, songs }
+import ./revision
 import ./rules { Play, is_broken }
 import ./tracks { Track }
 import ./week { Week }
@@ -801,4 +802,51 @@ test "however Monday is kept and pinned, every premiere gets one slot" {
 
   expect outcome.premieres.values().sorted() == due
   for slot, track in outcome.premieres { expect outcome.tracks[slot] == track }
+}
+
+// Each category has about as many songs as slots, and their artists often get in each other's way.
+fn snug_brief(edit rng: random.Rng) -> Brief {
+  moods: List<Text> = ["", "", "slow", "loud"]
+  rows = List.filled_by(rng.between(4, 10), n => {
+    "Song {rng.below(12)},Act {rng.below(4)},{Group.all[n % 2]},{moods[rng.below(moods.size)]}"
+  })
+
+  lines = (
+    ["artist spacing 1h"] + rng.sample(SampleRule.all, rng.below(3)).map(rule => rule.text)
+  ).map(rule => "{if rng.below(3) == 0 { "firm" } else { "optional" }}: {rule}")
+  brief_of("mon 0-{rng.between(2, 4)}: y, x\n{lines.join("\n")}", rows)
+}
+
+test "no song repeats in a slot that an unheard song could take at no cost" (seed: u16) {
+  var rng = random.new(seed)
+  for _ in 0..30 {
+    // The first plays are in the week before or have aired, and some of the later ones are kept.
+    var whole = snug_brief(edit rng), aired = List<Play>()
+    for minutes in [-60, -30, 0] {
+      play = Play { minute: whole.slots[0].minute + minutes, track: whole.library[rng.below(4)] }
+      if rng.below(3) > 0 { continue }
+      if minutes < 0 { whole.history.push(play) } else { aired.push(play) }
+    }
+
+    brief = revision.remainder(whole, aired, whole.slots[aired.size].minute)
+    requests = plan(brief, seed).map(choice => {
+      if choice is some(track) and rng.below(6) == 0 { Request.kept(track) } else { Request.open }
+    })
+
+    chosen = (revise(brief, requests, Lines {}, seed) catch _ { panic("nothing is pinned") }).tracks
+    finished = Week.new(brief, chosen)
+    this_week =
+      (aired + finished.entries.filter_map(entry => entry.play)).map(play => play.track.song)
+    heard = whole.history.map(play => play.track.song) + this_week
+    for slot, entry in finished.entries {
+      play = entry.play else continue
+      is_kept = requests[slot] is :kept(track) and chosen[slot] == track
+      if is_kept or this_week.count(song => song == play.track.song) == 1 { continue }
+      for track in brief.library {
+        if track.category == entry.slot.category and not heard.has(track.song) {
+          expect depth(finished, slot, track) != 0
+        }
+      }
+    }
+  }
 }

@@ -326,6 +326,25 @@ pub fn Station.is_broken(self, wish: Wish, before: [Heard], now: Heard) -> Bool 
   }
 }
 
+// Says whether a recording would clash with a rule, on either side, in place of the play at `at`.
+pub fn Station.would_clash(self, heard: [Heard], at: Int, recording: Recording) -> Bool {
+  now = Heard { minute: heard[at].minute, recording }
+  swapped = heard[..at] + [now] + heard[at + 1..]
+  @all_wishes().any(wish => {
+    // These are the most tracks that a mood rule looks back over.
+    reach = match wish.meaning {
+      :follow(_, _) => 1
+      :run(_, most) => most
+      else => 0
+    }
+
+    heard[at + 1..].any(later => wish.is_repeat(now, later))
+      or List
+        .filled_by(min(reach + 1, heard.size - at), step => at + step)
+        .any(last => @is_broken(wish, swapped[..last], swapped[last]))
+  })
+}
+
 fn run_at_end(before: [Heard], mood: Str) -> Int {
   before.size - 1 - (before.find_last_where(heard => not heard.recording.moods.has(mood)) else -1)
 }
