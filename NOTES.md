@@ -29,6 +29,7 @@ None.
 15. A revision never gives a second premiere to a track that has had one, and never drops one from
     the line that hasn't.
 16. A guest or a recording is spaced the same in every spelling that README.md or these notes give.
+17. No song repeats in a slot that an unheard song could take at no cost.
 
 ## Other rules that a user would notice
 - The same files and options always give the same week.
@@ -46,6 +47,9 @@ None.
   that only relaxes rules may get fewer than 8.
 - Rules come before rotation. Among the tracks that suit the rules best, the song that has rested
   longest plays, so a song whose artist is always on may not get a turn. The note counts those as unplayed.
+- Last, a song that plays more than once in the week, counting aired rows, gives up a slot to one that's
+  heard neither then nor in the earlier weeks given, if that isn't held and clashes with no rule on either
+  side. The earliest such slot goes first. Kept, pinned and premiere slots stay as they are.
 - A spacing rule that has to give way is bent by as few minutes as possible, even if that relaxes a
   rule that's listed above it.
 - A rule with `for` applies when either of the two plays is in one of its categories.

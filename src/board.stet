@@ -183,6 +183,12 @@ pub fn Board.rest(self, slot: Int, track: Int) -> (Int, Int) {
   (@nearest(@by_song[@cards[track].song], slot), @nearest(@by_track[track], slot))
 }
 
+// Counts the plays of a track's song, from this slot on.
+pub fn Board.plays_from(self, slot: Int, track: Int) -> Int {
+  plays = @by_song[@cards[track].song]
+  plays.slots.size - plays.count_before(slot)
+}
+
 fn Board.nearest(self, plays: Plays, slot: Int) -> Int {
   next = plays.count_before(slot)
   var distance = never_played

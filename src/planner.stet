@@ -41,13 +41,15 @@ type Choice { track: Int, strains: List<Int>, rest: (Int, Int) }
 
 fn Choice.keeps_every_rule(self) -> Bool { @strains.all(strain => strain == 0) }
 
+fn Choice.is_unbeatable(self) -> Bool { @keeps_every_rule() and @rest.0 == board.never_played }
+
 // Taking the track that has rested longest is what makes a category rotate.
 fn Choice.beats(self, other: Choice) -> Bool {
   @strains < other.strains or (@strains == other.strains and @rest > other.rest)
 }
 
 // One try at the week. `strains` is as in a Choice, but added up over all the slots.
-type Draft { tracks: List<Int?>, empty_by_category: Map<Text, Int>, strains: List<Int> }
+type Draft { planner: Planner, empty_by_category: Map<Text, Int>, strains: List<Int> }
 
 // The lower of two is the better week.
 fn Draft.flaws(self) -> List<Int> { [@empty_by_category.values().sum()] + @strains }
@@ -65,13 +67,17 @@ fn plan_around(footing: Footing, brief: Brief, seed: Int) -> List<Int?> {
 
   // Slots that are filled out of order can leave spaces that no track fits, where a plain rotation
   // would have gone round.
+  by_time = List.filled_by(brief.slots.size, slot => slot)
   for retry in 1..=max_retries {
     if best.flaws().all(flaw => flaw == 0) { break }
-    other = attempt(brief, seed + retry, List.filled_by(brief.slots.size, slot => slot), footing)
+    other = attempt(brief, seed + retry, by_time, footing)
     if other.flaws() < best.flaws() { best = other } else if not best.may_be_unlucky() { break }
   }
 
-  best.tracks
+  // A song that loses a slot may have been in another slot's way.
+  while best.planner.give_turns(brief.aired_count) { best.planner.settle_around(footing, by_time) }
+
+  best.planner.tracks()
 }
 
 fn attempt(brief: Brief, seed: Int, order: [Int], footing: Footing = Footing {}) -> Draft {
@@ -81,15 +87,10 @@ fn attempt(brief: Brief, seed: Int, order: [Int], footing: Footing = Footing {})
   planner.fill_all(order.filter(slot => planner.board.track_in(slot) is none))
 
   // Nothing empties a slot from here on, so the parting tracks can be treated like any others.
-  var movable = order.filter(slot => not footing.staying.has(slot))
+  movable = order.filter(slot => not footing.staying.has(slot))
   planner.move_only(movable)
   planner.repair(movable)
-  planner.settle(movable)
-  while planner.put_back(footing.ousted) {
-    movable.retain(slot => planner.is_movable[slot])
-    planner.settle(movable)
-  }
-
+  planner.settle_around(footing, order)
   planner.draft()
 }
 
@@ -153,6 +154,13 @@ fn Planner.close_gaps(edit self, take slots: List<Int>) {
   }
 }
 
+fn Planner.settle_around(edit self, footing: Footing, order: [Int]) {
+  loop {
+    @settle(order.filter(slot => @is_movable[slot]))
+    if not @put_back(footing.ousted) { return }
+  }
+}
+
 // A clash can often be avoided from its other side, by a slot that was filled first and had more to
 // choose from. This ends because each change fills a slot, or else lowers the week's total strain
 // on one rule without adding to that on any rule that gives way later.
@@ -206,8 +214,29 @@ fn Planner.put_back(edit self, ousted: Map<Int, Int>) -> Bool {
   has_changed
 }
 
+// Gives each slot whose song repeats this week to an unheard one, if that bends no rule. What kept
+// it out when the slot was filled may have moved since. Returns true if any slot changed.
+fn Planner.give_turns(edit self, aired_count: Int) -> Bool {
+  var has_changed = false
+  for slot in 0..@slots.size {
+    track = @board.track_in(slot) else continue
+    if not @is_movable[slot] or @board.plays_from(-aired_count, track) == 1 { continue }
+    _ = @board.lift(slot)
+    if @best_choice(slot) is some(best) and best.is_unbeatable() {
+      @board.place(slot, best.track)
+      has_changed = true
+    } else {
+      @board.place(slot, track)
+    }
+  }
+
+  has_changed
+}
+
+fn Planner.tracks(self) -> List<Int?> { List.filled_by(@slots.size, slot => @board.track_in(slot)) }
+
 // Each track is lifted only to measure it, and is put back.
-fn Planner.draft(edit self) -> Draft {
+fn Planner.draft(take self) -> Draft {
   var empty_by_category = Map<Text, Int>(), strains = List.filled(@optional.size, 0)
   for slot in 0..@slots.size {
     track = @board.lift(slot) else {
@@ -219,8 +248,7 @@ fn Planner.draft(edit self) -> Draft {
     @board.place(slot, track)
   }
 
-  tracks = List.filled_by(@slots.size, slot => @board.track_in(slot))
-  Draft { tracks, empty_by_category, strains }
+  Draft { planner: self, empty_by_category, strains }
 }
 
 fn Planner.best_choice(self, slot: Int) -> Choice? {
@@ -233,7 +261,7 @@ fn Planner.best_choice(self, slot: Int) -> Choice? {
 
     choice = @choice_of(slot, track) else return true
     if best is some(leader) and not choice.beats(leader) { return true }
-    is_unbeatable = choice.keeps_every_rule() and choice.rest.0 == board.never_played
+    is_unbeatable = choice.is_unbeatable()
     best = choice
     not is_unbeatable
   })

@@ -398,7 +398,7 @@ test "trying again never leaves more slots empty" (
   brief = sample_brief(samples, [], stated)
   first_try = attempt(brief, seed, hardest_first(brief.library, brief.slots, brief.rules))
   expect plan(brief, seed).count(track => track is none)
-    <= first_try.tracks.count(track => track is none)
+    <= first_try.planner.tracks().count(track => track is none)
 }
 
 // Returns a week's empty slots, and then all its bends of each rule from the last to give way.
@@ -424,8 +424,9 @@ test "the week is no worse than the hardest slots first, or than the slots in or
 
   flaws = flaws_in(brief, plan(brief, seed))
   by_hardness = hardest_first(brief.library, brief.slots, brief.rules)
-  expect flaws <= flaws_in(brief, attempt(brief, seed, by_hardness).tracks)
-  expect flaws <= flaws_in(brief, attempt(brief, Int(seed) + 1, by_hardness.sorted()).tracks)
+  expect flaws <= flaws_in(brief, attempt(brief, seed, by_hardness).planner.tracks())
+  expect flaws
+    <= flaws_in(brief, attempt(brief, Int(seed) + 1, by_hardness.sorted()).planner.tracks())
 }
 
 // The spacing takes every song, so whether a try fills the day depends on the cycle it starts with.
@@ -450,7 +451,7 @@ test "a few slots are only left empty if none of 8 tries in order of time does b
     if flaws[0] == 0 { continue }
     by_time = List.filled_by(brief.slots.size, slot => slot)
     for retry in 1..=8 {
-      expect flaws <= flaws_in(brief, attempt(brief, Int(seed) + retry, by_time).tracks)
+      expect flaws <= flaws_in(brief, attempt(brief, Int(seed) + retry, by_time).planner.tracks())
     }
   }
 }

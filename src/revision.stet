@@ -61,7 +61,7 @@ pub fn remainder(whole: Brief, aired: [Play], from: Minute?) -> Brief {
     whole.slots
   }
 
-  Brief { ..whole, history: whole.history + aired, slots }
+  Brief { ..whole, history: whole.history + aired, slots, aired_count: aired.size }
 }
 
 // The rows are in order of time.
