@@ -1,6 +1,8 @@
 // The week while it's being planned. Slots may be filled in any order, so each question about a
 // slot looks both before and after it. Tracks and slots are known by their positions in the lists
 // that the board was made from, and the plays of earlier weeks are in slots below 0.
+part obstacles
+
 import ./calendar { Minute }
 import ./pattern { Slot }
 import ./rules { Demand, Play, Spacing }
@@ -151,11 +153,17 @@ pub fn Board.is_held(self, slot: Int, track: Int) -> Bool {
 // Offers the tracks of one category that are out by this slot, in order and those of unplayed songs
 // first, until `offer` returns false. A track whose song is unplayed suits the slot at least as
 // well as the others of its cast, so they're left out. If its performers are unplayed too, so are
-// all the others of its tone.
-pub fn Board.offer_contenders(self, slot: Int, pool: [Int], offer: fn(Int) -> Bool) {
+// all the others of its tone. A large pool also leaves out most of those that break a firm rule.
+pub fn Board.offer_contenders(self, slot: Int, pool: Pool, offer: fn(Int) -> Bool) {
+  is_screened = pool.is_large() and not pool.firm.is_empty()
+  obstacles: Obstacles? = if is_screened { @obstacles(slot, pool, _ => false) } else { none }
   is_any_held = @last_premiere is some(last) and @minute_of(slot) < last
-  var is_outdone = List.filled(@kind_count, false), played = List<Int>()
-  for track in pool {
+  var is_outdone = List.filled(@kind_count, false), played = List<Int>(), next = 0
+  while next < pool.tracks.size {
+    if obstacles is some(found) { next = found.find_hopeful(pool, next, most: 0) else break }
+    track = pool.tracks[next]
+    next += 1
+
     kinds = @kinds[track]
     if is_outdone[kinds.tone] or is_outdone[kinds.cast] { continue }
     if is_any_held and @is_held(slot, track) { continue }
@@ -204,7 +212,7 @@ fn Board.nearest(self, plays: Plays, slot: Int) -> Int {
 // kept.
 pub fn Board.strain(self, demand: Demand, slot: Int, track: Int) -> Int {
   var total = 0
-  @for_each_clash(demand, slot, track, (_, amount) => total += amount)
+  @for_each_clash(demand, slot, @cards[track], (_, amount) => total += amount)
   total
 }
 
@@ -213,7 +221,7 @@ pub fn Board.strain(self, demand: Demand, slot: Int, track: Int) -> Int {
 pub fn Board.blockers(self, demands: [Demand], slot: Int, track: Int) -> List<Int> {
   var slots = List<Int>()
   for demand in demands {
-    @for_each_clash(demand, slot, track, (other, _) => slots.push_unique(other))
+    @for_each_clash(demand, slot, @cards[track], (other, _) => slots.push_unique(other))
   }
 
   slots
@@ -236,8 +244,7 @@ pub fn Board.start_of_clash(self, demand: Demand, slot: Int) -> Int? {
 // Calls `found` with each slot that stands in the track's way, and the size of that clash: the
 // minutes that are missing for a spacing rule, and 1 otherwise. The size is the same from either
 // side. A ban on the hour is a clash with the slot itself.
-fn Board.for_each_clash(self, demand: Demand, slot: Int, track: Int, found: fn(Int, Int)) {
-  card = @cards[track]
+fn Board.for_each_clash(self, demand: Demand, slot: Int, card: Card, found: fn(Int, Int)) {
   match demand {
     :spacing(spacing) => if spacing.of is :artist {
       for at, performer in card.performers {

@@ -3,7 +3,7 @@ part keeping, parting, premieres, repair
 
 import random
 import time { Date }
-import ./board { Board }
+import ./board { Board, Pool }
 import ./brief { Brief }
 import ./calendar { Minute }
 import ./hardness { hardest_first }
@@ -18,7 +18,7 @@ const max_empty_for_retry = 300
 type Planner {
   board: Board,
   slots: [Slot],
-  pools: Map<Text, List<Int>>,  // The tracks of each category that has a slot.
+  pools: Map<Text, Pool>,  // The tracks of each category that has a slot.
   firm: List<Demand>,
   optional: List<Demand>,  // The last to give way comes first.
   is_movable: List<Bool>,  // Whether each slot's track may be pushed aside for another.
@@ -95,19 +95,24 @@ fn attempt(brief: Brief, seed: Int, order: [Int], footing: Footing = Footing {})
 }
 
 fn Planner.new(brief: Brief, seed: Int) -> Planner {
-  var pools = Map.of(brief.slots, slot => (slot.category, List<Int>()))
+  var members = Map.of(brief.slots, slot => (slot.category, List<Int>()))
   for number, track in brief.library {
-    if edit pools.get(track.category) is some(pool) { pool.push(number) }
+    if edit members.get(track.category) is some(tracks) { tracks.push(number) }
   }
 
   // A library is often sorted by artist or title, which a listener shouldn't be able to hear.
   var rng = random.new(seed)
-  for _, edit pool in pools { rng.shuffle(edit pool) }
+  for _, edit tracks in members { rng.shuffle(edit tracks) }
+
+  blank = Board.new(brief.library, brief.history, brief.slots)
+  firm = brief.rules.filter(rule => rule.is_firm).map(rule => rule.demand)
+  var pools = Map<Text, Pool>()
+  for category, tracks in members { pools[category] = blank.pool_of(category, tracks, firm) }
   Planner {
-    board: Board.new(brief.library, brief.history, brief.slots),
+    board: blank,
     slots: brief.slots,
     pools,
-    firm: brief.rules.filter(rule => rule.is_firm).map(rule => rule.demand),
+    firm,
     optional: brief.rules.reversed().filter(rule => not rule.is_firm).map(rule => rule.demand),
     is_movable: List.filled(brief.slots.size, true),
     rng,
@@ -119,7 +124,7 @@ fn Planner.move_only(edit self, slots: [Int]) {
   for slot in slots { @is_movable[slot] = true }
 }
 
-fn Planner.pool(self, slot: Int) -> [Int] {
+fn Planner.pool(self, slot: Int) -> read Pool {
   @pools.get(@slots[slot].category) else panic("each slot's category has a pool")
 }
 

@@ -483,7 +483,7 @@ test "in whatever order slots are filled and refilled, the best rested track is 
 
     minute = brief.slots[slot].minute
     others = brief.history + placed.filter_map(play => play)
-    choices = planner.pool(slot)
+    choices = planner.pool(slot).tracks
       .filter(track => is_out(brief.library[track], minute))
       .filter_map(track => planner.choice_of(slot, track))
     least_strain = choices.map(choice => choice.strains).min() else continue
@@ -496,6 +496,47 @@ test "in whatever order slots are filled and refilled, the best rested track is 
     track = brief.library[planner.board.track_in(slot) else panic("it had a choice")]
     expect rest_among(others, minute, track) == longest_rest
     placed[slot] = Play { minute, track }
+  }
+}
+
+// Each category also gets hundreds of tracks that are all alike, so the samples are the rare ones.
+fn large_brief(samples: SampleTracks, earlier: SampleTracks, stated: SampleRules) -> Brief {
+  var brief = sample_brief(samples, earlier, stated)
+  for track in library_of(["a,a,x,slow", "b,b,y,loud,c"]) {
+    brief.library.append(List.filled_by(250, n => Track { ..track, id: "{track.id}.{n}" }))
+  }
+
+  brief
+}
+
+test "a large category fills a slot, or makes room in it, as well as asking about each track" (
+  samples: SampleTracks,
+  earlier: SampleTracks,
+  stated: SampleRules,
+  seed: u8,
+) {
+  brief = large_brief(samples, earlier, stated.map(((rule, _)) => (rule, true)))
+  var planner = Planner.new(brief, seed), rng = random.new(seed)
+  if rng.below(2) == 0 { planner.board.close_gaps() }
+  for _ in 0..2 * brief.slots.size {
+    slot = rng.below(brief.slots.size)
+    spared = rng.below(brief.slots.size)
+    planner.is_movable[slot] = rng.below(4) > 0
+    _ = planner.board.lift(slot)
+
+    expect planner.pool(slot).is_large()
+    out = planner.pool(slot).tracks
+      .filter(track => { is_out(brief.library[track], brief.slots[slot].minute) })
+
+    longest_rest = out.filter_map(track => planner.choice_of(slot, track)?.rest).max()
+    expect planner.best_choice(slot)?.rest == longest_rest
+    planner.fill(slot)
+    if longest_rest is not none { continue }
+
+    pushes = out.filter_map(track => planner.push_of(slot, track, spared, most: 3))
+    push = planner.gentlest_push(slot, spared)
+    expect push?.blockers.size == pushes.map(other => other.blockers.size).min()
+    expect push is none or pushes.any(other => other == push)
   }
 }
 

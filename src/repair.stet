@@ -56,23 +56,54 @@ fn Planner.make_room(edit self, slot: Int) -> Int {
 // Picks at random among the pushes that empty the fewest slots. Sparing the slot that was forced
 // last keeps two tracks from pushing each other out forever.
 fn Planner.gentlest_push(edit self, slot: Int, spared: Int) -> Push? {
+  if @pool(slot).is_large() {
+    start = @rng.below(@pool(slot).tracks.size)
+    return @first_gentlest_push(slot, spared, start)
+  }
+
   var gentlest = List<Push>(), fewest = max_tracks_pushed_at_once
   @board.offer_contenders(slot, @pool(slot), track => {
-    blockers = @board.blockers(@firm, slot, track)
-
-    // An earlier week, a ban on this slot and a track that's staying can't be pushed aside.
-    is_stuck = blockers.any(other => {
-      other < 0 or other == slot or other == spared or not @is_movable[other]
-    })
-
-    if is_stuck or blockers.size > fewest { return true }
-    if blockers.size < fewest { gentlest.clear() }
-    fewest = blockers.size
-    gentlest.push(Push { track, blockers })
+    push = @push_of(slot, track, spared, most: fewest) else return true
+    if push.blockers.size < fewest { gentlest.clear() }
+    fewest = push.blockers.size
+    gentlest.push(push)
     true
   })
 
   @rng.choice(gentlest)
+}
+
+// A large pool has too many such pushes to list, so this takes the first from a position on. The
+// slot is shut, so none can empty fewer slots than one.
+fn Planner.first_gentlest_push(self, slot: Int, spared: Int, start: Int) -> Push? {
+  pool = @pool(slot)
+  obstacles = @board.obstacles(slot, pool, other => @is_stuck(other, slot, spared))
+  var gentlest: Push? = none, most = max_tracks_pushed_at_once
+  for (first, end) in [(start, pool.tracks.size), (0, start)] {
+    var next = first
+    while obstacles.find_hopeful(pool, next, most) is some(at) and at < end {
+      next = at + 1
+      if @board.is_held(slot, pool.tracks[at]) { continue }
+      push = @push_of(slot, pool.tracks[at], spared, most) else continue
+      if push.blockers.size == 1 { return push }
+      most = push.blockers.size - 1
+      gentlest = push
+    }
+  }
+
+  gentlest
+}
+
+// Returns none if it would empty more than `most` slots, or one that's stuck.
+fn Planner.push_of(self, slot: Int, track: Int, spared: Int, most: Int) -> Push? {
+  blockers = @board.blockers(@firm, slot, track)
+  if blockers.size > most or blockers.any(other => @is_stuck(other, slot, spared)) { return none }
+  Push { track, blockers }
+}
+
+// An earlier week, a ban on this slot and a track that's staying can't be pushed aside.
+fn Planner.is_stuck(self, other: Int, slot: Int, spared: Int) -> Bool {
+  other < 0 or other == slot or other == spared or not @is_movable[other]
 }
 
 fn Planner.restore(edit self, tracks_by_slot: Map<Int, Int?>) {

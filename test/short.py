@@ -7,7 +7,6 @@ import csv
 import os
 import random
 import subprocess
-from concurrent.futures import ThreadPoolExecutor
 
 CATEGORIES = ["new", "fav", "disc"]
 
@@ -25,12 +24,12 @@ def with_moods(rng, n):
     return n, artist, None, rng.sample(range(30), 3)
 
 
-def check(name, draw_track, rules, most_empty):
+def check(name, draw_track, rule, most_empty):
     """`draw_track` returns the numbers of a track's song, artist, guest and moods."""
     os.mkdir(name)
     with open(f"{name}/pattern.txt", "w") as file:
         print("daily:", ", ".join(CATEGORIES * 5), file=file)
-        file.writelines(f"firm: {rule}\n" for rule in rules)
+        print("firm:", rule, file=file)
 
     rng = random.Random(1)
     with open(f"{name}/tracks.csv", "w") as file:
@@ -51,11 +50,6 @@ def check(name, draw_track, rules, most_empty):
 
 
 # No week has fewer than 140, 120 and 84 empty slots. With guests, weighing every push left 178.
-CASES = [
-    ("guests", with_guests, ["artist spacing 1d"], 178),
-    ("recordings", with_recordings, ["song spacing 7d"], 120),
-    ("moods", with_moods, ["artist spacing 2h"], 84),
-]
-
-with ThreadPoolExecutor(2) as pool:
-    list(pool.map(lambda case: check(*case), CASES))
+check("guests", with_guests, "artist spacing 1d", 178)
+check("recordings", with_recordings, "song spacing 7d", 120)
+check("moods", with_moods, "artist spacing 2h", 84)
