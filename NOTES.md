@@ -47,9 +47,8 @@ None.
   that only relaxes rules may get fewer than 8.
 - Rules come before rotation. Among the tracks that suit the rules best, the song that has rested
   longest plays, so a song whose artist is always on may not get a turn. The note counts those as unplayed.
-- Last, a song that plays more than once in the week, counting aired rows, gives up a slot to one that's
-  heard neither then nor in the earlier weeks given, if that isn't held and clashes with no rule on either
-  side. The earliest such slot goes first. Kept, pinned and premiere slots stay as they are.
+- For rule 17, aired rows count as plays of the week, and the earliest slot that an unheard song could
+  take goes first. A song that plays once keeps its slot, even if it was heard the week before.
 - A spacing rule that has to give way is bent by as few minutes as possible, even if that relaxes a
   rule that's listed above it.
 - A rule with `for` applies when either of the two plays is in one of its categories.
@@ -62,10 +61,10 @@ None.
   is "Rain <3 You". A title's first word never starts an ending, so "Ft. Worth Blues feat. Cy" is
   "Ft. Worth Blues".
 - Names of performers and songs ignore case, accents and punctuation. A credit is split at commas,
-  "&", "and", "with", "x", "vs", "versus" and the like, so "Ann & The Cats" is spaced from both "Ann" and "Cats".
-  Up to 8 pieces that only punctuation parts are also read as one name, so "AC/DC" is spaced from
-  "AC-DC", and "Ann, Lee" from "Ann Lee". The note counts lead artists by their first piece, so
-  to it "AC/DC" and "AC-DC" are two.
+  "&", "and", "with", "x", "vs", "versus" and the like, so "Ann & The Cats" is spaced from both "Ann"
+  and "Cats". Up to 8 pieces that only punctuation parts are also read as one name, so "AC/DC" is
+  spaced from "AC-DC", and "Ann, Lee" from "Ann Lee". The note counts lead artists by their first
+  piece, so to it "AC/DC" and "AC-DC" are two.
 - A suffix such as ", Jr." has to be a whole part, with no punctuation but dots, so "Ann, Jr. Walker"
   and "Ann, SR-71" each credit two. The name that it follows has to be in the same cell, with no ";"
   or line break between them, and a filler isn't a name. So "JR" is a performer in "n/a, JR". A

@@ -166,6 +166,10 @@ way in that order, before any of yours. To turn one off, write your own with `0m
 
 The last three can't be combined or take a `for`, so `no sad after calm on mon` is refused.
 
+A song doesn't repeat within the week in a slot that an unheard one could take. That's one that plays
+neither that week nor in the earlier weeks given, isn't held, and clashes with no rule there. Aired,
+kept, pinned and premiere slots stay as they are.
+
 ### When one song opens every morning
 If spacing needs all of a category's songs, they can only play in one cycle. If the category plays
 around the clock and that cycle goes evenly into a day, the same song opens every morning, with the
@@ -206,24 +210,26 @@ Of the note's list of changes, only the comparison is proved: it finds exactly t
 and new ids differ. Looking up those ids, giving the reasons and printing the list are only tested.
 
 **Only tested:**
-- Reading the files, slot times, which categories get a default rule, writing the CSV, the exit code
-  and which categories the note calls too thin. Two weeks of randomly drawn patterns and libraries
-  are compared with a model that shares no code with the program, and so are two from 50,000 tracks.
+- Reading the files, slot times, which categories get a default rule, writing the CSV, the exit code,
+  which categories the note calls too thin, and whether it puts their empty slots down to held tracks
+  or firm rules. Two weeks of randomly drawn patterns and libraries are compared with a model that
+  shares no code with the program, and so, but for those causes, are two from 50,000 tracks.
 - Revising: which rows have aired and that they're copied unchanged, matching rows to slots, that pins
   are placed, that a kept track moves only for the reason that's printed, and that revising again
   with the same `--from` and pins changes nothing. Randomly drawn revisions are compared with the same
   model, and the two weeks from 50,000 tracks are revised too. Rows that share a minute, and most
   refusals, are tested on examples.
-- Premieres: reading their times, which slot each gets, and the two reasons for a change. Randomly
-  drawn ones are compared with the model, in new weeks and in revisions, and so are some thousands
-  among the 50,000 tracks. Where a mood rule reaches across open slots, the slot that one gets is
-  tested on examples alone.
-- Telling which names are the same performer or song, on examples and on randomly drawn spellings
-  and suffixes. NOTES.md says where that stops.
+- Premieres: reading their times, which have aired, which slot each of the others gets, and the two
+  reasons for a change. Randomly drawn ones are compared with the model, in new weeks and in
+  revisions, and so are some thousands among the 50,000 tracks. Where a mood rule reaches across open
+  slots, the slot that one gets is tested on examples alone.
+- Telling which names are the same performer or song, on examples and on randomly drawn spellings,
+  endings and suffixes. NOTES.md says where that stops.
 - The quality of the plan, against a slow model: that rules give way in the order of that list and by
   as little as they can, that no other track would do in a slot that's empty or relaxed, that filling
   the slots in order of time wouldn't do better, that a week with a few empty slots gets all 8 more
-  tries, and that songs take turns in whatever order the slots are filled.
+  tries, that songs take turns in whatever order the slots are filled, and that none repeats in a slot
+  that an unheard song could take at no cost.
 - That fillers such as "-" change neither the plan nor the note, on randomly drawn stations.
 - That splitting or repeating the earlier weeks' files changes nothing, and that the note asks for
   more of them when a rule needs them.
@@ -237,5 +243,5 @@ tracks that a firm mood rule keeps apart, and so move a kept track, refuse a pin
 or leave it without a slot.
 
 Planning or revising a week of 2,520 slots from 50,000 tracks takes under a second. If a huge category
-is held or can't keep its rules it takes some seconds, or about half a minute if it falls just short of
-a firm one.
+is held or can't keep its rules it takes some seconds, and about half a minute at most if it falls just
+short of a firm one.
