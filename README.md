@@ -174,7 +174,9 @@ kept, pinned and premiere slots stay as they are.
 If spacing needs all of a category's songs, they can only play in one cycle. If the category plays
 around the clock and that cycle goes evenly into a day, the same song opens every morning, with the
 repeat shift listed as relaxed. In 4 slots an hour, that happens to 4 songs under the default rules,
-and to 12 under `song spacing 3h`. It also happens if only one song can take the morning's slot.
+and to 12 under `song spacing 3h`. A station that isn't on around the clock can have it too, as with
+12 songs under `daily 06-10: a, a, a` and `firm: song spacing 1d`. It also happens if only one song
+can take the morning's slot.
 
 Add songs or shorten the spacing. Or, to have the spacing bend instead, make it optional and list a
 repeat shift below it:
@@ -183,6 +185,33 @@ repeat shift below it:
     optional: repeat shift 1h over 2 days
 
 For the 4 songs, the first of those lines would be `optional: artist spacing 1h`.
+
+## Limits
+The search isn't exhaustive.
+- With barely enough tracks, it may relax a rule or leave a slot empty where a different week wouldn't
+  have to. Mood rules can be relaxed, or leave slots empty, even with plenty of tracks.
+- One song can open all seven mornings although others could at no cost. That's rare, and has been
+  seen with a mood rule and very few artists, or very few songs without that mood.
+- It may miss a way to fill the slots between two tracks that a firm mood rule keeps apart, and so
+  move a kept track, refuse a pin, or delay a premiere or leave it without a slot.
+- If a premiere has to wait because those slots can't be filled, the next ones with the same moods
+  aren't tried in that slot, so one that would fit can lose it.
+
+The rules can work out in ways that you didn't mean.
+- If every track is calm or loud, `no loud after calm` may never get back to loud, so one calm song
+  can fill a week.
+- With no song spacing, the default repeat shift can make a song play twice in an hour.
+
+Some mistakes pass without a remark.
+- Once a track's title is corrected, it isn't spaced from its earlier play as the same song.
+- A file that's cut short at the end of a row can be taken as whole.
+- A second `--keep` replaces the first.
+- The note doesn't say that a premiere got no slot.
+- "Ann feat. Versus" needs the `guests` column, since "versus" is read as joining two names.
+
+Planning or revising a week of 2,520 slots from 50,000 tracks takes under a second. If a huge category
+is held or can't keep its rules it takes some seconds, and about half a minute at most if it falls just
+short of a firm one.
 
 ## What's proved, and what's tested
 **Checked on every run:** no firm rule is broken, each track is in its slot's category, and no track
@@ -236,12 +265,3 @@ and new ids differ. Looking up those ids, giving the reasons and printing the li
 - On examples alone: that hard slots are filled first, that tracks are moved to make room, that the
   morning's first song changes, the rest of the note, and that `--out` never replaces an input.
   Failed saves and two runs at once are simulated.
-
-The search isn't exhaustive. With barely enough tracks, it may relax a rule or leave a slot empty
-where a different week wouldn't have to. It may likewise miss a way to fill the slots between two
-tracks that a firm mood rule keeps apart, and so move a kept track, refuse a pin, or delay a premiere
-or leave it without a slot.
-
-Planning or revising a week of 2,520 slots from 50,000 tracks takes under a second. If a huge category
-is held or can't keep its rules it takes some seconds, and about half a minute at most if it falls just
-short of a firm one.
