@@ -137,8 +137,8 @@ fn run(options: Options) -> Week {
   pinned = pins.parse(options.pin, brief) catch e { fail Failure.bad_input(e.message) }
   asked = Revision.new(brief, kept.later_rows, pinned)
   seed = options.start.day_number()
-  lines = planner.line_up(brief, options.start)
-  revised = planner.revise(brief, asked.requests, lines, seed) catch bad {
+  queues = planner.queue_premieres(brief, options.start)
+  revised = planner.revise(brief, asked.requests, queues, seed) catch bad {
     fail Failure.bad_input(pins.explain(bad, pinned).message)
   }
 

@@ -31,8 +31,8 @@ type Planner {
 data Footing {
   staying: Map<Int, Int> = Map(),
   parting: Map<Int, Int> = Map(),
-  // Kept tracks that had to go, which still get their slots if they fit.
-  ousted: Map<Int, Int> = Map(),
+  // Kept tracks that aren't staying, but get their slots back if the week turns out to have room.
+  standby: Map<Int, Int> = Map(),
 }
 
 // A track that keeps the firm rules in some slot. `strains` has a number for each optional rule, so
@@ -162,7 +162,7 @@ fn Planner.close_gaps(edit self, take slots: List<Int>) {
 fn Planner.settle_around(edit self, footing: Footing, order: [Int]) {
   loop {
     @settle(order.filter(slot => @is_movable[slot]))
-    if not @put_back(footing.ousted) { return }
+    if not @put_back(footing.standby) { return }
   }
 }
 
@@ -201,10 +201,10 @@ fn Planner.improve(edit self, slot: Int) -> Bool {
 }
 
 // The search for parting tracks isn't exhaustive, so the week may turn out to have room for a kept
-// track that was given up. Returns true if it had.
-fn Planner.put_back(edit self, ousted: Map<Int, Int>) -> Bool {
+// track on standby. Returns true if it had.
+fn Planner.put_back(edit self, standby: Map<Int, Int>) -> Bool {
   var has_changed = false
-  for slot, track in ousted {
+  for slot, track in standby {
     if not @is_movable[slot] { continue }
     newcomer = @board.lift(slot)
     if @keeps_firm_rules(slot, track) {

@@ -610,11 +610,11 @@ fn revised(week: Str, pattern_text: Str, rows: [Text]) -> Text {
     if word.ends_with("!") { Request.pinned(track) } else { Request.kept(track) }
   })
 
-  outcome = revise(brief, requests, line_up(brief, monday), each(0..4)) catch e {
+  outcome = revise(brief, requests, queue_premieres(brief, monday), each(0..4)) catch e {
     return "pin {e.slot}: {e.rule.text}"
   }
 
-  reasons = outcome.broken.map((slot, rule) => ", {slot}: {rule.text}")
+  reasons = outcome.reasons.map((slot, rule) => ", {slot}: {rule.text}")
   var words = titles_of(brief, outcome.tracks)
   for slot, _ in outcome.premieres { words[slot].add("*") }
   words.join(" ") + reasons.join("")
@@ -837,7 +837,7 @@ test "however Monday is kept and pinned, every premiere gets one slot" {
     }
   }
 
-  outcome = revise(brief, requests, line_up(brief, monday), 0) catch _ {
+  outcome = revise(brief, requests, queue_premieres(brief, monday), 0) catch _ {
     expect wanted.count(wish => wish is :pinned) > 1
     return
   }
@@ -875,7 +875,8 @@ test "no song repeats in a slot that an unheard song could take at no cost" (see
       if choice is some(track) and rng.below(6) == 0 { Request.kept(track) } else { Request.open }
     })
 
-    chosen = (revise(brief, requests, Lines {}, seed) catch _ { panic("nothing is pinned") }).tracks
+    chosen =
+      (revise(brief, requests, Queues {}, seed) catch _ { panic("nothing is pinned") }).tracks
     finished = Week.new(brief, chosen)
     this_week =
       (aired + finished.entries.filter_map(entry => entry.play)).map(play => play.track.song)

@@ -134,7 +134,7 @@ pub fn Revision.changes(self, finished: Week, revised: Revised) -> List<Change> 
 fn Place.reason_given(self, revised: Revised) -> Reason? {
   if @slot is some(slot) and revised.premieres.has(slot) { return :premiere }
   if @reason is not none { return @reason }
-  rule = try revised.broken.get(try @slot)
+  rule = try revised.reasons.get(try @slot)
   :breaks(rule.text)
 }
 
