@@ -1,12 +1,11 @@
 // The week while it's being planned. Slots may be filled in any order, so each question about a
-// slot looks both before and after it. Tracks and slots are known by their positions in the lists
-// that the board was made from, and the plays of earlier weeks are in slots below 0.
+// slot looks both before and after it. Tracks and slots are known by their positions in the brief's
+// lists, and the plays of its history are in slots below 0.
 part obstacles
 
+import ./brief { Brief }
 import ./calendar { Minute }
-import ./pattern { Slot }
-import ./rules { Demand, Play, Spacing }
-import ./tracks { Track }
+import ./rules { Demand, Spacing }
 
 pub const never_played = Int.max_value()
 
@@ -20,6 +19,10 @@ type Kinds { tone: Int, cast: Int }
 // The slots in which something plays, in order.
 type Plays { slots: List<Int> = [] }
 
+// What the mood rules take to become of vacant slots. One that gets filled parts its neighbors, but
+// if it stays empty they follow one another.
+pub type Gaps = get_filled | stay_empty
+
 pub type Board {
   cards: List<Card>,
   kinds: List<Kinds>,
@@ -27,13 +30,14 @@ pub type Board {
   premieres: List<Minute?>,  // For each track of the library.
   last_premiere: Minute?,    // Saves looking at those in the slots where all are out.
   first_slot: Int,
+  first_of_week: Int,     // This is below 0 if some of the week has aired.
   minutes: List<Minute>,  // The time of each slot, from the first on.
   placed: List<Int?>,     // The track in each.
   filled: Plays = Plays {},
   by_track: List<Plays>,
   by_song: List<Plays>,
   by_performer: List<Plays>,
-  are_gaps_closed: Bool = false,
+  gaps: Gaps = :get_filled,
 }
 
 fn Plays.count_before(self, slot: Int) -> Int { @slots.partition_point(other => other < slot) }
@@ -63,7 +67,9 @@ fn drop_implied_performers(edit cards: [Card], count: Int) {
   for edit card in cards { card.performers.retain(performer => is_needed[performer]) }
 }
 
-pub fn Board.new(library: [Track], history: [Play], slots: [Slot]) -> Board {
+pub fn Board.new(brief: Brief) -> Board {
+  Brief { library, history, slots, aired_count, .. } = brief
+
   // A track from an earlier week may have left the library since, or have other credits there.
   var all = copy library
   var numbers = Map.of(List.filled_by(library.size, at => at), at => (library[at], at))
@@ -95,6 +101,7 @@ pub fn Board.new(library: [Track], history: [Play], slots: [Slot]) -> Board {
     premieres: library.map(track => track.premiere),
     last_premiere: library.filter_map(track => track.premiere).max(),
     first_slot: -history.size,
+    first_of_week: -aired_count,
     minutes: history.map(play => play.minute) + slots.map(slot => slot.minute),
     placed: List<Int?>.filled(history.size + slots.size, none),
     by_track: List.filled(cards.size, Plays {}),
@@ -138,11 +145,7 @@ pub fn Board.lift(edit self, slot: Int) -> Int? {
   track
 }
 
-// Until now, a vacant slot was expected to get a track that would part its neighbors. From now on
-// it's taken to stay empty, so that they follow one another.
-pub fn Board.close_gaps(edit self) { @are_gaps_closed = true }
-
-pub fn Board.open_gaps(edit self) { @are_gaps_closed = false }
+pub fn Board.assume_gaps(edit self, gaps: Gaps) { @gaps = gaps }
 
 pub fn Board.tone_of(self, track: Int) -> Int { @kinds[track].tone }
 
@@ -191,10 +194,10 @@ pub fn Board.rest(self, slot: Int, track: Int) -> (Int, Int) {
   (@nearest(@by_song[@cards[track].song], slot), @nearest(@by_track[track], slot))
 }
 
-// Counts the plays of a track's song, from this slot on.
-pub fn Board.plays_from(self, slot: Int, track: Int) -> Int {
+// Says whether a track's song plays more than once this week, counting the rows that have aired.
+pub fn Board.song_repeats(self, track: Int) -> Bool {
   plays = @by_song[@cards[track].song]
-  plays.slots.size - plays.count_before(slot)
+  plays.slots.size - plays.count_before(@first_of_week) > 1
 }
 
 fn Board.nearest(self, plays: Plays, slot: Int) -> Int {
@@ -311,7 +314,7 @@ fn Board.neighbor_with(self, mood: Str, slot: Int, step: Int) -> Int? {
   var other = slot + step
   if not @has_slot(other) { return none }
   if @track_in(other) is none {
-    if not @are_gaps_closed { return none }
+    if @gaps is :get_filled { return none }
     next = @filled.count_before(other)
     other = try @filled.slots.get(if step < 0 { next - 1 } else { next })
   }

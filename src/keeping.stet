@@ -95,7 +95,7 @@ fn Keeper.lift_all_but_pins_and_premieres(edit self, bookings: [Booking]) {
 // that every open slot will be filled. Returns whether each slot has a track that's staying.
 fn Keeper.sift(edit self, bookings: [Booking]) -> List<Bool> {
   @lift_all_but_pins_and_premieres(bookings)
-  @planner.board.open_gaps()
+  @planner.board.assume_gaps(:get_filled)
   for slot, booking in bookings {
     if booking is :kept(track) and @planner.keeps_firm_rules(slot, track) {
       @planner.board.place(slot, track)
@@ -110,7 +110,7 @@ fn Keeper.sift(edit self, bookings: [Booking]) -> List<Bool> {
 // only part their neighbors, so a stranger stands for each.
 fn Keeper.work_out_reasons(edit self, bookings: [Booking], tracks: [Int?]) -> Map<Int, Rule> {
   @lift_all_but_pins_and_premieres(bookings)
-  @planner.board.close_gaps()
+  @planner.board.assume_gaps(:stay_empty)
   for slot, track in tracks {
     if track is not none and @planner.board.track_in(slot) is none {
       @planner.board.place(slot, @planner.board.stranger())

@@ -93,7 +93,7 @@ fn Keeper.give_up_tracks(
 // giving up a kept track may yet free a track for it.
 fn Keeper.lay_out(edit self, bookings: [Booking], edit dead_ends: DeadEnds) -> Layout {
   is_staying = @sift(bookings)
-  @planner.board.close_gaps()
+  @planner.board.assume_gaps(:stay_empty)
   var among_pins: Clash? = none
   for clash in @clashes(bookings, is_staying).sorted_by(clash => clash.last_kept is not none) {
     if @part_at(clash.open, is_staying, edit dead_ends) { continue }

@@ -75,7 +75,7 @@ fn plan_around(footing: Footing, brief: Brief, seed: Int) -> List<Int?> {
   }
 
   // A song that loses a slot may have been in another slot's way.
-  while best.planner.give_turns(brief.aired_count) { best.planner.settle_around(footing, by_time) }
+  while best.planner.give_turns() { best.planner.settle_around(footing, by_time) }
 
   best.planner.tracks()
 }
@@ -104,7 +104,7 @@ fn Planner.new(brief: Brief, seed: Int) -> Planner {
   var rng = random.new(seed)
   for _, edit tracks in members { rng.shuffle(edit tracks) }
 
-  blank = Board.new(brief.library, brief.history, brief.slots)
+  blank = Board.new(brief)
   firm = brief.rules.filter(rule => rule.is_firm).map(rule => rule.demand)
   var pools = Map<Text, Pool>()
   for category, tracks in members { pools[category] = blank.pool_of(category, tracks, firm) }
@@ -135,17 +135,17 @@ fn Planner.fill(edit self, slot: Int) {
 // Fills as many of these vacant slots as it can, and moves no other track.
 fn Planner.fill_all(edit self, order: [Int]) {
   @move_only(order)
-  @board.open_gaps()
+  @board.assume_gaps(:get_filled)
   for slot in order { @fill(slot) }
   @repair(order)
-  @close_gaps(order.sorted())
+  @mend_clashes_across_gaps(order.sorted())
 }
 
 // Tracks that meet across an empty slot may break a firm mood rule, and then one of them has to go.
 // That's usually the later one. But if that can't move, the earlier has to, so the passes alternate
 // in direction until one leaves no more slots empty.
-fn Planner.close_gaps(edit self, take slots: List<Int>) {
-  @board.close_gaps()
+fn Planner.mend_clashes_across_gaps(edit self, take slots: List<Int>) {
+  @board.assume_gaps(:stay_empty)
   var has_new_gap = true
   while has_new_gap {
     has_new_gap = false
@@ -176,28 +176,29 @@ fn Planner.settle(edit self, order: [Int]) {
 
     // Easy slots go first, as changing one does the least harm to the rotation.
     for slot in reverse order {
-      if @improve(slot) { has_changed = true }
+      if @exchange(slot, (planner, current) => planner.better_track(slot, current)) {
+        has_changed = true
+      }
     }
   }
 }
 
-// Returns true if it found a better track for the slot.
-fn Planner.improve(edit self, slot: Int) -> Bool {
-  track = @board.lift(slot) else {
-    @fill(slot)
-    return @board.track_in(slot) is not none
-  }
+// Lifts the slot's track, if it has one, and asks `replacement` what should go there instead. If
+// that's none, the slot is left as it was. Returns true if it was given the replacement.
+fn Planner.exchange(edit self, slot: Int, replacement: fn(Planner, Int?) -> Int?) -> Bool {
+  current = @board.lift(slot)
+  chosen = replacement(self, current)
+  if (chosen else current) is some(track) { @board.place(slot, track) }
+  chosen is not none
+}
 
+// Returns a track that strains the rules less in this vacant slot than the one that it had, if any.
+fn Planner.better_track(self, slot: Int, lifted: Int?) -> Int? {
+  track = lifted else return @best_choice(slot)?.track
   current = @choice_of(slot, track) else panic("a placed track keeps the firm rules")
-  if not current.keeps_every_rule()
-      and @best_choice(slot) is some(best)
-      and best.strains < current.strains {
-    @board.place(slot, best.track)
-    return true
-  }
-
-  @board.place(slot, track)
-  false
+  if current.keeps_every_rule() { return none }
+  best = try @best_choice(slot)
+  if best.strains < current.strains { best.track } else { none }
 }
 
 // The search for parting tracks isn't exhaustive, so the week may turn out to have room for a kept
@@ -205,37 +206,36 @@ fn Planner.improve(edit self, slot: Int) -> Bool {
 fn Planner.put_back(edit self, standby: Map<Int, Int>) -> Bool {
   var has_changed = false
   for slot, track in standby {
-    if not @is_movable[slot] { continue }
-    newcomer = @board.lift(slot)
-    if @keeps_firm_rules(slot, track) {
-      @board.place(slot, track)
+    if @is_movable[slot] and @exchange(slot, (planner, _) => planner.if_it_fits(slot, track)) {
       @is_movable[slot] = false
       has_changed = true
-    } else if newcomer is some(other) {
-      @board.place(slot, other)
     }
   }
 
   has_changed
 }
 
+fn Planner.if_it_fits(self, slot: Int, track: Int) -> Int? {
+  if @keeps_firm_rules(slot, track) { track } else { none }
+}
+
 // Gives each slot whose song repeats this week to an unheard one, if that bends no rule. What kept
 // it out when the slot was filled may have moved since. Returns true if any slot changed.
-fn Planner.give_turns(edit self, aired_count: Int) -> Bool {
+fn Planner.give_turns(edit self) -> Bool {
   var has_changed = false
   for slot in 0..@slots.size {
     track = @board.track_in(slot) else continue
-    if not @is_movable[slot] or @board.plays_from(-aired_count, track) == 1 { continue }
-    _ = @board.lift(slot)
-    if @best_choice(slot) is some(best) and best.is_unbeatable() {
-      @board.place(slot, best.track)
-      has_changed = true
-    } else {
-      @board.place(slot, track)
-    }
+    if not @is_movable[slot] or not @board.song_repeats(track) { continue }
+    if @exchange(slot, (planner, _) => planner.unheard_track(slot)) { has_changed = true }
   }
 
   has_changed
+}
+
+// Returns a track of an unheard song that keeps every rule in this vacant slot.
+fn Planner.unheard_track(self, slot: Int) -> Int? {
+  best = try @best_choice(slot)
+  if best.is_unbeatable() { best.track } else { none }
 }
 
 fn Planner.tracks(self) -> List<Int?> { List.filled_by(@slots.size, slot => @board.track_in(slot)) }

@@ -374,7 +374,7 @@ test "the board measures each bend as the model does" (
   chosen = plan(unruly, seed)
   finished = Week.new(unruly, chosen)
   var planner = Planner.new(brief, seed)
-  planner.board.close_gaps()
+  planner.board.assume_gaps(:stay_empty)
   for slot, choice in chosen {
     if choice is some(track) { planner.board.place(slot, track) }
   }
@@ -517,7 +517,7 @@ test "a large category fills a slot, or makes room in it, as well as asking abou
 ) {
   brief = large_brief(samples, earlier, stated.map(((rule, _)) => (rule, true)))
   var planner = Planner.new(brief, seed), rng = random.new(seed)
-  if rng.below(2) == 0 { planner.board.close_gaps() }
+  if rng.below(2) == 0 { planner.board.assume_gaps(:stay_empty) }
   for _ in 0..2 * brief.slots.size {
     slot = rng.below(brief.slots.size)
     spared = rng.below(brief.slots.size)

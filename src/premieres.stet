@@ -83,6 +83,6 @@ fn Keeper.book_first(
 fn Keeper.rehearse(edit self, bookings: [Booking], edit dead_ends: DeadEnds) -> Clash? {
   layout = @lay_out(bookings, edit dead_ends)
   @lift_all_but_pins_and_premieres(bookings)
-  @planner.board.open_gaps()
+  @planner.board.assume_gaps(:get_filled)
   layout.clash
 }
