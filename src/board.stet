@@ -1,7 +1,7 @@
 // The week while it's being planned. Slots may be filled in any order, so each question about a
 // slot looks both before and after it. Tracks and slots are known by their positions in the brief's
 // lists, and the plays of its history are in slots below 0.
-part obstacles
+part contenders, obstacles
 
 import ./brief { Brief }
 import ./calendar { Minute }
@@ -151,41 +151,6 @@ pub fn Board.tone_of(self, track: Int) -> Int { @kinds[track].tone }
 
 pub fn Board.is_held(self, slot: Int, track: Int) -> Bool {
   @premieres[track] is some(first) and @minute_of(slot) < first
-}
-
-// Offers the tracks of one category that are out by this slot, in order and those of unplayed songs
-// first, until `offer` returns false. A track whose song is unplayed suits the slot at least as
-// well as the others of its cast, so they're left out. If its performers are unplayed too, so are
-// all the others of its tone. A large pool also leaves out most of those that break a firm rule.
-pub fn Board.offer_contenders(self, slot: Int, pool: Pool, offer: fn(Int) -> Bool) {
-  is_screened = pool.is_large() and not pool.firm.is_empty()
-  obstacles: Obstacles? = if is_screened { @obstacles(slot, pool, _ => false) } else { none }
-  is_any_held = @last_premiere is some(last) and @minute_of(slot) < last
-  var is_outdone = List.filled(@kind_count, false), played = List<Int>(), next = 0
-  while next < pool.tracks.size {
-    if obstacles is some(found) { next = found.find_hopeful(pool, next, most: 0) else break }
-    track = pool.tracks[next]
-    next += 1
-
-    kinds = @kinds[track]
-    if is_outdone[kinds.tone] or is_outdone[kinds.cast] { continue }
-    if is_any_held and @is_held(slot, track) { continue }
-    card = @cards[track]
-    if not @by_song[card.song].slots.is_empty() {
-      played.push(track)
-      continue
-    }
-
-    is_unheard = card.performers.all(performer => @by_performer[performer].slots.is_empty())
-    is_outdone[if is_unheard { kinds.tone } else { kinds.cast }] = true
-    if not offer(track) { return }
-  }
-
-  for track in played {
-    kinds = @kinds[track]
-    if is_outdone[kinds.tone] or is_outdone[kinds.cast] { continue }
-    if not offer(track) { return }
-  }
 }
 
 // Says how long a track would have rested in this slot: the minutes to the nearest play of its

@@ -6,46 +6,49 @@ part of board
 // With no more tracks than this, it's quicker to ask about each.
 const max_small_pool = 200
 
-// Numbers for a track's song, its performers and its moods that firm rules name, or the first of
-// them. They have a fixed size, since a whole category's are read for each slot.
-type Tags = [u32; 4]
+// A facet is a number for something that a firm rule can hold against a track: its song, a
+// performer or a mood. The songs are numbered first, then the performers, and then the pool's
+// moods. Only a track's first four are kept, since a whole category's are read for each slot.
+type Facets = [u32; 4]
 
 // The tracks of one category.
 pub type Pool {
   pub readonly tracks: List<Int>,
-  tags: List<Tags>,  // For each of those.
+  facets: List<Facets>,  // For each of those.
   category: Text,
   firm: List<Demand>,
   moods: List<Text>,  // Those that the firm rules name.
 }
 
-// For each tag, the slots that keep a track with that tag out. Slots that are a multiple of 32
+// For each facet, the slots that keep a track with that facet out. Slots that are a multiple of 32
 // apart share a bit, so the bits may count too few slots, but never too many.
-pub type Obstacles { by_tag: List<u32> }
+pub type Obstacles { by_facet: List<u32> }
 
 pub fn Pool.is_large(self) -> Bool { @tracks.size > max_small_pool }
 
-fn Board.performer_tag(self, performer: Int) -> Int { @by_song.size + performer }
+fn Board.performer_facet(self, performer: Int) -> Int { @by_song.size + performer }
 
-fn Board.mood_tag(self, position: Int) -> Int { @performer_tag(@by_performer.size) + position }
+fn Board.mood_facet(self, position: Int) -> Int { @performer_facet(@by_performer.size) + position }
 
 pub fn Board.pool_of(self, category: Str, tracks: [Int], firm: [Demand]) -> Pool {
   moods = firm.flat_map(demand => demand.moods())
-  tags = tracks.map(track => @tags_of(@cards[track], moods))
-  Pool { tracks, tags, category, firm, moods }
+  facets = tracks.map(track => @facets_of(@cards[track], moods))
+  Pool { tracks, facets, category, firm, moods }
 }
 
-fn Board.tags_of(self, card: Card, moods: [Text]) -> Tags {
-  others = card.performers.map(performer => @performer_tag(performer))
-    + card.moods.filter_map(mood => @mood_tag(try moods.find(mood)))
-  var tags: Tags = [u32(card.song); 4]
-  for at, tag in others.first_items(tags.size - 1) { tags[at + 1] = u32(tag) }
-  tags
+fn Board.facets_of(self, card: Card, moods: [Text]) -> Facets {
+  others = card.performers.map(performer => @performer_facet(performer))
+    + card.moods.filter_map(mood => @mood_facet(try moods.find(mood)))
+
+  // The song also fills any places that are left over, since a facet that's repeated adds nothing.
+  var facets: Facets = [u32(card.song); 4]
+  for at, facet in others.first_items(facets.size - 1) { facets[at + 1] = u32(facet) }
+  facets
 }
 
 // The slot is vacant. A slot in the way that `is_stuck` counts as 32.
 pub fn Board.obstacles(self, slot: Int, pool: Pool, is_stuck: fn(Int) -> Bool) -> Obstacles {
-  var by_tag = List.filled(@mood_tag(pool.moods.size), u32(0))
+  var by_facet = List.filled(@mood_facet(pool.moods.size), u32(0))
   var probe = Card { ..@cards[@stranger()], category: pool.category }
   for demand in pool.firm {
     if demand is :spacing(spacing) {
@@ -53,22 +56,22 @@ pub fn Board.obstacles(self, slot: Int, pool: Pool, is_stuck: fn(Int) -> Bool) -
         bits = bits_for(other, is_stuck(other))
         card = @card_in(other)
         if spacing.of is :artist {
-          for performer in card.performers { by_tag[@performer_tag(performer)] |= bits }
+          for performer in card.performers { by_facet[@performer_facet(performer)] |= bits }
         } else {
-          by_tag[card.song] |= bits
+          by_facet[card.song] |= bits
         }
       })
     } else {
       for position, mood in pool.moods {
         probe.moods = [mood]
         @for_each_clash(demand, slot, probe, (other, _) => {
-          by_tag[@mood_tag(position)] |= bits_for(other, is_stuck(other))
+          by_facet[@mood_facet(position)] |= bits_for(other, is_stuck(other))
         })
       }
     }
   }
 
-  Obstacles { by_tag }
+  Obstacles { by_facet }
 }
 
 fn bits_for(slot: Int, is_stuck: Bool) -> u32 {
@@ -78,9 +81,9 @@ fn bits_for(slot: Int, is_stuck: Bool) -> u32 {
 // Returns the first position in the pool, from `start` on, whose track may have no more than `most`
 // slots in its way.
 pub fn Obstacles.find_hopeful(self, pool: Pool, start: Int, most: Int) -> Int? {
-  for at, tags in pool.tags[start..] {
+  for at, facets in pool.facets[start..] {
     var bits = u32(0)
-    for tag in tags { bits |= @by_tag[tag] }
+    for facet in facets { bits |= @by_facet[facet] }
     if bits == 0 or (most > 0 and bits.count_ones() <= most) { return start + at }
   }
 

@@ -53,14 +53,20 @@ fn Planner.make_room(edit self, slot: Int) -> Int {
   0
 }
 
-// Picks at random among the pushes that empty the fewest slots. Sparing the slot that was forced
+// Picks one of the pushes that empty the fewest slots, by chance. Sparing the slot that was forced
 // last keeps two tracks from pushing each other out forever.
 fn Planner.gentlest_push(edit self, slot: Int, spared: Int) -> Push? {
   if @pool(slot).is_large() {
     start = @rng.below(@pool(slot).tracks.size)
-    return @first_gentlest_push(slot, spared, start)
+    @first_gentlest_push(slot, spared, start)
+  } else {
+    pushes = @all_gentlest_pushes(slot, spared)
+    @rng.choice(pushes)
   }
+}
 
+// Lists those pushes among a small pool's contenders.
+fn Planner.all_gentlest_pushes(self, slot: Int, spared: Int) -> List<Push> {
   var gentlest = List<Push>(), fewest = max_tracks_pushed_at_once
   @board.offer_contenders(slot, @pool(slot), track => {
     push = @push_of(slot, track, spared, most: fewest) else return true
@@ -70,7 +76,7 @@ fn Planner.gentlest_push(edit self, slot: Int, spared: Int) -> Push? {
     true
   })
 
-  @rng.choice(gentlest)
+  gentlest
 }
 
 // A large pool has too many such pushes to list, so this takes the first from a position on. The
