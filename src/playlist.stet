@@ -49,7 +49,7 @@ fn track_cells(entry: Entry) -> List<Text> {
 pub fn parse(text: Str, library: [Track], start: Date) -> List<Play> {
   positions = tracks.positions_by_id(library)
   var plays = List<Play>()
-  for row in sheet.parse(text, tracks.required_columns + ["date", "time"]).rows {
+  for row in take sheet.parse(text, tracks.required_columns + ["date", "time"]).rows {
     if is_empty_slot(row) { continue }
     minute = minute_in(row)
     if minute >= calendar.start_of(start) {
@@ -76,14 +76,14 @@ pub fn parse_kept(text: Str, library: [Track], start: Date, from: Minute?) -> Ke
   }
 
   timed.sort_by(((minute, _)) => minute)
-  for (minute, row) in timed {
+  for (minute, row) in take timed {
     has_aired = from is some(first) and minute < first
     if not has_aired {
-      kept.later_rows.push(KeptRow { minute, id: row.cell("id") })
+      kept.later_rows.push(KeptRow { minute, id: row.trimmed("id") })
       continue
     }
 
-    kept.aired_rows.push(columns.map(column => Text(row.untrimmed(column))))
+    kept.aired_rows.push(columns.map(column => Text(row.verbatim(column))))
     if is_empty_slot(row) { continue }
     track = track_heard(row, library, positions) catch e {
       fail Mistake { ..e, message: "{e.message}, and a row that has aired needs one" }
@@ -96,10 +96,12 @@ pub fn parse_kept(text: Str, library: [Track], start: Date, from: Minute?) -> Ke
 }
 
 fn is_empty_slot(row: Row) -> Bool {
-  ["id", "title", "artist"].all(column => row.cell(column).is_empty())
+  ["id", "title", "artist"].all(column => row.trimmed(column).is_empty())
 }
 
-fn track_heard(row: Row, library: [Track], positions: Map<Text, Int>) -> Track {
+fn track_heard(take row: Row, library: [Track], positions: Map<Text, Int>) -> Track {
+  // Two listings of one play have to be equal, even if only one of them has fillers.
+  row.clear_fillers()
   logged = Track.from_row(row)
   if positions.get(logged.id) is some(at) { retagged(logged, library[at]) } else { logged }
 }
@@ -125,9 +127,9 @@ fn has_same_title(first: Track, second: Track) -> Bool {
 }
 
 fn minute_in(row: Row) -> Minute {
-  date = Date.parse(row.cell("date"))
+  date = Date.parse(row.trimmed("date"))
     else fail Mistake { line: row.line, message: "expected a date such as 2027-01-11" }
-  of_day = calendar.parse_clock(row.cell("time"))
+  of_day = calendar.parse_clock(row.trimmed("time"))
     else fail Mistake { line: row.line, message: "expected a time such as 06:30" }
   calendar.start_of(date) + of_day
 }

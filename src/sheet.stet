@@ -11,26 +11,38 @@ pub type Row { pub readonly line: Int, cells: Map<Text, Text> }
 
 pub data Sheet { columns: List<Text>, rows: List<Row> }
 
-// Returns "" if the file has no such column.
-pub fn Row.untrimmed(self, column: Str) -> Str { @cells.get(column) else "" }
+// Returns a cell exactly as it's in the file, or "" if there's no such column.
+pub fn Row.verbatim(self, column: Str) -> Str { @cells.get(column) else "" }
 
-// The same, without the spaces around it.
-pub fn Row.as_written(self, column: Str) -> Str { unicode.trim(@untrimmed(column)) }
+pub fn Row.trimmed(self, column: Str) -> Str { unicode.trim(@verbatim(column)) }
 
-// The same, except that a filler counts as blank.
-pub fn Row.cell(self, column: Str) -> Str {
-  written = @as_written(column)
-  if columns_with_fillers.has(column) and names.is_filler(written) { "" } else { written }
+// Returns "" for a filler, in a column that takes them.
+pub fn Row.trimmed_unless_filler(self, column: Str) -> Str {
+  if @has_filler(column) { "" } else { @trimmed(column) }
 }
 
-fn Row.is_blank(self) -> Bool { @cells.all((column, _) => @cell(column).is_empty()) }
-
-pub fn Row.required_cell(self, column: Str) -> Str {
-  if @cell(column).is_empty() {
+// Returns a trimmed cell, and refuses a blank one.
+pub fn Row.required(self, column: Str) -> Str {
+  cell = @trimmed(column)
+  if cell.is_empty() {
     fail Mistake { line: @line, message: "the {column} is blank" }
   }
 
-  @cell(column)
+  cell
+}
+
+pub fn Row.clear_fillers(edit self) {
+  for column in columns_with_fillers {
+    if @has_filler(column) { _ = @cells.swap_remove(column) }
+  }
+}
+
+fn Row.has_filler(self, column: Str) -> Bool {
+  columns_with_fillers.has(column) and names.is_filler(@trimmed(column))
+}
+
+fn Row.is_blank(self) -> Bool {
+  @cells.all((column, _) => @trimmed_unless_filler(column).is_empty())
 }
 
 // Leaves out blank rows.

@@ -12,7 +12,7 @@ pub const required_columns: List<Text> = ["id", "title", "artist", "category"]
 // The song, performers, category and moods are keys from the names module, so == compares them.
 pub data Track {
   id: Text,
-  cells: List<Text>,  // What the editor wrote under each of `columns`.
+  cells: List<Text>,  // The row's trimmed cell under each of `columns`, even if it's a filler.
   song: Text,
   performers: List<Text>,  // Keys for the lead artist, and then for everyone else credited.
   category: Text,
@@ -28,16 +28,18 @@ pub fn Track.is_held_at(self, minute: Minute) -> Bool {
   @premiere is some(first) and minute < first
 }
 
-// Leaves fillers out of the cells too, so that two listings of one earlier play are equal.
+// Doesn't read the premiere, which only the library has.
 pub fn Track.from_row(row: Row) -> Track {
-  title = row.required_cell("title")
+  title = row.required("title")
+  song = row.trimmed_unless_filler("song")
+  guests = row.trimmed_unless_filler("guests")
   Track {
-    id: row.required_cell("id"),
-    cells: columns.map(column => Text(row.cell(column))),
-    song: names.song_key(if row.cell("song").is_empty() { title } else { row.cell("song") }),
-    performers: names.performer_keys(row.required_cell("artist"), row.cell("guests"), title),
-    category: names.tag_key(row.required_cell("category")),
-    moods: names.tag_keys(row.cell("mood")),
+    id: row.required("id"),
+    cells: columns.map(column => Text(row.trimmed(column))),
+    song: names.song_key(if song.is_empty() { title } else { song }),
+    performers: names.performer_keys(row.required("artist"), guests, title),
+    category: names.tag_key(row.required("category")),
+    moods: names.tag_keys(row.trimmed("mood")),
   }
 }
 
@@ -51,10 +53,7 @@ pub fn parse(text: Str) -> Library {
     }
 
     lines_by_id[track.id] = row.line
-
-    // The playlists copy these cells, fillers and all.
-    cells = columns.map(column => Text(row.as_written(column)))
-    tracks.push(Track { ..track, cells, premiere: premiere_in(row) })
+    tracks.push(Track { ..track, premiere: premiere_in(row) })
   }
 
   ignored_columns = file.columns.filter(column => not columns.has(column) and column != "premiere")
@@ -62,7 +61,7 @@ pub fn parse(text: Str) -> Library {
 }
 
 fn premiere_in(row: Row) -> Minute? {
-  cell = row.cell("premiere")
+  cell = row.trimmed_unless_filler("premiere")
   if cell.is_empty() { return none }
   if Date.parse(cell) is some(date) { return calendar.start_of(date) }
   message = `expected a premiere such as "2027-01-15 08:00" or "2027-01-15"`
