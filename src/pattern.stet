@@ -2,9 +2,9 @@
 import time { Date }
 import ./calendar { Minute, WeekHour, hours_per_week }
 import ./mistake { Mistake }
-import ./names
 import ./rule_words
 import ./rules { Rule, Subject }
+import ./tags
 import ./tracks { Track }
 
 pub data Slot { minute: Minute, category: Text }
@@ -22,7 +22,7 @@ pub fn parse(text: Str, library: [Track] = []) -> Pattern {
   var hours = List.filled(hours_per_week, List<Text>()), stated = List<(Int, Rule)>()
   for index, written in text.replace("\r\n", "\n").replace("\r", "\n").lines() {
     line = index + 1
-    statement = Text(names.tag_key(written).cut('#').0.trim())
+    statement = Text(tags.tag_key(written).cut('#').0.trim())
     if statement.is_empty() { continue }
     (head, some(body)) = statement.cut(':')
       else fail Mistake { line, message: `expected a line such as "mon-fri 06-10: new, favorite"` }

@@ -3,9 +3,9 @@ import csv
 import time { Date }
 import ./calendar { Minute }
 import ./mistake { Mistake }
-import ./names
 import ./rules { Play }
 import ./sheet { Row }
+import ./titles
 import ./tracks { Track }
 import ./week { Entry, Week }
 
@@ -123,7 +123,7 @@ fn retagged(logged: Track, current: Track) -> Track {
 }
 
 fn has_same_title(first: Track, second: Track) -> Bool {
-  names.song_key(first.title()) == names.song_key(second.title())
+  titles.song_key(first.title()) == titles.song_key(second.title())
 }
 
 fn minute_in(row: Row) -> Minute {

@@ -2,7 +2,7 @@
 import csv
 import unicode
 import ./mistake { Mistake }
-import ./names
+import ./tags
 
 // In the other columns, "-" or "None" may be a real title, name or tag.
 const columns_with_fillers: List<Text> = ["guests", "song", "premiere"]
@@ -38,7 +38,7 @@ pub fn Row.clear_fillers(edit self) {
 }
 
 fn Row.has_filler(self, column: Str) -> Bool {
-  columns_with_fillers.has(column) and names.is_filler(@trimmed(column))
+  columns_with_fillers.has(column) and tags.is_filler(@trimmed(column))
 }
 
 fn Row.is_blank(self) -> Bool {
@@ -60,7 +60,7 @@ pub fn parse(text: Str, required_columns: [Text]) -> Sheet {
 fn parse_csv(text: Str) -> Sheet {
   // Only the header is asked, since a cell may be full of semicolons.
   var reader = csv.named_reader(text, csv.guess_separator(text.cut('\n').0))
-  reader.rename_columns(name => names.tag_key(name))
+  reader.rename_columns(name => tags.tag_key(name))
   var rows = List<Row>()
   while reader.next() {
     var cells = Map<Text, Text>()

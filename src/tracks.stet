@@ -2,14 +2,16 @@
 import time { Date }
 import ./calendar { Minute }
 import ./mistake { Mistake }
-import ./names
+import ./performers
 import ./sheet { Row }
+import ./tags
+import ./titles
 
 // The playlists copy these columns. The library may also have a `premiere`.
 pub const columns: List<Text> = ["id", "title", "artist", "guests", "song", "category", "mood"]
 pub const required_columns: List<Text> = ["id", "title", "artist", "category"]
 
-// The song, performers, category and moods are keys from the names module, so == compares them.
+// The song, performers, category and moods are keys, so == compares them.
 pub data Track {
   id: Text,
   cells: List<Text>,  // The row's trimmed cell under each of `columns`, even if it's a filler.
@@ -36,10 +38,10 @@ pub fn Track.from_row(row: Row) -> Track {
   Track {
     id: row.required("id"),
     cells: columns.map(column => Text(row.trimmed(column))),
-    song: names.song_key(if song.is_empty() { title } else { song }),
-    performers: names.performer_keys(row.required("artist"), guests, title),
-    category: names.tag_key(row.required("category")),
-    moods: names.tag_keys(row.trimmed("mood")),
+    song: titles.song_key(if song.is_empty() { title } else { song }),
+    performers: performers.performer_keys(row.required("artist"), guests, title),
+    category: tags.tag_key(row.required("category")),
+    moods: tags.tag_keys(row.trimmed("mood")),
   }
 }
 

@@ -83,7 +83,7 @@ test "a cell that holds more than a filler is read" {
   cell = each("Bo; {filler}", "{filler}, Bo", "Bo ({filler})", "{filler}\nBo", "{filler} & Bo")
   track =
     parse("id,title,artist,category,guests,song\n1,Rain,Ann,new,\"{cell}\",\"{cell}\"").tracks[0]
-  expect track.performers.has("bo") and track.song == names.song_key(cell)
+  expect track.performers.has("bo") and track.song == titles.song_key(cell)
 }
 
 test "a name that's only like a filler is a name" {
@@ -99,10 +99,10 @@ test "a filler is blank under guests and song, and in no other cell that's copie
     Track {
       id: other,
       cells: row,
-      song: names.song_key(other),
-      performers: names.performer_keys(other, "", ""),
-      category: names.tag_key(other),
-      moods: [names.tag_key(other)],
+      song: titles.song_key(other),
+      performers: performers.performer_keys(other, "", ""),
+      category: tags.tag_key(other),
+      moods: [tags.tag_key(other)],
     },
   ]
 }
