@@ -1,6 +1,7 @@
-// The words and marks that link one name to the next in a credit.
+// The words and marks that link one name to the next in a credit. This is the only module that
+// parts a guest word from what it's written against.
 import unicode
-import ./spelling { bare, dashes, is_gap, is_mark, list_marks, tokens_of }
+import ./spelling { bare, dashes, fold, is_gap, is_mark, list_marks, words_and_marks }
 
 pub const guest_words: List<Text> = ["feat", "featuring", "ft"]
 pub const joining_words: List<Text> = guest_words + ["and", "with", "vs", "versus"]
@@ -12,11 +13,27 @@ pub fn is_link(token: Str) -> Bool {
 }
 
 pub fn ends_with_link(text: Str) -> Bool {
-  tokens_of(text).last() is some(last) and is_link(last) and bare(last) != ")"
+  words_and_marks(text).last() is some(last) and is_link(last) and bare(last) != ")"
 }
 
-// Puts spaces between a guest word and the words that punctuation joins it to, as in
-// "Rain-feat:Bo".
+// Folds a credit, or a title that may hold one. The dot of "feat.Bo" or "ft.Bo" leaves no doubt
+// that the word ends there, so that much is settled for every reading.
+pub fn fold_with_credits(text: Str) -> Text {
+  fold(text).replace("feat.", "feat. ").replace("ft.", "ft. ")
+}
+
+// Returns the ways to read a folded credit, likeliest first. Any other mark leaves a doubt, since
+// "ft" is a link in "Ann ft-Bo" but part of a name in "FT-Island". So does "w/".
+pub fn readings_of(credit: Str) -> List<Text> {
+  freed = free_guest_words(credit)
+  var readings: List<Text> = [spell_out_with(freed)]
+  if freed != credit { readings.push(spell_out_with(credit)) }
+  if credit.contains("w/") { readings.push(credit.replace("w/", "w")) }
+  readings
+}
+
+// Takes every guest word to be a link, and puts spaces between it and the words that marks join it
+// to, as in "Rain-feat:Bo".
 pub fn free_guest_words(text: Str) -> Text {
   if not guest_words.any(word => text.contains(word)) { return text }
 

@@ -1,8 +1,10 @@
 // Decides when two tracks have the same performer. Where that's in doubt they're taken to, since
 // spacing two strangers apart does less harm than missing a repeat.
 import unicode
-import ./links { free_guest_words, is_link, joining_words, separators, spell_out_with }
-import ./spelling { bare, fold, parted_words, plain_words, spelled_together, tokens_of }
+import ./links { fold_with_credits, is_link, joining_words, readings_of, separators }
+import ./spelling {
+  bare, words_between_marks, words_without_marks, spelled_together, words_and_marks,
+}
 import ./tags { is_filler }
 import ./titles { credits_in_title }
 
@@ -20,16 +22,14 @@ pub fn performer_keys(artist: Str, guests: Str, title: Str) -> List<Text> {
 
 // Splits a credit such as "Ann, Bo & The Cats feat. Di" into its performers.
 fn keys_in_credit(credit: Str) -> List<Text> {
-  folded = fold(credit)
-  freed = free_guest_words(folded)
-  var keys = keys_in_pieces(spell_out_with(freed))
-
-  // A guest word may also be part of a name, as in "FT-Island", and so may "w/".
-  if freed != folded { keys.append(keys_in_pieces(spell_out_with(folded))) }
-  if folded.contains("w/") { keys.append(keys_in_pieces(folded.replace("w/", "w"))) }
+  folded = fold_with_credits(credit)
+  var keys = readings_of(folded).flat_map(reading => keys_in_pieces(reading))
 
   // A name such as "And" or "+" has nothing left by now.
-  if keys.is_empty() and unicode.trim(credit) != "" { keys.push(plain_words(folded).join("")) }
+  if keys.is_empty() and unicode.trim(credit) != "" {
+    keys.push(words_without_marks(folded).join(""))
+  }
+
   keys
 }
 
@@ -43,9 +43,8 @@ fn keys_in_pieces(credit: Str) -> List<Text> {
   var keys = List<Text>()
   for count in 1..=min(pieces.size, max_pieces_in_name) {
     for first in 0..=pieces.size - count {
-      // Punctuation may be inside a word, as in "D.M.X.", or between two, as in "The-Dream".
-      joined = plain_words(pieces[first..first + count].join(""))
-      parted = parted_words(pieces[first..first + count].join(" "))
+      joined = words_without_marks(pieces[first..first + count].join(""))
+      parted = words_between_marks(pieces[first..first + count].join(" "))
       keys.append(keys_in_words(joined))
       if parted != joined { keys.append(keys_in_words(parted)) }
     }
@@ -82,7 +81,7 @@ fn with_suffixes_in_capitals(credit: Str) -> Text {
   if not [",", "&", "and"].any(link => credit.contains(link)) { return credit }
 
   var marked = "", name = "", link = ""
-  for run in tokens_of(credit).chunks_by(token => is_link(token)) {
+  for run in words_and_marks(credit).chunks_by(token => is_link(token)) {
     if is_link(run[0]) {
       marked.add(run.join(""))
       link = run.map(token => bare(token)).join("").trim_chars(brackets)
@@ -107,7 +106,7 @@ fn is_suffix(name: Str, link: Str, part: Str) -> Bool {
   is_listed_suffix(link, part)
     and not is_filler(name)
     // "X Jr" and "!!! Jr" have no key but "jr", so "X, Jr." needs that one to be found.
-    and (link != "," or keys_in_words(plain_words("{name} {part}")) != [Text(part)])
+    and (link != "," or keys_in_words(words_without_marks("{name} {part}")) != [Text(part)])
 }
 
 table is_listed_suffix(link: Str, part: Str) -> Bool {

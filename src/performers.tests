@@ -1,5 +1,5 @@
 import random { Rng }
-import ./spelling { Word, Words, any_mark, spell, spell_in_title }
+import ./spelling { Word, Words, any_mark, fold, spell, spell_in_title }
 import ./station { pick }
 import ./titles { song_key }
 

@@ -1,8 +1,15 @@
-// Evens out the ways in which a name can be written, and cuts it into words.
+// Evens out the ways in which a name can be written, and cuts it into words. A mark is any
+// punctuation or symbol, and there are three ways to cut because a mark can mean three things:
+// - `words_without_marks` takes it to be inside a word, as in "D.M.X.". Songs are read this way.
+// - `words_between_marks` takes it to part two words, as in "The-Dream". Performers are read both
+//   ways, since nothing tells which is meant.
+// - `words_and_marks` keeps it, for code that has to know which mark stands between two names.
 import text_search
 import unicode
 
 pub const list_marks = ",;、\n"
+
+// The dashes that text can have once it's folded, which turns most of them into "-".
 pub const dashes = "-–—―"
 
 // Drops invisible characters, and evens out full-width ones.
@@ -10,7 +17,7 @@ pub fn as_seen(text: Str) -> Text {
   unicode.nfkc(unicode.split_where(text, char => unicode.is_default_ignorable(char)).join(""))
 }
 
-// Also evens out case, accents, brackets and abbreviations that run into a name.
+// Also evens out case, accents and brackets.
 pub fn fold(text: Str) -> Text {
   var folded = "", previous = ' '
   for char in with_angles_paired(text_search.fold(as_seen(text))) {
@@ -19,7 +26,7 @@ pub fn fold(text: Str) -> Text {
     previous = char
   }
 
-  folded.replace("feat.", "feat. ").replace("ft.", "ft. ")
+  folded
 }
 
 // A script with no spaces has none beside an English word either, as in "雨feat.ミク".
@@ -50,10 +57,13 @@ table as_round_bracket(char: Char) -> Char {
   else => char
 }
 
-pub fn plain_words(text: Str) -> List<Text> { unicode.words(text).map(word => plain_word(word)) }
+// Cuts text at its spaces, and drops each word's marks.
+pub fn words_without_marks(text: Str) -> List<Text> {
+  unicode.words(text).map(word => without_marks(word))
+}
 
-// Drops a word's punctuation, unless that's all it has.
-pub fn plain_word(word: Str) -> Text {
+// Drops a word's marks, unless they're all it has.
+pub fn without_marks(word: Str) -> Text {
   var plain = ""
   for char in word.chars {
     if not is_mark(char) { plain.push_char(char) }
@@ -63,15 +73,16 @@ pub fn plain_word(word: Str) -> Text {
 }
 
 // Leaves out words that are only punctuation, unless the whole name is, as with "!!!".
-pub fn spelled_together(words: [Text]) -> Text { plain_word(words.join("")) }
+pub fn spelled_together(words: [Text]) -> Text { without_marks(words.join("")) }
 
-// Returns the words that are left if punctuation parts them as a space does.
-pub fn parted_words(text: Str) -> List<Text> {
+// Cuts text at its spaces and its marks alike.
+pub fn words_between_marks(text: Str) -> List<Text> {
   unicode.split_where(text, is_gap).filter(word => word != "").map(word => Text(word))
 }
 
-// Cuts text into words and single marks, each with the dots and spaces that follow it.
-pub fn tokens_of(text: Str) -> List<Str> {
+// Cuts text into tokens, which are words and single marks, each with the dots and spaces that
+// follow it. Nothing is dropped, so they can be joined again.
+pub fn words_and_marks(text: Str) -> List<Str> {
   var tokens = List<Str>(), start = 0, is_in_word = false
   for (at, char) in unicode.char_indices(text) {
     if at > 0 and not is_padding(char) and (is_gap(char) or not is_in_word) {
@@ -86,6 +97,7 @@ pub fn tokens_of(text: Str) -> List<Str> {
   tokens
 }
 
+// Returns a token without its dots and spaces.
 pub fn bare(token: Str) -> Str { unicode.trim_where(token, is_padding) }
 
 fn is_padding(char: Char) -> Bool { char == '.' or (char.is_space() and char != '\n') }

@@ -1,5 +1,10 @@
-// Drawn names, and ways to spell them, for the tests of titles and of performers.
 import random { Rng }
+
+expect words_without_marks("the-dream, d.m.x.") == ["thedream", "dmx"]
+expect words_between_marks("the-dream, d.m.x.") == ["the", "dream", "d", "m", "x"]
+expect words_and_marks("the-dream, d.m.x.") == ["the", "-", "dream", ", ", "d.", "m.", "x."]
+
+// --- Drawn names and ways to spell them, for the tests of titles and of performers ---
 
 // Few of the words are ordinary ones.
 pub table Word | plain: Str | fancy: Str {

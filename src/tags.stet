@@ -3,6 +3,8 @@
 import unicode
 import ./spelling { as_seen, list_marks }
 
+// These are just the dashes that README.md calls fillers, which are hyphens and en and em dashes. A
+// cell isn't folded, so they aren't spelling's `dashes`, and a minus sign or a bar is no filler.
 const filler_dashes = "-‐–—"
 const filler_words: List<Text> = ["n/a", "none"]
 
