@@ -1,7 +1,7 @@
 // A made-up revision of a station's week, and what README.md says has to come of it. Like the
 // station, it shares no code with the program.
 import random { Rng }
-import ./station { Heard, Recording, Station, Wish, pick }
+import ./station { Heard, Recording, Station, Wish, id_in, pick }
 
 pub data Edits {
   station: Station,  // As it is now.
@@ -42,12 +42,12 @@ pub fn Edits.draw(before: Station, rows: [List<Text>], edit rng: Rng) -> Edits {
   }
 
   for at, row in edits.aired_rows {
-    recording = (now.recording(row[3]) else before.recording(row[3])) else continue
+    recording = (now.recording(id_in(row)) else before.recording(id_in(row))) else continue
     edits.aired.push(Heard { minute: slots[at].0, recording })
   }
 
   for at, (minute, category) in slots[aired_count..] {
-    if rng.below(12) > 0 { edits.kept[minute] = rows[aired_count + at][3] }
+    if rng.below(12) > 0 { edits.kept[minute] = id_in(rows[aired_count + at]) }
     if rng.below(6) == 0 { edits.kept[minute] = pick(edit rng, ["", "{rng.below(17)}"]) }
     if rng.below(30) == 0 { edits.kept[minute + 1] = pick(edit rng, ["", "0"]) }
 

@@ -6,22 +6,30 @@ import server/scenarios {
 }
 import ./edits { Edits }
 import ./helpers { library_text, songs }
-import ./station { Heard, Station }
+import ./station { Heard, Station, id_in }
 
 const plan_week = "pattern tracks --start 2027-01-11 --out week"
 
-fn with_files(pattern_text: Str, rows: [Text], scene: fn()) {
-  library = library_text(rows)
+fn with_files(pattern_text: Str, tracks_text: Str, scene: fn()) {
   scenarios.run(
     main,
     autostart: false,
-    files: [("pattern", pattern_text.bytes), ("tracks", library.bytes)],
+    files: [("pattern", pattern_text.bytes), ("tracks", tracks_text.bytes)],
     scene,
   )
 }
 
+// The rows are as for `library_text`.
+fn with_rows(pattern_text: Str, rows: [Text], scene: fn()) {
+  with_files(pattern_text, library_text(rows), scene)
+}
+
+fn with_station(made_up: Station, scene: fn()) {
+  with_files(made_up.pattern_file(), made_up.tracks_file(), scene)
+}
+
 test "the playlist has a row for each slot, even an empty one" with scenarios {
-  with_files("sun 23-24: new, old, gold", ["Rain,Ann,New,slow,Bo", "Sun,Cy,old"], () => {
+  with_rows("sun 23-24: new, old, gold", ["Rain,Ann,New,slow,Bo", "Sun,Cy,old"], () => {
     result = run_command(plan_week)
     expect result.exit_code == 1 and result.stderr == "playlists: 1 slot left empty\n"
     expect result.stdout.contains("Too thin: gold")
@@ -42,7 +50,7 @@ test "relaxed rules are listed beside the slot that needed them" with scenarios 
     optional: no slow after loud
     optional: song spacing 61m
     """
-  with_files(pattern_text, ["Rain,Ann,new"], () => {
+  with_rows(pattern_text, ["Rain,Ann,new"], () => {
     expect run_command(plan_week).exit_code == 0
     expect read_file("week") == """
       date,day,time,id,title,artist,guests,song,category,mood,relaxed
@@ -55,14 +63,21 @@ test "relaxed rules are listed beside the slot that needed them" with scenarios 
 
 const plan_next_week = "pattern tracks --start 2027-01-18 --after week --out next"
 
-fn column_in(path: Str, column: Int) -> List<Text> {
-  (read_file(path) else "").lines()[1..].map(line => Text(line.split(',').list()[column]))
+// Returns the rows of a playlist that was written, with its header.
+fn rows_in(path: Str) -> List<List<Text>> {
+  csv.rows(read_file(path) else panic("it was planned"), ',')
+}
+
+fn column_in(path: Str, name: Str) -> List<Text> {
+  rows = rows_in(path)
+  column = rows[0].find(name) else panic("a playlist has that column")
+  rows[1..].map(row => row[column])
 }
 
 test "the same song doesn't open every morning, even with no rules" with scenarios {
-  with_files("daily 06-10: new", songs("new", 4), () => {
+  with_rows("daily 06-10: new", songs("new", 4), () => {
     expect run_command(plan_week).exit_code == 0
-    ids = column_in("week", 3)
+    ids = column_in("week", "id")
     for slot in 4..ids.size { expect ids[slot] != ids[slot - 4] }
   })
 }
@@ -71,10 +86,10 @@ test "the same song doesn't open every morning, even with no rules" with scenari
 test "a song opens two mornings running only if that's listed, and never three" with scenarios {
   hours = "daily {each("06-07", "06-10")}: {each("new", "new, new, new", "new, old, new, old")}"
   rows = songs("new", each(2, 3, 4, 6, 8, 12)) + songs("old", 5)
-  with_files(hours, rows, () => {
+  with_rows(hours, rows, () => {
     expect run_command(plan_week).exit_code == 0 and run_command(plan_next_week).exit_code == 0
-    ids = column_in("week", 3) + column_in("next", 3)
-    relaxed = column_in("week", 10) + column_in("next", 10)
+    ids = column_in("week", "id") + column_in("next", "id")
+    relaxed = column_in("week", "relaxed") + column_in("next", "relaxed")
     day = ids.size / 14
     for slot in day..ids.size by day {
       if ids[slot] != ids[slot - day] { continue }
@@ -90,10 +105,10 @@ test "the editor's order decides whether spacing holds the morning's song" with 
   shift = "optional: repeat shift 1h over 2 days"
   is_shift_last = each(false, true)
   wishes = if is_shift_last { "{spacing}\n{shift}" } else { spacing }
-  with_files("daily: new, new, new, new\n{wishes}", songs("new", count), () => {
+  with_rows("daily: new, new, new, new\n{wishes}", songs("new", count), () => {
     expect run_command(plan_week).exit_code == 0
-    ids = column_in("week", 3)
-    relaxed = column_in("week", 10)
+    ids = column_in("week", "id")
+    relaxed = column_in("week", "relaxed")
     day = 24 * 4
     for slot in day + 6 * 4..ids.size by day {
       expect (ids[slot] != ids[slot - day]) == is_shift_last
@@ -118,7 +133,7 @@ test "a week with an empty slot is tried again, even after a retry that didn't h
     "Song 3,Act3,new",
     "Song 4,Act4,new,loud",
   ]
-  with_files(pattern_text, rows, () => {
+  with_rows(pattern_text, rows, () => {
     result = run_command(plan_week)
     expect result.exit_code == 0
     expect summary_of(result)
@@ -127,12 +142,12 @@ test "a week with an empty slot is tried again, even after a retry that didn't h
 }
 
 test "the same start gives the same week, and the next start another" with scenarios {
-  with_files("daily 06-07: new", songs("new", 20), () => {
+  with_rows("daily 06-07: new", songs("new", 20), () => {
     expect run_command(plan_week).exit_code == 0
-    first = column_in("week", 3)
-    expect run_command(plan_week).exit_code == 0 and column_in("week", 3) == first
+    first = column_in("week", "id")
+    expect run_command(plan_week).exit_code == 0 and column_in("week", "id") == first
     expect run_command("pattern tracks --start 2027-01-18 --out next").exit_code == 0
-    expect column_in("next", 3) != first
+    expect column_in("next", "id") != first
   })
 }
 
@@ -142,24 +157,24 @@ test "a default rule gives way before any of the editor's" with scenarios {
     ("mon 0-1: new\ntue 0-1: old", "Rain,Cy,old", "repeat shift 1h over 2 days"),
   )
   rows: List<Text> = ["Rain,Ann,new,slow", rival, "Snow,Bo,old,slow"]
-  with_files("{hours}\noptional: no slow after slow", rows, () => {
+  with_rows("{hours}\noptional: no slow after slow", rows, () => {
     expect run_command(plan_week).exit_code == 0
-    expect column_in("week", 3) == ["1", "2"] and column_in("week", 10) == ["", relaxed]
+    expect column_in("week", "id") == ["1", "2"] and column_in("week", "relaxed") == ["", relaxed]
   })
 }
 
 test "the default repeat shift gives way before the default artist spacing" with scenarios {
   rows: List<Text> = ["Rain,Bo,a", "Sun,Ann,b", "Rain,Cy,c", "Snow,Ann,c"]
-  with_files("mon 0-1: a\ntue 0-1: b, c", rows, () => {
+  with_rows("mon 0-1: a\ntue 0-1: b, c", rows, () => {
     expect run_command(plan_week).exit_code == 0
-    expect column_in("week", 10) == ["", "", "repeat shift 1h over 2 days"]
+    expect column_in("week", "relaxed") == ["", "", "repeat shift 1h over 2 days"]
   })
 }
 
 test "the rotation carries on from the week before" with scenarios {
-  with_files("daily 06-07: new", songs("new", 10), () => {
+  with_rows("daily 06-07: new", songs("new", 10), () => {
     expect run_command(plan_week).exit_code == 0 and run_command(plan_next_week).exit_code == 0
-    ids = column_in("week", 3) + column_in("next", 3)
+    ids = column_in("week", "id") + column_in("next", "id")
     expect Set.of(ids[..10]).size == 10 and ids[10..] == ids[..4]
   })
 }
@@ -174,7 +189,7 @@ test "artist spacing holds from one week into the next" with scenarios {
     "2,Sun,Misspelled,,new",
   )
   rows: List<Text> = ["Rain,Bo,old", "Sun,Ann,new", "Since Given A Guest,Di,old,,Ann"]
-  with_files("mon 00-02: new\nfirm: artist spacing 1h", rows, () => {
+  with_rows("mon 00-02: new\nfirm: artist spacing 1h", rows, () => {
     write_file(
       "week",
       """
@@ -185,13 +200,13 @@ test "artist spacing holds from one week into the next" with scenarios {
         """,
     )
     expect run_command(plan_next_week).exit_code == 1
-    expect column_in("next", 4) == ["", "Sun"]
+    expect column_in("next", "title") == ["", "Sun"]
   })
 }
 
 test "song spacing holds when a song's id goes to an unrelated one of its name" with scenarios {
-  with_files("mon 00-01: new\nfirm: song spacing 1h", [], () => {
-    write_file("tracks", "id,title,artist,category,song\n1,Rain,Cy,old,Rain by Cy\n2,Rain,Ann,new,")
+  tracks_text = "id,title,artist,category,song\n1,Rain,Cy,old,Rain by Cy\n2,Rain,Ann,new,"
+  with_files("mon 00-01: new\nfirm: song spacing 1h", tracks_text, () => {
     write_file("week", "date,time,id,title,artist,category\n2027-01-17,23:30,1,Rain,Ann,new")
     expect run_command(plan_next_week).exit_code == 1
   })
@@ -199,8 +214,8 @@ test "song spacing holds when a song's id goes to an unrelated one of its name" 
 
 test "artist spacing holds however a name is punctuated" with scenarios {
   (first, second) = each(("Tyler, The Creator", "Tyler the Creator"), ("AC/DC", "AC-DC"))
-  with_files("mon 0-1: a, b\nfirm: artist spacing 1h", [], () => {
-    write_file("tracks", "id,title,artist,category\n1,Rain,\"{first}\",a\n2,Sun,{second},b\n")
+  tracks_text = "id,title,artist,category\n1,Rain,\"{first}\",a\n2,Sun,{second},b\n"
+  with_files("mon 0-1: a, b\nfirm: artist spacing 1h", tracks_text, () => {
     expect run_command(plan_week).exit_code == 1
   })
 }
@@ -211,39 +226,40 @@ test "artist spacing counts each guest in a title" with scenarios {
     ("Rain (feat. Cy (UK) & Bo)", "Bo"),
     ("Rain (feat. (G)I-DLE)", "(G)I-DLE"),
   )
-  with_files("mon 0-1: a, b\nfirm: artist spacing 1h", ["{title},Ann,a", "Sun,{guest},b"], () => {
+  with_rows("mon 0-1: a, b\nfirm: artist spacing 1h", ["{title},Ann,a", "Sun,{guest},b"], () => {
     expect run_command(plan_week).exit_code == 1
   })
 }
 
 test "a guest is spaced in a script that leaves no space before \"feat.\"" with scenarios {
   first = each("雨feat.ミク,Ann,a", "雨,アンfeat.ミク,a")
-  with_files("mon 0-1: a, b\nfirm: artist spacing 1h", [first, "雪,ミク,b"], () => {
+  with_rows("mon 0-1: a, b\nfirm: artist spacing 1h", [first, "雪,ミク,b"], () => {
     expect run_command(plan_week).exit_code == 1
   })
 }
 
 test "song spacing holds whichever bracket or dash sets a recording apart" with scenarios {
   recording = each("Rain【Live】", "Rain \{Live}", "Rain -- Live", "Rain ― Live")
-  with_files("mon 0-1: a, b\nfirm: song spacing 1h", ["Rain,Ann,a", "{recording},Bo,b"], () => {
+  with_rows("mon 0-1: a, b\nfirm: song spacing 1h", ["Rain,Ann,a", "{recording},Bo,b"], () => {
     expect run_command(plan_week).exit_code == 1
   })
 }
 
 test "several earlier weeks may be given, in any order" with scenarios {
-  with_files("mon 06-07: new", songs("new", 3), () => {
+  with_rows("mon 06-07: new", songs("new", 3), () => {
     expect run_command(plan_week).exit_code == 0 and run_command(plan_next_week).exit_code == 0
     third = "pattern tracks --start 2027-01-25 --after next --after week --out third"
     expect run_command(third).exit_code == 0
-    expect Set.of(column_in("week", 3) + column_in("next", 3) + column_in("third", 3)).size == 3
+    expect Set.of(column_in("week", "id") + column_in("next", "id") + column_in("third", "id")).size
+      == 3
   })
 }
 
 test "the note says when a rule needs more earlier weeks than were given" with scenarios {
-  with_files("sun 06-07: new\nfirm: song spacing 20d", songs("new", 2), () => {
+  with_rows("sun 06-07: new\nfirm: song spacing 20d", songs("new", 2), () => {
     expect run_command(plan_week).exit_code == 0 and run_command(plan_next_week).exit_code == 0
     third = run_command("pattern tracks --start 2027-01-25 --after next --out third")
-    expect column_in("third", 3) == column_in("week", 3)
+    expect column_in("third", "id") == column_in("week", "id")
     expect third.stdout.ends_with(
       "- \"song spacing 20d\" looks back further than the 1 week given with --after.\n"
     )
@@ -251,7 +267,7 @@ test "the note says when a rule needs more earlier weeks than were given" with s
 }
 
 test "a week that's given twice was only heard once" with scenarios {
-  with_files("mon 0-1: new\nfirm: at most 2 calm in a row", ["Rain,Ann,new,calm"], () => {
+  with_rows("mon 0-1: new\nfirm: at most 2 calm in a row", ["Rain,Ann,new,calm"], () => {
     expect run_command(plan_week).exit_code == 0
     expect run_command("{plan_next_week} --after week").exit_code == 0
   })
@@ -264,14 +280,14 @@ test "a row of an earlier week that can't be placed is refused, and not skipped"
     ("2027-01-17,11 pm,1,Rain,Ann", "expected a time such as 06:30"),
     ("2027-01-17,23:00,,Rain,Ann", "the id is blank"),
   )
-  with_files("mon 0-1: new", ["Rain,Ann,new"], () => {
+  with_rows("mon 0-1: new", ["Rain,Ann,new"], () => {
     write_file("week", "date,time,id,title,artist,category\n{row},new\n")
     expect run_command(plan_next_week) == refused("week, line 2: {problem}")
   })
 }
 
 test "an earlier week can't overlap the new one, or be overwritten" with scenarios {
-  with_files("sun 06-07: new", ["Rain,Ann,new"], () => {
+  with_rows("sun 06-07: new", ["Rain,Ann,new"], () => {
     expect run_command(plan_week).exit_code == 0
     expect run_command("pattern tracks --start 2027-01-17 --after week --out next")
       == refused("week, line 2: this play isn't before the week of 2027-01-17")
@@ -285,7 +301,7 @@ fn refused(message: Str) -> CommandResult {
 }
 
 test "bad input is refused, and nothing is written" with scenarios {
-  with_files("daily: new", ["Rain,,new"], () => {
+  with_rows("daily: new", ["Rain,,new"], () => {
     expect run_command(plan_week) == refused("tracks, line 2: the artist is blank")
     write_file("tracks", library_text(["Rain,Ann,new"]))
     expect run_command("gone tracks --start 2027-01-11 --out week")
@@ -300,7 +316,7 @@ test "bad input is refused, and nothing is written" with scenarios {
 }
 
 test "a mood with a condition in it is refused, unless a track has it" with scenarios {
-  with_files("mon 0-1: new\nfirm: no sad after loud for new", ["Rain,Ann,new,sad;loud"], () => {
+  with_rows("mon 0-1: new\nfirm: no sad after loud for new", ["Rain,Ann,new,sad;loud"], () => {
     problem = `no track has the mood "loud for new", and a mood rule takes no further condition`
     expect run_command(plan_week) == refused("pattern, line 2: {problem}")
 
@@ -314,21 +330,21 @@ test "a comment doesn't switch a firm rule off" with scenarios {
     "mon 0-1: a, b\nfirm: no loud after calm\t# it's jarring",
     "mon 0-1: a, b # night\rfirm: no loud after calm\r",
   )
-  with_files(pattern_text, ["Rain,Ann,a,calm", "Sun,Bo,b,loud"], () => {
+  with_rows(pattern_text, ["Rain,Ann,a,calm", "Sun,Bo,b,loud"], () => {
     expect run_command(plan_week).exit_code == 1
   })
 }
 
 test "a firm rule finds a mood that was typed or pasted oddly" with scenarios {
   moods = each("sad\u{200b}", "calm；sad", "\"calm\nsad\"")
-  with_files("mon 0-1: new\nfirm: no sad on mon", ["Rain,Ann,new,{moods}"], () => {
+  with_rows("mon 0-1: new\nfirm: no sad on mon", ["Rain,Ann,new,{moods}"], () => {
     expect run_command(plan_week).exit_code == 1
   })
 }
 
 test "artist spacing counts guests that are on separate lines of their cell" with scenarios {
   rows: List<Text> = ["Rain,Ann,a,,\"Bo\nCy\"", "Sun,Bo,b"]
-  with_files("mon 0-1: a, b\nfirm: artist spacing 1h", rows, () => {
+  with_rows("mon 0-1: a, b\nfirm: artist spacing 1h", rows, () => {
     expect run_command(plan_week).exit_code == 1
   })
 }
@@ -342,46 +358,38 @@ fn summary_of(result: CommandResult) -> List<Text> {
 const plan_after_last = "{plan_week} --after last"
 
 test "a filler among the guests is nobody, and is copied as it was written" with scenarios {
-  with_files(
-    "mon 00-01: new, new, new, new, new, new, new, new\nfirm: artist spacing 1h",
-    [],
-    () => {
-      write_file(
-        "tracks",
-        """
-          id,title,artist,guests,category
-          1,Rain,Ann,-,new
-          2,Sun,Bo, - ,new
-          3,Moon,Cy,—,new
-          4,Wind,Di,—,new
-          5,Snow,Ed,N/A,new
-          6,Hail,Fay,n/a,new
-          7,Mist,Gus,none,new
-          8,Frost,Hal,None,new
-          """,
-      )
-      result = run_command(plan_week)
-      expect result.exit_code == 0
-      expect summary_of(result)
-        == ["Week of 2027-01-11: 8 slots, 0 empty, 0 with a relaxed rule.", "new 8 8 8 1 0 0 0"]
-      expect column_in("week", 6).sorted() == ["-", "-", "N/A", "None", "n/a", "none", "—", "—"]
-    },
-  )
+  pattern_text = "mon 00-01: new, new, new, new, new, new, new, new\nfirm: artist spacing 1h"
+  tracks_text = """
+    id,title,artist,guests,category
+    1,Rain,Ann,-,new
+    2,Sun,Bo, - ,new
+    3,Moon,Cy,—,new
+    4,Wind,Di,—,new
+    5,Snow,Ed,N/A,new
+    6,Hail,Fay,n/a,new
+    7,Mist,Gus,none,new
+    8,Frost,Hal,None,new
+    """
+  with_files(pattern_text, tracks_text, () => {
+    result = run_command(plan_week)
+    expect result.exit_code == 0
+    expect summary_of(result)
+      == ["Week of 2027-01-11: 8 slots, 0 empty, 0 with a relaxed rule.", "new 8 8 8 1 0 0 0"]
+    expect column_in("week", "guests").sorted()
+      == ["-", "-", "N/A", "None", "n/a", "none", "—", "—"]
+  })
 }
 
 test "a filler in the song column leaves the title to decide" with scenarios {
-  with_files("mon 00-01: new, new, new\nfirm: song spacing 1h", [], () => {
-    write_file(
-      "tracks",
-      """
-        id,title,artist,song,category
-        1,Rain,Ann,--,new
-        2,Rain (Live),Bo,n/a,new
-        3,Sun,Cy,--,new
-        4,Moon,Di,NONE,new
-        5,Pluie,Ed,Rain,new
-        """,
-    )
+  tracks_text = """
+    id,title,artist,song,category
+    1,Rain,Ann,--,new
+    2,Rain (Live),Bo,n/a,new
+    3,Sun,Cy,--,new
+    4,Moon,Di,NONE,new
+    5,Pluie,Ed,Rain,new
+    """
+  with_files("mon 00-01: new, new, new\nfirm: song spacing 1h", tracks_text, () => {
     result = run_command(plan_week)
     expect result.exit_code == 0
     expect summary_of(result)
@@ -390,11 +398,8 @@ test "a filler in the song column leaves the title to decide" with scenarios {
 }
 
 test "a filler is blank in an earlier week too" with scenarios {
-  with_files("mon 00-01: a, b\nfirm: artist spacing 2h\nfirm: song spacing 2h", [], () => {
-    write_file(
-      "tracks",
-      "id,title,artist,guests,song,category\n1,Sun,Bo,-,-,a\n2,Rain (Live),Cy,,,b",
-    )
+  tracks_text = "id,title,artist,guests,song,category\n1,Sun,Bo,-,-,a\n2,Rain (Live),Cy,,,b"
+  with_files("mon 00-01: a, b\nfirm: artist spacing 2h\nfirm: song spacing 2h", tracks_text, () => {
     write_file(
       "last",
       """
@@ -403,12 +408,12 @@ test "a filler is blank in an earlier week too" with scenarios {
         """,
     )
     expect run_command(plan_after_last).exit_code == 1
-    expect column_in("week", 3) == ["1", ""]
+    expect column_in("week", "id") == ["1", ""]
   })
 }
 
 test "a play is heard once, even if only one of its two files has fillers" with scenarios {
-  with_files("mon 0-1: new\nfirm: at most 2 calm in a row", ["Rain,Ann,new,calm"], () => {
+  with_rows("mon 0-1: new\nfirm: at most 2 calm in a row", ["Rain,Ann,new,calm"], () => {
     header = "date,time,id,title,artist,category,mood,guests,song"
     write_file("last", "{header}\n2027-01-10,23:30,9,Sun,Bo,new,calm,,")
     write_file("edited", "{header}\n2027-01-10,23:30,9,Sun,Bo,new,calm,-,n/a")
@@ -418,23 +423,20 @@ test "a play is heard once, even if only one of its two files has fillers" with 
 
 test "strangers whose names end alike can share an hour" with scenarios {
   hour = List.filled(10, "new").join(", ")
-  with_files("mon 00-01: {hour}\nfirm: artist spacing 1h", [], () => {
-    write_file(
-      "tracks",
-      """
-        id,title,artist,guests,category
-        1,Rain,"Hank Williams, Jr.",,new
-        2,Sun,"Sammy Davis, Jr.",,new
-        3,Moon,Ann & His Orchestra,,new
-        4,Wind,Bo and his orchestra,,new
-        5,Snow,Cy & Friends,,new
-        6,Hail,Friends,,new
-        7,"Mist (feat. Ed Lee, SR)",Di,,new
-        8,Frost,Fay,"Gus Ray, Sr.",new
-        9,Dew,Ida & Her Orchestra,,new
-        10,Fog,Joy & Her Orchestra feat. Kit,,new
-        """,
-    )
+  tracks_text = """
+    id,title,artist,guests,category
+    1,Rain,"Hank Williams, Jr.",,new
+    2,Sun,"Sammy Davis, Jr.",,new
+    3,Moon,Ann & His Orchestra,,new
+    4,Wind,Bo and his orchestra,,new
+    5,Snow,Cy & Friends,,new
+    6,Hail,Friends,,new
+    7,"Mist (feat. Ed Lee, SR)",Di,,new
+    8,Frost,Fay,"Gus Ray, Sr.",new
+    9,Dew,Ida & Her Orchestra,,new
+    10,Fog,Joy & Her Orchestra feat. Kit,,new
+    """
+  with_files("mon 00-01: {hour}\nfirm: artist spacing 1h", tracks_text, () => {
     result = run_command(plan_week)
     expect result.exit_code == 0
     expect summary_of(result)
@@ -443,18 +445,15 @@ test "strangers whose names end alike can share an hour" with scenarios {
 }
 
 test "a suffix hides no performer of an earlier week, and stands for none" with scenarios {
-  with_files("mon 00-01: a, b, c, d, e\nfirm: artist spacing 2h", [], () => {
-    write_file(
-      "tracks",
-      """
-        id,title,artist,category
-        1,Rain,Sammy Davis Jr,a
-        2,Sun,Ann,b
-        3,Moon,JR,c
-        4,Wind,Kit,d
-        5,Snow,"Hank Williams, Jr.",e
-        """,
-    )
+  tracks_text = """
+    id,title,artist,category
+    1,Rain,Sammy Davis Jr,a
+    2,Sun,Ann,b
+    3,Moon,JR,c
+    4,Wind,Kit,d
+    5,Snow,"Hank Williams, Jr.",e
+    """
+  with_files("mon 00-01: a, b, c, d, e\nfirm: artist spacing 2h", tracks_text, () => {
     write_file(
       "last",
       """
@@ -465,25 +464,25 @@ test "a suffix hides no performer of an earlier week, and stands for none" with 
         """,
     )
     expect run_command(plan_after_last).exit_code == 1
-    expect column_in("week", 3) == ["", "", "", "", "5"]
+    expect column_in("week", "id") == ["", "", "", "", "5"]
   })
 }
 
 test "a playlist that can't be written is reported" with scenarios {
-  with_files("mon 0-1: new", ["Rain,Ann,new"], () => {
+  with_rows("mon 0-1: new", ["Rain,Ann,new"], () => {
     expect run_command("pattern tracks --start 2027-01-11 --out gone/week").exit_code == 3
   })
 }
 
 test "whatever fails, the playlist is the old one or the new one" with scenarios {
-  with_files("mon 0-1: new", ["Rain,Ann,new"], () => {
+  with_rows("mon 0-1: new", ["Rain,Ann,new"], () => {
     write_file("week", "an earlier try")
     check_all_or_nothing(plan_week)
   })
 }
 
 test "two runs at once act as if one ran after the other" with scenarios {
-  with_files("mon 0-1: new", ["Rain,Ann,new"], () => {
+  with_rows("mon 0-1: new", ["Rain,Ann,new"], () => {
     check_concurrent(plan_week, "pattern tracks --start 2027-01-18 --out week")
   })
 }
@@ -507,7 +506,7 @@ test "damaged input is refused or planned, and never crashes" (
     optional: repeat shift 2h over 9 days
     optional: at most 1 sad in a row
     """
-  with_files(pattern_text, ["Rain (ft. Bo),Ann,a,sad", "Sun,Bo & X,a", "Snow,Cy,b,,Di"], () => {
+  with_rows(pattern_text, ["Rain (ft. Bo),Ann,a,sad", "Sun,Bo & X,a", "Snow,Cy,b,,Di"], () => {
     expect run_command(plan_week).exit_code != 2
     var bytes = (read_file(input.name) else panic("it was written")).into_bytes()
     index = Int(position) % bytes.size
@@ -559,7 +558,7 @@ fn check_rows(
 
   var thin = Set<Text>(), empty = List<(Int, Text)>(), relaxed_count = 0
   for at, (minute, category) in slots {
-    recording = made_up.recording(rows[at][3]) else {
+    recording = made_up.recording(id_in(rows[at])) else {
       expect rows[at] == made_up.time_cells(minute) + ["", "", "", "", "", category, "", ""]
       thin.add(category)
       empty.push((minute, category))
@@ -610,8 +609,7 @@ fn check_causes(made_up: Station, category: Str, minutes: [Int], printed: Str) {
 
 test "two weeks of a made-up station keep its pattern and its rules" (seed: u32) with scenarios {
   made_up = Station.draw(seed)
-  with_files(made_up.pattern_file(), [], () => {
-    write_file("tracks", made_up.tracks_file())
+  with_station(made_up, () => {
     var heard = List<Heard>()
     check_week(made_up, 0, "", edit heard)
     check_week(made_up, 1, " --after week0", edit heard)
@@ -620,11 +618,10 @@ test "two weeks of a made-up station keep its pattern and its rules" (seed: u32)
 
 test "a week depends on what was heard, and not on which files list it" (seed: u32) with scenarios {
   made_up = Station.draw(seed)
-  with_files(made_up.pattern_file(), [], () => {
-    write_file("tracks", made_up.tracks_file())
+  with_station(made_up, () => {
     plan = "pattern tracks --start {made_up.date_at(7 * 1440)}"
     _ = run_command("pattern tracks --start {made_up.start} --out week")
-    rows = csv.rows(read_file("week") else panic("it was planned"), ',')
+    rows = rows_in("week")
     cut = 1 + Int(seed) % (rows.size - 1)
     write_file("start", rows[..cut].map(row => station.csv_line(row)).join(""))
     write_file("end", (rows[..1] + rows[cut..]).map(row => station.csv_line(row)).join(""))
@@ -637,16 +634,15 @@ test "a week depends on what was heard, and not on which files list it" (seed: u
   })
 }
 
-// Returns the time, the id and the relaxed rules of each slot.
+// Returns the columns that say what plays when, without those that copy the library's cells.
 fn choices_in(path: Str) -> List<List<Text>> {
-  csv.rows(read_file(path) else panic("it was planned"), ',').map(row => row[..4] + row[10..])
+  ["date", "day", "time", "id", "relaxed"].map(name => column_in(path, name))
 }
 
 test "fillers in any of the files change neither the week nor the note" (seed: u32) with scenarios {
   made_up = Station.draw(seed)
   var rng = random.new(seed)
-  with_files(made_up.pattern_file(), [], () => {
-    write_file("tracks", made_up.tracks_file())
+  with_station(made_up, () => {
     _ = run_command("pattern tracks --start {made_up.start} --out week")
     week = read_file("week") else panic("it was planned")
 
@@ -672,8 +668,7 @@ test "fillers in any of the files change neither the week nor the note" (seed: u
 const revise_week = "pattern tracks --start 2027-01-11 --keep week --out new"
 
 fn with_week(pattern_text: Str, tracks_text: Str, week_text: Str, scene: fn()) {
-  with_files(pattern_text, [], () => {
-    write_file("tracks", tracks_text)
+  with_files(pattern_text, tracks_text, () => {
     write_file("week", week_text)
     scene()
   })
@@ -717,7 +712,7 @@ test "pulling a track changes only its slot, and revising again changes nothing"
       - 2027-01-11 00:15: 2 -> 5 (not in the library)
 
       """
-    expect column_in("new", 3) == ["1", "5", "3", "4"]
+    expect column_in("new", "id") == ["1", "5", "3", "4"]
 
     again = run_command("pattern tracks --start 2027-01-11 --keep new --out again")
     expect again.exit_code == 0 and read_file("again") == read_file("new")
@@ -773,8 +768,8 @@ test "a kept track goes for a firm rule, and not for an optional one" with scena
       - 2027-01-11 00:15: 2 -> empty ("artist spacing 30m")
 
       """
-    expect column_in("new", 3) == ["1", "", "3", "4"]
-    expect column_in("new", 10) == ["", "", "", "song spacing 1h"]
+    expect column_in("new", "id") == ["1", "", "3", "4"]
+    expect column_in("new", "relaxed") == ["", "", "", "song spacing 1h"]
   })
 }
 
@@ -828,7 +823,7 @@ test "kept tracks are neighbors only if the slots between end up empty" with sce
       - 2027-01-11 00:50: 6 -> 7 ("no loud after calm")
 
       """
-    expect column_in("new", 3) == ["1", "3", "4", "5", "", "7"]
+    expect column_in("new", "id") == ["1", "3", "4", "5", "", "7"]
   })
 }
 
@@ -867,7 +862,7 @@ test "changes are listed in order of time, for rows and slots alike" with scenar
       - 2027-01-11 00:30: empty -> 2 (was empty)
 
       """
-    expect column_in("new", 3) == ["1", "2"]
+    expect column_in("new", "id") == ["1", "2"]
   })
 }
 
@@ -878,22 +873,22 @@ fn changes_in(result: CommandResult) -> List<Text> {
 
 test "rows that share a minute match its slots in order" with scenarios {
   hour = List.filled(60, "a, b").join(", ")
-  with_files("mon 0-1: {hour}", ["Rain,Ann,a", "Sun,Bo,b", "Snow,Cy,b"], () => {
+  with_rows("mon 0-1: {hour}", ["Rain,Ann,a", "Sun,Bo,b", "Snow,Cy,b"], () => {
     rows = List.filled_by(60, at => "2027-01-11,0:{59 - at},1\n2027-01-11,0:{59 - at},3\n")
     write_file("week", "date,time,id\n{rows.join("")}2027-01-11,00:07,2\n2027-01-11,00:07,\n")
     expect changes_in(run_command(revise_week)) == ["- 2027-01-11 00:07: 2 -> empty (no such slot)"]
-    expect column_in("new", 3) == List.filled(60, "1 3").join(" ").words().map(id => Text(id))
+    expect column_in("new", "id") == List.filled(60, "1 3").join(" ").words().map(id => Text(id))
   })
 }
 
 test "the id alone chooses a kept track, and its other cells are written afresh" with scenarios {
-  with_files("mon 0-1: a, a", ["Rain,Ann,a", "Sun,Bo,a"], () => {
+  with_rows("mon 0-1: a, a", ["Rain,Ann,a", "Sun,Bo,a"], () => {
     write_file(
       "week",
       "date,time,id,title,relaxed\n2027-01-11,00:00,2,Rain,stale\n2027-01-11,00:30,,Sun,\n",
     )
     expect changes_in(run_command(revise_week)) == ["- 2027-01-11 00:30: empty -> 1 (was empty)"]
-    expect column_in("new", 4) == ["Sun", "Rain"] and column_in("new", 10) == ["", ""]
+    expect column_in("new", "title") == ["Sun", "Rain"] and column_in("new", "relaxed") == ["", ""]
   })
 }
 
@@ -905,14 +900,14 @@ test "a kept file that can't be placed in the week is refused" with scenarios {
     ("date,time,id\n2027-01-11,24:00,1", "line 2: expected a time such as 06:30"),
     ("date,time,title\n2027-01-11,00:00,Rain", `line 1: there's no column named "id"`),
   )
-  with_files("mon 0-1: new", ["Rain,Ann,new"], () => {
+  with_rows("mon 0-1: new", ["Rain,Ann,new"], () => {
     write_file("week", text)
     expect run_command(revise_week) == refused("week, {problem}") and read_file("new") is none
   })
 }
 
 test "the kept file is never overwritten" with scenarios {
-  with_files("mon 0-1: new", ["Rain,Ann,new"], () => {
+  with_rows("mon 0-1: new", ["Rain,Ann,new"], () => {
     write_file("week", "date,time,id")
     expect run_command("{plan_week} --keep ./week") == refused("--out would overwrite ./week")
     expect read_file("week") == "date,time,id"
@@ -959,7 +954,7 @@ test "aired rows are copied as they stand, and count for the rules" with scenari
       - 2027-01-13 00:00: 2 -> 5 ("artist spacing 2h")
 
       """
-    expect column_in("new", 3) == ["9", "", "1", "5", "3", "4"]
+    expect column_in("new", "id") == ["9", "", "1", "5", "3", "4"]
     expect (read_file("new") else "").lines()[..4] == week_text.lines()[..4]
   })
 }
@@ -967,7 +962,7 @@ test "aired rows are copied as they stand, and count for the rules" with scenari
 const revise_from_tuesday = "{revise_week} --from '2027-01-12 00:00'"
 
 test "an aired row keeps its own spelling, in a slot that the pattern has lost" with scenarios {
-  with_files("tue 0-1: new", ["Rain,Ann,new", "Sun,Bo,new"], () => {
+  with_rows("tue 0-1: new", ["Rain,Ann,new", "Sun,Bo,new"], () => {
     write_file(
       "week",
       """
@@ -989,7 +984,7 @@ test "an aired play has had its turn, and takes the library's current tags" with
     ("", ["Rain,Ann,new", "Sun,Bo,new"]),
     ("firm: artist spacing 1h", ["Rain,Ann,old,,Cy", "Sun,Bo,new", "Snow,Cy,new"]),
   )
-  with_files("tue 0-1: new\n{rule}", rows.map(row => Text(row)), () => {
+  with_rows("tue 0-1: new\n{rule}", rows.map(row => Text(row)), () => {
     write_file("week", "date,time,id,title,artist,category\n2027-01-11,23:30,1,Rain,Ann,new")
     expect changes_in(run_command(revise_from_tuesday))
       == ["- 2027-01-12 00:00: empty -> 2 (was empty)"]
@@ -998,7 +993,7 @@ test "an aired play has had its turn, and takes the library's current tags" with
 
 test "what's worth checking is the same however much has aired" with scenarios {
   pattern_text = "mon 0-1: early\nsun 0-1: late\nfirm: song spacing 8d"
-  with_files(pattern_text, songs("early", 2) + songs("late", 2) + songs("spare", 1), () => {
+  with_rows(pattern_text, songs("early", 2) + songs("late", 2) + songs("spare", 1), () => {
     _ = run_command("pattern tracks --start 2027-01-04 --out last")
     after = each("", " --after last")
     whole = run_command("{plan_week}{after}").stdout
@@ -1010,7 +1005,7 @@ test "what's worth checking is the same however much has aired" with scenarios {
 }
 
 test "an aired row that doesn't say what played is refused" with scenarios {
-  with_files("mon-tue 0-1: new", ["Rain,Ann,new"], () => {
+  with_rows("mon-tue 0-1: new", ["Rain,Ann,new"], () => {
     write_file("week", "date,time,id\n2027-01-12,00:00,1\n2027-01-11,00:00,1")
     expect run_command(revise_from_tuesday)
       == refused("week, line 3: the title is blank, and a row that has aired needs one")
@@ -1024,7 +1019,7 @@ test "--from has to leave a slot to plan, in a week that's kept" with scenarios 
     ("2027-01-12 00:31", "--from is after the week's last slot"),
     ("2027-01-12", `--from: expected a time such as "2027-01-13 14:00"`),
   )
-  with_files("tue 0-1: new, new", ["Rain,Ann,new"], () => {
+  with_rows("tue 0-1: new, new", ["Rain,Ann,new"], () => {
     write_file("week", "date,time,id")
     expect run_command("{revise_week} --from '{from}'") == refused(problem)
     unkept = run_command("pattern tracks --start 2027-01-11 --out new --from '2027-01-12 00:30'")
@@ -1032,7 +1027,7 @@ test "--from has to leave a slot to plan, in a week that's kept" with scenarios 
     expect read_file("new") is none
 
     expect run_command("{revise_week} --from '2027-01-12 00:30'").exit_code == 0
-    expect column_in("new", 2) == ["00:30"]
+    expect column_in("new", "time") == ["00:30"]
   })
 }
 
@@ -1079,13 +1074,13 @@ test "a pin takes its slot, and an earlier kept track gives way to it" with scen
       - 2027-01-11 00:30: 4 -> 5 (pinned)
 
       """
-    expect column_in("new", 3) == ["2", "3", "5", "6"]
+    expect column_in("new", "id") == ["2", "3", "5", "6"]
   })
 }
 
 test "a pin that breaks a firm rule with an earlier week is refused" with scenarios {
   rows: List<Text> = ["Rain (Live),Ann,new", "Sun,Bo,new", "Moon,Cy,new"]
-  with_files("mon 00-01: new, new\nfirm: song spacing 3h", rows, () => {
+  with_rows("mon 00-01: new, new\nfirm: song spacing 3h", rows, () => {
     write_file(
       "last",
       """
@@ -1101,18 +1096,18 @@ test "a pin that breaks a firm rule with an earlier week is refused" with scenar
 
 test "a pin needs no kept week, takes the minute's first slot, and may be given twice"
     with scenarios {
-  with_files("mon 0-1: {List.filled(120, "new").join(", ")}", [], () => {
-    write_file("tracks", "id,title,artist,category\nx=1,Rain,Ann,new\n2,Sun,Bo,new")
+  tracks_text = "id,title,artist,category\nx=1,Rain,Ann,new\n2,Sun,Bo,new"
+  with_files("mon 0-1: {List.filled(120, "new").join(", ")}", tracks_text, () => {
     pins = "--pin '2027-01-11 00:00=x=1' --pin '2027-01-11 0:01 = x=1' --pin '2027-01-11 00:01=x=1'"
     result = run_command("{plan_week} {pins}")
     expect result.exit_code == 0 and not result.stdout.lower_ascii().contains("changes")
-    expect column_in("week", 3)[..3] == ["x=1", "2", "x=1"]
+    expect column_in("week", "id")[..3] == ["x=1", "2", "x=1"]
   })
 }
 
 test "a pin's reason is always that it was pinned, if it changes anything" with scenarios {
   kept_id = each("", "1", "2", "3", "9")
-  with_files("mon 0-1: new", ["Rain,Ann,new", "Sun,Bo,new", "Snow,Cy,old"], () => {
+  with_rows("mon 0-1: new", ["Rain,Ann,new", "Sun,Bo,new", "Snow,Cy,old"], () => {
     write_file("week", "date,time,id\n2027-01-11,00:00,{kept_id}")
     changes = changes_in(run_command("{revise_week} --pin '2027-01-11 00:00=1'"))
     old_id = if kept_id == "" { "empty" } else { kept_id }
@@ -1137,7 +1132,7 @@ test "a pin that can't be kept is refused, and nothing is written" with scenario
     ("2027-01-12 00:45=4", `it breaks "no sad on tue"`),
   )
   pattern_text = "mon 23-01: new, gone, new, new\nfirm: artist spacing 1h\nfirm: no sad on tue"
-  with_files(pattern_text, ["Rain,Ann,new", "Sun,Bo,new", "Snow,Cy,new", "Hail,Di,new,sad"], () => {
+  with_rows(pattern_text, ["Rain,Ann,new", "Sun,Bo,new", "Snow,Cy,new", "Hail,Di,new,sad"], () => {
     write_file("week", "date,time,id,title,artist,category\n2027-01-11,23:30,3,Snow,Cy,new")
     expect run_command("{revise_from_tuesday} --pin '2027-01-12 00:30=2' --pin '{pin}'")
       == refused("--pin \"{pin}\": {problem}")
@@ -1148,20 +1143,19 @@ test "a pin that can't be kept is refused, and nothing is written" with scenario
 test "pins that clash across a slot are refused only if it can't be filled" with scenarios {
   rows: List<Text> = ["Rain,Ann,a,calm", "Sun,Bo,c,loud"]
   command = "{plan_week} --pin '2027-01-11 00:40=2' --pin '2027-01-11 00:00=1'"
-  with_files("mon 0-1: a, b, c\nfirm: no loud after calm", rows, () => {
+  with_rows("mon 0-1: a, b, c\nfirm: no loud after calm", rows, () => {
     problem = `it breaks "no loud after calm", since no track was found for the slots before it`
     expect run_command(command) == refused("--pin \"2027-01-11 00:40=2\": {problem}")
 
     write_file("tracks", library_text(rows + ["Snow,Cy,b"]))
-    expect run_command(command).exit_code == 0 and column_in("week", 3) == ["1", "3", "2"]
+    expect run_command(command).exit_code == 0 and column_in("week", "id") == ["1", "3", "2"]
   })
 }
 
 fn check_revision(before: Station, edit rng: random.Rng) {
-  with_files(before.pattern_file(), [], () => {
-    write_file("tracks", before.tracks_file())
+  with_station(before, () => {
     _ = run_command("pattern tracks --start {before.start} --out week")
-    planned = csv.rows(read_file("week") else panic("it was planned"), ',')
+    planned = rows_in("week")
     made = Edits.draw(before, planned[1..], edit rng)
     write_file("pattern", made.station.pattern_file())
     write_file("tracks", made.station.tracks_file())
@@ -1193,7 +1187,7 @@ fn check_revision(before: Station, edit rng: random.Rng) {
         or made.kept.get(play.minute) == play.recording.cells[0]
     })
 
-    ids = later.map(row => row[3])
+    ids = later.map(row => id_in(row))
     for at, (minute, _) in made.slots {
       if made.pins.get(minute) is some(id) { expect ids[at] == id }
     }
@@ -1236,15 +1230,14 @@ test "made-up premieres are held and get their slots, and no revision moves them
     with scenarios {
   var rng = random.new(seed)
   made_up = Station.draw(seed).with_premieres(edit rng)
-  with_files(made_up.pattern_file(), [], () => {
-    write_file("tracks", made_up.tracks_file())
+  with_station(made_up, () => {
     var heard = List<Heard>()
     check_week(made_up, 0, "", edit heard)
     check_week(made_up, 1, " --after week0", edit heard)
 
     made = Edits.afresh(made_up)
     if made.premieres() is some(premieres) {
-      check_premieres(made, premieres, choices_in("week0")[1..].map(row => row[3]))
+      check_premieres(made, premieres, column_in("week0", "id"))
     }
 
     from = made_up.time(station.pick(edit rng, made.slots).0)
@@ -1256,9 +1249,8 @@ test "made-up premieres are held and get their slots, and no revision moves them
 test "a premiere column of blanks and fillers changes nothing" (seed: u32) with scenarios {
   made_up = Station.draw(seed)
   var rng = random.new(seed)
-  with_files(made_up.pattern_file(), [], () => {
+  with_station(made_up, () => {
     plan = "pattern tracks --start {made_up.start}"
-    write_file("tracks", made_up.tracks_file())
     plain = run_command("{plan} --out plain")
 
     var rows = csv.rows(made_up.tracks_file(), ',')
@@ -1276,7 +1268,7 @@ test "a premiere column of blanks and fillers changes nothing" (seed: u32) with 
 }
 
 test "a premiere that isn't a time is refused, and nothing is written" with scenarios {
-  with_files("fri 08-09: new, new", ["Rain,Ann,new", "Hail,Ed,new,,,2027-02-30"], () => {
+  with_rows("fri 08-09: new, new", ["Rain,Ann,new", "Hail,Ed,new,,,2027-02-30"], () => {
     problem = `expected a premiere such as "2027-01-15 08:00" or "2027-01-15"`
     expect run_command(plan_week) == refused("tracks, line 3: {problem}")
     expect read_file("week") is none
@@ -1284,18 +1276,18 @@ test "a premiere that isn't a time is refused, and nothing is written" with scen
 }
 
 test "a track can be pinned from its premiere on, and not before" with scenarios {
-  with_files("fri 08-09: new, new", ["Rain,Ann,new", "Hail,Ed,new,,,2027-01-15 08:30"], () => {
+  with_rows("fri 08-09: new, new", ["Rain,Ann,new", "Hail,Ed,new,,,2027-01-15 08:30"], () => {
     expect run_command("{plan_week} --pin '2027-01-15 08:00=2'")
       == refused(`--pin "2027-01-15 08:00=2": that's before the track's premiere`)
     expect read_file("week") is none
     expect run_command("{plan_week} --pin '2027-01-15 08:30=2'").exit_code == 0
-    expect column_in("week", 3) == ["1", "2"]
+    expect column_in("week", "id") == ["1", "2"]
   })
 }
 
 test "a kept track that's too early goes, even if its slot stays empty" with scenarios {
   rows: List<Text> = ["Rain,Ann,new,sad,,2027-01-18"]
-  with_files("fri 08-09: new, old\nfirm: no sad on fri", rows, () => {
+  with_rows("fri 08-09: new, old\nfirm: no sad on fri", rows, () => {
     write_file("week", "date,time,id\n2027-01-15,08:00,1\n2027-01-15,08:30,1")
     result = run_command(revise_week)
     expect result.exit_code == 1
@@ -1307,9 +1299,9 @@ test "a kept track that's too early goes, even if its slot stays empty" with sce
 }
 
 test "a row that aired before its track's premiere stands" with scenarios {
-  with_files("mon-tue 0-1: new", ["Rain,Ann,new,,,2027-01-18", "Sun,Bo,new"], () => {
+  with_rows("mon-tue 0-1: new", ["Rain,Ann,new,,,2027-01-18", "Sun,Bo,new"], () => {
     write_file("week", "date,time,id,title,artist,category\n2027-01-11,00:00,1,Rain,Ann,new")
-    expect run_command(revise_from_tuesday).exit_code == 0 and column_in("new", 3) == ["1", "2"]
+    expect run_command(revise_from_tuesday).exit_code == 0 and column_in("new", "id") == ["1", "2"]
   })
 }
 
@@ -1326,8 +1318,7 @@ test "a single is held until Friday, and revising that week changes nothing" wit
     2,Sun,Bo,new,2027-01-15 08:00
     3,Rain (Remix),Cy,new,2027-01-18
     """
-  with_files(pattern_text, [], () => {
-    write_file("tracks", tracks_text)
+  with_files(pattern_text, tracks_text, () => {
     result = run_command(plan_week)
     expect result.exit_code == 0
     expect result.stdout == """
@@ -1342,7 +1333,7 @@ test "a single is held until Friday, and revising that week changes nothing" wit
       - Nothing is known of the week before, so pass its playlists with --after.
 
       """
-    expect column_in("week", 3) == ["1", "1", "1", "2"]
+    expect column_in("week", "id") == ["1", "1", "1", "2"]
 
     again = run_command(revise_week)
     expect again.exit_code == 0 and read_file("new") == read_file("week")
@@ -1386,7 +1377,7 @@ test "a premiere is the reason for any change in its slot" with scenarios {
       - 2027-01-15 08:45: 2 -> 9 (premiere)
 
       """
-    expect column_in("new", 3) == ["1", "3", "4", "9"]
+    expect column_in("new", "id") == ["1", "3", "4", "9"]
   })
 }
 
@@ -1425,7 +1416,7 @@ test "premieres take slots in turn, and pass over a pin" with scenarios {
       - 2027-01-15 06:36: empty -> 3 (premiere)
 
       """
-    expect column_in("new", 3) == ["8", "4", "7", "3", "5"]
+    expect column_in("new", "id") == ["8", "4", "7", "3", "5"]
   })
 }
 
@@ -1464,14 +1455,14 @@ test "a premiere relaxes an optional rule, and that's listed" with scenarios {
       - 2027-01-15 08:00: 1 -> 9 (premiere)
 
       """
-    expect column_in("new", 3) == ["9", "2"]
-    expect column_in("new", 10) == ["no calm on fri 08-09", ""]
+    expect column_in("new", "id") == ["9", "2"]
+    expect column_in("new", "relaxed") == ["no calm on fri 08-09", ""]
   })
 }
 
 test "a premiere waits for a firm rule with the week before" with scenarios {
   rows: List<Text> = ["Rain,Ann,new,,,2027-01-11", "Sun,Bo,new"]
-  with_files("mon 0-2: new\nfirm: artist spacing 1h", rows, () => {
+  with_rows("mon 0-2: new\nfirm: artist spacing 1h", rows, () => {
     write_file("last", "date,time,id,title,artist,category\n2027-01-10,23:30,9,Hail,Ann,new")
     write_file("week", "date,time,id\n2027-01-11,00:00,2\n2027-01-11,01:00,2")
     expect changes_in(run_command("{revise_week} --after last"))
@@ -1515,13 +1506,13 @@ test "a premiere before the week gets no slot, but one that was missed before --
       - 2027-01-15 08:20: 2 -> 9 (premiere)
 
       """
-    expect column_in("new", 3) == ["1", "9", "3"]
+    expect column_in("new", "id") == ["1", "9", "3"]
   })
 }
 
 test "a premiere that's still in line at --from gets its slot" with scenarios {
   rows: List<Text> = ["Rain,Ann,new", "Sun,Bo,new,,,2027-01-11", "Snow,Cy,new,,,2027-01-11"]
-  with_files("mon-wed 0-1: new", rows, () => {
+  with_rows("mon-wed 0-1: new", rows, () => {
     plays = List.filled_by(3, day => "2027-01-{11 + day},00:00,1,Rain,Ann,new\n")
     write_file("week", "date,time,id,title,artist,category\n{plays.join("")}")
     expect changes_in(run_command(revise_from_tuesday))
@@ -1531,11 +1522,11 @@ test "a premiere that's still in line at --from gets its slot" with scenarios {
 
 test "an album's premieres stay where they waited to, however many have aired" with scenarios {
   album = List.filled_by(3, n => "Track {n},Ann,new,,,2027-01-15")
-  with_files("fri 06-09: new, new, new\nfirm: artist spacing 1h", album + songs("new", 4), () => {
+  with_rows("fri 06-09: new, new, new\nfirm: artist spacing 1h", album + songs("new", 4), () => {
     expect run_command(plan_week).exit_code == 0
-    ids = column_in("week", 3)
+    ids = column_in("week", "id")
     expect [ids[0], ids[3], ids[6]] == ["1", "2", "3"]
-    for time in column_in("week", 2) {
+    for time in column_in("week", "time") {
       expect run_command("{revise_week} --from '2027-01-15 {time}'").stdout
         .ends_with("No changes.\n")
     }
@@ -1549,9 +1540,9 @@ test "a premiere that passed over a pin keeps its slot once the pin has aired" w
     "Moon,Cy,new,,,2027-01-15 08:00",
     "Wind,Di,new",
   ]
-  with_files("fri 08-09: new, new, new", rows, () => {
+  with_rows("fri 08-09: new, new, new", rows, () => {
     expect run_command("{plan_week} --pin '2027-01-15 08:00=1'").exit_code == 0
-    expect column_in("week", 3) == ["1", "2", "3"]
+    expect column_in("week", "id") == ["1", "2", "3"]
 
     result = run_command("{revise_week} --from '2027-01-15 08:10'")
     expect result.exit_code == 0 and result.stdout.ends_with("\n\nNo changes.\n")
@@ -1610,7 +1601,7 @@ test "whatever aired, just the singles that haven't had a premiere get one, in t
   singles = List.filled_by(6, at => (rng.between(0, 6), at + 1))
   aired = List.filled_by(6, _ => rng.between(1, 6))
   rows = singles.map(((hour, id)) => "Song {id},Act {id},new,,,2027-01-11 {hour}:00")
-  with_files("mon 0-14: new", rows, () => {
+  with_rows("mon 0-14: new", rows, () => {
     plays = List.filled_by(6, hour => "2027-01-11,{hour}:00,{aired[hour]},Rain,Ann,new\n")
     write_file("week", "date,time,id,title,artist,category\n{plays.join("")}")
     changes = changes_in(run_command("{revise_week} --from '2027-01-11 06:00'"))
@@ -1628,7 +1619,7 @@ test "whatever aired, just the singles that haven't had a premiere get one, in t
 fn changes_beside_bo(title: Str, artist: Str, rule: Str) -> List<Text> {
   var changes = List<Text>()
   rows: List<Text> = ["{title},{artist},a", "Rain,Bo,b,,[Alexandros]", "Moon,Cy,b"]
-  with_files("mon 06-07: a, b\nfirm: {rule}", rows, () => {
+  with_rows("mon 06-07: a, b\nfirm: {rule}", rows, () => {
     write_file("week", "date,time,id\n2027-01-11,06:00,1\n2027-01-11,06:30,2")
     result = run_command(revise_week)
     expect result.exit_code == 0
@@ -1661,7 +1652,7 @@ test "song spacing holds for an ending in angle brackets, but a lone \"<\" start
 
 test "song spacing holds for a title that starts with a guest word and has a guest" with scenarios {
   rows: List<Text> = ["Ft. Worth Blues,Ann,a", "Ft. Worth Blues feat. Cy,Bo,b", "Moon,Di,b"]
-  with_files("mon 06-07: a, b\nfirm: song spacing 1h", rows, () => {
+  with_rows("mon 06-07: a, b\nfirm: song spacing 1h", rows, () => {
     write_file("week", "date,time,id\n2027-01-11,06:00,1\n2027-01-11,06:30,2")
     expect changes_in(run_command(revise_week))
       == [`- 2027-01-11 06:30: 2 -> 3 ("song spacing 1h")`]
@@ -1670,7 +1661,7 @@ test "song spacing holds for a title that starts with a guest word and has a gue
 
 test "slots whose tracks are all held get their own line in the note" with scenarios {
   pattern_text = "mon-tue 08-09: new\nfri 08-09: new, new\nfirm: artist spacing 1h"
-  with_files(pattern_text, ["Rain,Ann,new,,,2027-01-15"], () => {
+  with_rows(pattern_text, ["Rain,Ann,new,,,2027-01-15"], () => {
     result = run_command(plan_week)
     expect result.exit_code == 1
     expect result.stdout == """
@@ -1692,9 +1683,9 @@ test "slots whose tracks are all held get their own line in the note" with scena
 }
 
 test "a song doesn't repeat in a slot that an unheard one could take" with scenarios {
-  with_files("mon 08-10: b, a", ["Rain,Ann,a", "Sun,Bo,a", "Moon,Cy,b", "Wind,Ann,b"], () => {
+  with_rows("mon 08-10: b, a", ["Rain,Ann,a", "Sun,Bo,a", "Moon,Cy,b", "Wind,Ann,b"], () => {
     result = run_command(plan_week)
-    expect result.exit_code == 0 and column_in("week", 3) == ["4", "2", "3", "1"]
+    expect result.exit_code == 0 and column_in("week", "id") == ["4", "2", "3", "1"]
     expect summary_of(result) == [
       "Week of 2027-01-11: 4 slots, 0 empty, 0 with a relaxed rule.",
       "b 2 2 2 1 0 0 0",

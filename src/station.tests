@@ -205,6 +205,9 @@ fn Wish.draw(edit rng: Rng, played: [Text]) -> Wish {
   Wish { is_firm: rng.below(3) == 0, meaning, only_for }
 }
 
+// Returns the id in a row of a playlist.
+pub fn id_in(row: [Text]) -> Text { row[3] }
+
 pub fn csv_line(cells: [Text]) -> Text {
   cells.map(cell => "\"{cell.replace("\"", "\"\"")}\"").join(",") + "\n"
 }
