@@ -1,7 +1,10 @@
 // Carrying on from earlier weeks, with --after.
 import server/scenarios { run_command, write_file }
 import ../helpers { songs }
-import ../main { column_in, plan_next_week, plan_week, refused, with_files, with_rows }
+import ../main {
+  column_in, plan_after_last, plan_next_week, plan_week, refused, revise_week, with_files,
+  with_rows, with_week,
+}
 
 // --- Spacing from one week into the next ---
 
@@ -35,6 +38,76 @@ test "song spacing holds when a song's id goes to an unrelated one of its name" 
   with_files("mon 00-01: new\nfirm: song spacing 1h", tracks_text, () => {
     write_file("week", "date,time,id,title,artist,category\n2027-01-17,23:30,1,Rain,Ann,new")
     expect run_command(plan_next_week).exit_code == 1
+  })
+}
+
+test "a repeat shift holds against another recording in the week before" with scenarios {
+  pattern_text = """
+    mon 06-07: new
+    firm: repeat shift 1h over 8 days
+    """
+  tracks_text = """
+    id,title,artist,category
+    2,Rain (Live),Bo,new
+    """
+  with_files(pattern_text, tracks_text, () => {
+    write_file("last", "date,time,id,title,artist,category\n2027-01-04,06:30,1,Rain,Ann,new")
+    result = run_command(plan_after_last)
+    expect result.exit_code == 1
+    expect result.stdout == """
+      Week of 2027-01-11: 1 slot, 1 empty, 0 with a relaxed rule.
+
+      Category  Songs  Artists  Slots  Most plays  Unplayed  Relaxed  Empty
+      new           1        1      1           0         1        0      1
+
+      Too thin: new
+      - No track kept the firm rules in 1 of its slots, starting at 06:00 on 2027-01-11.
+
+      Worth checking
+      - The playlists given with --after end on 2027-01-04.
+      - "repeat shift 1h over 8 days" looks back further than the 1 week given with --after.
+
+      """
+  })
+}
+
+test "a kept track goes for a guest that an earlier play has since been given" with scenarios {
+  pattern_text = """
+    mon 00-01: new
+    firm: artist spacing 1h
+    optional: no slwo after calm
+    """
+  tracks_text = """
+    ID;Title;Artist;Guests;Category;Mood;Year
+    1;Rain;Ann;Bo;old;calm;1999
+    2;Sun;Bo;-;new;;2026
+    3;Moon;Cy;n/a;new;;2026
+    """
+  week_text = """
+    date,time,id
+    2027-01-11,00:00,2
+    """
+  with_week(pattern_text, tracks_text, week_text, () => {
+    write_file("last", "date,time,id,title,artist,category\n2027-01-10,23:30,1,Rain,Ann,old")
+    result = run_command("{revise_week} --after last")
+    expect result.exit_code == 0
+    expect result.stdout == """
+      Week of 2027-01-11: 1 slot, 0 empty, 0 with a relaxed rule.
+
+      Category  Songs  Artists  Slots  Most plays  Unplayed  Relaxed  Empty
+      new           2        2      1           1         1        0      0
+
+      No category is too thin.
+
+      Worth checking
+      - No track has the mood "slwo", which "no slwo after calm" names.
+      - No hour plays the category "old".
+      - The tracks' column "year" isn't used.
+
+      Changes
+      - 2027-01-11 00:00: 2 -> 3 ("artist spacing 1h")
+
+      """
   })
 }
 

@@ -130,3 +130,12 @@ test "pins that clash across a slot are refused only if it can't be filled" with
     expect run_command(command).exit_code == 0 and column_in("week", "id") == ["1", "3", "2"]
   })
 }
+
+test "pins are refused if the slot between has only tracks that would clash too" with scenarios {
+  rows: List<Text> = ["Rain,Ann,a,calm", "Sun,Bo,b,loud", "Moon,Cy,c,loud"]
+  with_rows("mon 00-01: a, b, c\nfirm: no loud after calm", rows, () => {
+    problem = `it breaks "no loud after calm", since no track was found for the slots before it`
+    expect run_command("{plan_week} --pin '2027-01-11 00:00=1' --pin '2027-01-11 00:40=3'")
+      == refused("--pin \"2027-01-11 00:40=3\": {problem}")
+  })
+}

@@ -237,6 +237,55 @@ test "a premiere waits for a firm rule with the week before" with scenarios {
   })
 }
 
+test "a premiere waits if a kept track has the one artist that could part it from a pin"
+    with scenarios {
+  pattern_text = """
+    mon 00-01: a, b, c, d
+    mon 02-03: c
+    firm: no loud after calm
+    firm: artist spacing 1h
+    """
+  tracks_text = """
+    id,title,artist,category,mood,premiere
+    1,Rain,Ann,a,calm,
+    2,Sun,Bo,b,,
+    3,Moon,Cy,c,,
+    4,Wind,Di,c,loud,2027-01-11
+    5,Snow,Bo,d,,
+    """
+  week_text = """
+    date,time,id
+    2027-01-11,00:00,1
+    2027-01-11,00:15,
+    2027-01-11,00:30,3
+    2027-01-11,00:45,5
+    2027-01-11,02:00,3
+    """
+  with_week(pattern_text, tracks_text, week_text, () => {
+    result = run_command("{revise_week} --pin '2027-01-11 00:00=1'")
+    expect result.exit_code == 1
+    expect result.stdout == """
+      Week of 2027-01-11: 5 slots, 1 empty, 0 with a relaxed rule.
+
+      Category  Songs  Artists  Slots  Most plays  Unplayed  Relaxed  Empty
+      b             1        1      1           0         1        0      1
+      a             1        1      1           1         0        0      0
+      c             2        2      2           1         0        0      0
+      d             1        1      1           1         0        0      0
+
+      Too thin: b
+      - No track kept the firm rules in 1 of its slots, starting at 00:15 on 2027-01-11.
+
+      Worth checking
+      - Nothing is known of the week before, so pass its playlists with --after.
+
+      Changes
+      - 2027-01-11 02:00: 3 -> 4 (premiere)
+
+      """
+  })
+}
+
 // --- Which premieres have aired ---
 
 test "a premiere before the week gets no slot, but one that was missed before --from does"

@@ -1,7 +1,7 @@
 // The pattern's rules: how they're read, and which gives way.
 import server/scenarios { read_file, run_command, write_file }
 import ../helpers { library_text }
-import ../main { column_in, plan_week, refused, summary_of, with_rows }
+import ../main { column_in, plan_week, refused, summary_of, with_files, with_rows }
 
 // --- Firm rules ---
 
@@ -56,6 +56,29 @@ test "a week with an empty slot is tried again, even after a retry that didn't h
   })
 }
 
+test "room is made for a large category whose tracks all have one guest" with scenarios {
+  rows: List<Text> = ["Rain,Ann,a", "Sun,Bo,a"]
+  crowd = List.filled_by(201, n => "Song {n + 3},Act{n + 3},b,,Ann")
+  with_rows("daily 06-07: a, b\nfirm: artist spacing 1h", rows + crowd, () => {
+    result = run_command(plan_week)
+    expect result.exit_code == 0
+    expect result.stdout == """
+      Week of 2027-01-11: 14 slots, 0 empty, 6 with a relaxed rule.
+
+      Category  Songs  Artists  Slots  Most plays  Unplayed  Relaxed  Empty
+      a             2        2      7           7         1        6      0
+      b           201      201      7           1       194        0      0
+
+      Too thin: a
+      - "repeat shift 1h over 2 days" was relaxed in 6 of its slots.
+
+      Worth checking
+      - Nothing is known of the week before, so pass its playlists with --after.
+
+      """
+  })
+}
+
 // --- Optional and default rules ---
 
 test "relaxed rules are listed beside the slot that needed them" with scenarios {
@@ -71,6 +94,38 @@ test "relaxed rules are listed beside the slot that needed them" with scenarios 
       date,day,time,id,title,artist,guests,song,category,mood,relaxed
       2027-01-11,mon,23:00,1,Rain,Ann,,,new,,
       2027-01-12,tue,00:00,1,Rain,Ann,,,new,,artist spacing 2h; song spacing 61m
+
+      """
+  })
+}
+
+test "the optional rule that's listed first is the one that's relaxed" with scenarios {
+  pattern_text = """
+    mon 06-07: a, b
+    optional: artist spacing 1h
+    optional: no calm after calm
+    """
+  tracks_text = """
+    id,title,artist,category,mood
+    1,Rain,Ann,a,calm
+    2,Sun,Ann,b,
+    3,Moon,Bo,b,calm
+    """
+  with_files(pattern_text, tracks_text, () => {
+    result = run_command(plan_week)
+    expect result.exit_code == 0
+    expect result.stdout == """
+      Week of 2027-01-11: 2 slots, 0 empty, 1 with a relaxed rule.
+
+      Category  Songs  Artists  Slots  Most plays  Unplayed  Relaxed  Empty
+      b             2        2      1           1         1        1      0
+      a             1        1      1           1         0        0      0
+
+      Too thin: b
+      - "artist spacing 1h" was relaxed in 1 of its slots.
+
+      Worth checking
+      - Nothing is known of the week before, so pass its playlists with --after.
 
       """
   })

@@ -2,6 +2,7 @@
 import server/scenarios { run_command, write_file }
 import ../main {
   changes_in, column_in, plan_after_last, plan_week, revise_week, summary_of, with_files, with_rows,
+  with_week,
 }
 
 // Keeps a track half an hour before "Rain" by Bo and [Alexandros].
@@ -139,5 +140,60 @@ test "song spacing holds for a title that starts with a guest word and has a gue
     write_file("week", "date,time,id\n2027-01-11,06:00,1\n2027-01-11,06:30,2")
     expect changes_in(run_command(revise_week))
       == [`- 2027-01-11 06:30: 2 -> 3 ("song spacing 1h")`]
+  })
+}
+
+// --- Guests and endings in one title ---
+
+test "a title's credit and its name each stop where their own endings start" with scenarios {
+  pattern_text = """
+    mon 06-07: a, b
+    tue 08-09: a, b
+    wed 10-11: a, b
+    thu 12-13: a, b
+    firm: artist spacing 1h
+    firm: song spacing 1h
+    """
+  tracks_text = """
+    id,title,artist,category
+    1,Rain (feat - Bo),Ann,a
+    2,Wind feat. Di & [Bo],Ann,a
+    3,Sun <3 You <Live>,Ann,a
+    4,Snow (feat. Cy - Bo),Ann,a
+    5,Sun <3 You,Bo,b
+    6,Moon,Ed,b
+    """
+  week_text = """
+    date,time,id
+    2027-01-11,06:00,1
+    2027-01-11,06:30,5
+    2027-01-12,08:00,2
+    2027-01-12,08:30,5
+    2027-01-13,10:00,3
+    2027-01-13,10:30,5
+    2027-01-14,12:00,4
+    2027-01-14,12:30,5
+    """
+  with_week(pattern_text, tracks_text, week_text, () => {
+    result = run_command(revise_week)
+    expect result.exit_code == 0
+    expect result.stdout == """
+      Week of 2027-01-11: 8 slots, 0 empty, 0 with a relaxed rule.
+
+      Category  Songs  Artists  Slots  Most plays  Unplayed  Relaxed  Empty
+      a             4        1      4           1         0        0      0
+      b             2        2      4           3         0        0      0
+
+      No category is too thin.
+
+      Worth checking
+      - Nothing is known of the week before, so pass its playlists with --after.
+
+      Changes
+      - 2027-01-11 06:30: 5 -> 6 ("artist spacing 1h")
+      - 2027-01-12 08:30: 5 -> 6 ("artist spacing 1h")
+      - 2027-01-13 10:30: 5 -> 6 ("song spacing 1h")
+
+      """
   })
 }
