@@ -1,27 +1,155 @@
 # playlists
 
-Expands an editor's hourly pattern of song categories into a week of playlists. It fills the hardest
-slots first, rotates through each category, spaces out artists and moves repeats around the day.
+This command plans a week of playlists for the editor of a music service. You describe each hour as a
+pattern of categories, such as new songs, favorites and discoveries, and you give it your tracks and
+your rules about spacing and mood. It chooses a track for each slot, so that songs take turns, artists
+are spaced apart and repeats move around the day.
 
-Build it with `stet build`, and then plan a week and the one after it:
+It never breaks a firm rule, and it lists every optional rule that it had to relax. It also prints a
+note that tells you which categories are too thin.
 
+## Planning a week
+You need two files. The pattern says what each hour plays and what the rules are. These lines are from
+[example/pattern.txt](example/pattern.txt):
+
+    daily 06-01:   favorite, new, favorite, discovery, favorite, favorite
+    mon-fri 06-09: new, favorite, favorite, new, favorite, discovery
+    firm: artist spacing 1h
+    firm: no sad on mon-fri 06-09
+    optional: song spacing 7h
+
+The library lists your tracks. These lines are from [example/tracks.csv](example/tracks.csv):
+
+    id,title,artist,guests,song,category,mood
+    101,Electric Boats,Ada Vale,,,new,bright
+    102,Electric Garden (feat. Okoro),The Lanterns,,,new,bright
+    108,Golden Hours,The Tin Owls,,,favorite,bright
+
+From the top of the project, build the program and plan the week that starts on January 11:
+
+    stet build
     tmp/main example/pattern.txt example/tracks.csv --start 2027-01-11 --out tmp/week1.csv
-    tmp/main example/pattern.txt example/tracks.csv --start 2027-01-18 --out tmp/week2.csv --after tmp/week1.csv
 
-The playlists are one CSV file, with a row for each slot. Its last column lists the optional rules
-that were relaxed there. A note on which categories are too thin is printed, with lines such as:
+The playlists are now in tmp/week1.csv, which has a row for each slot. The last column lists the
+optional rules that were relaxed there. Here are its first rows, and a later one:
+
+    date,day,time,id,title,artist,guests,song,category,mood,relaxed
+    2027-01-11,mon,00:00,166,Paper Summer,Silver Tide,The Lanterns,,favorite,loud,
+    2027-01-11,mon,00:10,107,Golden Signal,Noor Haddad,,,new,calm; sad,
+    2027-01-11,mon,10:10,106,Midnight Hours,Silver Tide,,,new,calm,song spacing 7h
+
+The command prints this note, which says that the station needs more new songs:
+
+    Week of 2027-01-11: 798 slots, 0 empty, 49 with a relaxed rule.
+
+    Category   Songs  Artists  Slots  Most plays  Unplayed  Relaxed  Empty
+    new            7        7    148          23         0       49      0
+    favorite      64       30    509           9         0        0      0
+    discovery     28       28    141           6         0        0      0
 
     Too thin: new
+    - "song spacing 7h" was relaxed in 43 of its slots.
+    - "repeat shift 15m over 4 days" was relaxed in 6 of its slots.
     - "song spacing 7h" needs at least 10 songs, and it has 7.
 
-`--after` carries spacing and rotation on from an earlier week, and may be repeated. Rules only see
-the weeks that are given, so the note says if one looks back further.
+    Worth checking
+    - Nothing is known of the week before, so pass its playlists with --after.
 
-The exit code is 0 for a full week, 1 if firm rules, held tracks or a lack of tracks left slots empty,
-2 for bad input and 3 if the output couldn't be written.
+To plan the next week, give this one with `--after`, so that spacing and rotation carry on:
+
+    tmp/main example/pattern.txt example/tracks.csv --start 2027-01-18 --out tmp/week2.csv --after tmp/week1.csv
+
+You may repeat `--after`. Rules only see the weeks that are given, so the note says if one looks back
+further.
+
+A slot that no track can fill under the firm rules stays empty, and the rest of the week is still
+written. The exit code is 0 for a full week, and 1 if firm rules, tracks that aren't out yet or a lack
+of tracks left slots empty. It's 2 for bad input, and 3 if the output couldn't be written.
+
+## The pattern
+The pattern is a text file, in which `#` always starts a comment. Each line gives either the categories
+of some hours or a rule.
+
+    daily: favorite, new, favorite, discovery
+    mon-fri 06-09: new, favorite, new, favorite, favorite
+    firm: artist spacing 1h
+    optional: no loud after calm
+
+Days are `daily`, `mon`, `mon-fri` or `sat, sun`, and hours may run past midnight, as in `22-02`. A
+later line replaces an earlier one in the hours that they share, and an hour with no line is silent.
+An hour's slots share it evenly.
+
+A `firm` rule is never relaxed. `optional` rules give way from the top down.
+
+| Rule | |
+|-|-|
+| `artist spacing 90m` | Tracks that share any performer start at least this far apart. Times are in `m`, `h` or `d`. |
+| `song spacing 3h` | Recordings of one song start at least this far apart. |
+| `repeat shift 2h over 3 days` | A song stays 2 hours away from the times at which it played on the 3 days before. |
+| `no sad on mon-fri 06-09` | The mood doesn't play in those hours. |
+| `no loud after calm` | One mood doesn't directly follow another. |
+| `at most 2 calm in a row` | No more than that many tracks of the mood play in a row. |
+
+The first three rules may end with categories, as in `song spacing 2d for favorite, discovery`. A
+category that has no rule of their kind gets `repeat shift 1h over 2 days` and `artist spacing 1h`,
+which give way in that order, before any of yours. To turn one off, write your own with `0m`.
+
+The last three can't be combined or take a `for`, so `no sad after calm on mon` is refused.
+
+The program fills the hardest slots first, and rotates through each category. A song doesn't repeat
+within the week in a slot that an unheard one could take. That's one that plays neither that week nor
+in the earlier weeks given, isn't held for its premiere, and clashes with no rule there. Aired, kept,
+pinned and premiere slots stay as they are.
+
+### When one song opens every morning
+If spacing needs all of a category's songs, they can only play in one cycle. If the category plays
+around the clock and that cycle goes evenly into a day, the same song opens every morning, with the
+repeat shift listed as relaxed. In 4 slots an hour, that happens to 4 songs under the default rules,
+and to 12 under `song spacing 3h`. A station that isn't on around the clock can have it too, as with
+12 songs under `daily 06-10: a, a, a` and `firm: song spacing 1d`. It also happens if only one song
+can take the morning's slot.
+
+Add songs or shorten the spacing. Or, to have the spacing bend instead, make it optional and list a
+repeat shift below it:
+
+    optional: song spacing 3h
+    optional: repeat shift 1h over 2 days
+
+For the 4 songs, the first of those lines would be `optional: artist spacing 1h`.
+
+## The tracks
+The library is a CSV file with a row for each track, and these columns in any order.
+
+| Column | |
+|-|-|
+| `id`, `title`, `artist`, `category` | These are required, and each id has to be different. |
+| `guests` | This lists other performers, separated by `;`. Credits such as "feat. Bo" in the artist or the title count too. |
+| `song` | This names the song that the track is a recording of, if the title doesn't say. "Rain", "Rain (Live)" and "Rain - 2011 Remaster" are already one song, whoever performs them. Write "Rain" to add a translation, or "Rain by Cy" to set an unrelated song apart. |
+| `mood` | This lists any moods, separated by `;`. |
+| `premiere` | This says when the track comes out, such as `2027-01-15 08:00`, or a date alone for 00:00. Anything else but a blank is bad input. The playlists don't copy it. |
+
+A `guests`, `song` or `premiere` cell counts as blank if it holds only dashes (hyphen, en or em), "n/a"
+or "none", in any case. Such a cell is called a filler, and it's blank in earlier weeks' files too.
+The playlists copy `guests` and `song` as written.
+
+An ending such as "(Live)" comes after the name, so "[Live] Rain" needs the `song` column. A `song`
+cell loses its ending too, so "Intro (Ann)" and "Intro (Bo)" are one song there as well.
+
+A space or any punctuation may follow "feat", "ft" or "featuring". "Ann presents Bo" isn't split, so it
+needs the `guests` column.
+
+Each part of a credit counts as a performer, so "Ann & The Cats" is spaced from "Ann" and from "Cats".
+These suffixes are the exceptions, in any case and with any dots:
+- "Jr" and "Sr" are suffixes after a comma that follows a name.
+- "Friends", "His Orchestra" and "Her Orchestra" are suffixes after an "&" or "and" that follows a name.
+
+So "Sammy Davis, Jr." is spaced from "Sammy Davis Jr", but not from "Hank Williams, Jr.". Anywhere
+else those words are performers, as in "Cy feat. JR" or "Cy; JR". Every other shared part still
+counts, so two acts that both end in "(UK)" or "& Sons" are spaced from each other.
 
 ## Revising a week
-Say that you pull track 201 on Wednesday afternoon. This changes only the slots that still had it:
+Once a week is planned, you can revise it and change as little as possible. Say that you pull track 201
+on Wednesday afternoon. These commands change only the slots that still had it:
 
     grep -v '^201,' example/tracks.csv > tmp/tracks.csv
     tmp/main example/pattern.txt tmp/tracks.csv --start 2027-01-11 --out tmp/week1b.csv \
@@ -71,7 +199,7 @@ cover only the slots from that time on, but "Worth checking" covers the whole we
 **`--pin TIME=ID`** puts a track in the first slot that starts at that minute. It may be repeated, and
 works with or without `--keep`. Kept tracks give way to a pin, even earlier ones.
 
-These are bad input:
+The program refuses each of these as bad input:
 - A kept row whose date or time is unreadable or outside the week, or an `--out` that is the kept file.
 - A `--from` outside the week, after its last slot, or without `--keep`.
 - A pin with no slot still to be planned, an unknown id or the wrong category, or two for one slot that
@@ -80,7 +208,8 @@ These are bad input:
 - A pin that breaks a firm rule, alone or with earlier weeks, aired plays or other pins.
 
 ## Premieres
-Say that a single comes out on Friday at 08:00. Add it to the library with that time under `premiere`:
+A track can be held until it comes out, and then play in its first slot. Say that a single comes out on
+Friday at 08:00. Add it to the library with that time under `premiere`:
 
     sed '1s/$/,premiere/; 2,$s/$/,/' example/tracks.csv > tmp/single.csv
     echo '202,First Light,Lena Marsh,,,new,bright,2027-01-15 08:00' >> tmp/single.csv
@@ -106,85 +235,6 @@ into the week that you had already planned, add `--keep tmp/week1.csv`, and the 
   after its time. Any other is still in line, and takes its turn from `--from` on.
 - It gets no such slot if its time is before the week, or if the week has none left. It then only
   rotates.
-
-## The tracks
-A CSV file, such as [example/tracks.csv](example/tracks.csv).
-
-| Column | |
-|-|-|
-| `id`, `title`, `artist`, `category` | Required. Each id is different. |
-| `guests` | Other performers, separated by `;`. Credits such as "feat. Bo" in the artist or the title count too. |
-| `song` | The song that this is a recording of, if the title doesn't say. "Rain", "Rain (Live)" and "Rain - 2011 Remaster" are already one song, whoever performs them. Write "Rain" to add a translation, or "Rain by Cy" to set an unrelated song apart. |
-| `mood` | Any tags, separated by `;`. |
-| `premiere` | When the track comes out, such as `2027-01-15 08:00`, or a date alone for 00:00. Anything else but a blank is bad input. The playlists don't copy it. |
-
-A `guests`, `song` or `premiere` cell counts as blank if it holds only dashes (hyphen, en or em), "n/a"
-or "none", in any case. That goes for earlier weeks' files too. The playlists copy the first two as
-written.
-
-An ending comes after the name, so "[Live] Rain" needs the `song` column. A `song` cell loses its
-ending too, so "Intro (Ann)" and "Intro (Bo)" are one song there as well.
-
-A space or any punctuation may follow "feat", "ft" or "featuring". "Ann presents Bo" isn't split, so it
-needs the `guests` column.
-
-Each part of a credit counts as a performer, so "Ann & The Cats" is spaced from "Ann" and from "Cats".
-These parts are the exceptions, in any case and with any dots:
-- "Jr" or "Sr", after a comma that follows a name.
-- "Friends", "His Orchestra" or "Her Orchestra", after an "&" or "and" that follows a name.
-
-So "Sammy Davis, Jr." is spaced from "Sammy Davis Jr", but not from "Hank Williams, Jr.". Anywhere
-else those words are performers, as in "Cy feat. JR" or "Cy; JR". Every other shared part still
-counts, so two acts that both end in "(UK)" or "& Sons" are spaced from each other.
-
-## The pattern
-A text file, such as [example/pattern.txt](example/pattern.txt). `#` always starts a comment.
-
-    daily: favorite, new, favorite, discovery
-    mon-fri 06-09: new, favorite, new, favorite, favorite
-    firm: artist spacing 1h
-    optional: no loud after calm
-
-Days are `daily`, `mon`, `mon-fri` or `sat, sun`, and hours may run past midnight, as in `22-02`. A
-later line replaces an earlier one in the hours that they share, and an hour with no line is silent.
-An hour's slots share it evenly.
-
-A `firm` rule is never relaxed. `optional` rules give way from the top down.
-
-| Rule | |
-|-|-|
-| `artist spacing 90m` | Tracks that share any performer start at least this far apart. Times are in `m`, `h` or `d`. |
-| `song spacing 3h` | So do recordings of one song. |
-| `repeat shift 2h over 3 days` | A song stays 2 hours away from the times at which it played on the 3 days before. |
-| `no sad on mon-fri 06-09` | Keeps a mood out of those hours. |
-| `no loud after calm` | One mood doesn't directly follow another. |
-| `at most 2 calm in a row` | Limits a run of one mood. |
-
-The first three may end with categories, as in `song spacing 2d for favorite, discovery`. A category
-that has no rule of their kind gets `repeat shift 1h over 2 days` and `artist spacing 1h`, which give
-way in that order, before any of yours. To turn one off, write your own with `0m`.
-
-The last three can't be combined or take a `for`, so `no sad after calm on mon` is refused.
-
-A song doesn't repeat within the week in a slot that an unheard one could take. That's one that plays
-neither that week nor in the earlier weeks given, isn't held, and clashes with no rule there. Aired,
-kept, pinned and premiere slots stay as they are.
-
-### When one song opens every morning
-If spacing needs all of a category's songs, they can only play in one cycle. If the category plays
-around the clock and that cycle goes evenly into a day, the same song opens every morning, with the
-repeat shift listed as relaxed. In 4 slots an hour, that happens to 4 songs under the default rules,
-and to 12 under `song spacing 3h`. A station that isn't on around the clock can have it too, as with
-12 songs under `daily 06-10: a, a, a` and `firm: song spacing 1d`. It also happens if only one song
-can take the morning's slot.
-
-Add songs or shorten the spacing. Or, to have the spacing bend instead, make it optional and list a
-repeat shift below it:
-
-    optional: song spacing 3h
-    optional: repeat shift 1h over 2 days
-
-For the 4 songs, the first of those lines would be `optional: artist spacing 1h`.
 
 ## Limits
 The search isn't exhaustive.
@@ -214,12 +264,15 @@ is held or can't keep its rules it takes some seconds, and about half a minute a
 short of a firm one.
 
 ## What's proved, and what's tested
-**Checked on every run:** no firm rule is broken, each track is in its slot's category, and no track
-plays before its premiere. That goes for new, kept and pinned tracks and premieres alike, but aired
-rows aren't judged again. It's proved that the check finds exactly what the rules forbid, and that only
-a week that passed it is saved. If the planner ever failed it, the program would stop and write nothing.
+The search that chooses the tracks isn't proved. It proposes a week, and a separate check decides.
 
-**Proved** of that week:
+### What's checked on every run
+No firm rule is broken, each track is in its slot's category, and no track plays before its premiere.
+That goes for new, kept and pinned tracks and premieres alike, but aired rows aren't judged again. It's
+proved that the check finds exactly what the rules forbid, and that only a week that passed it is
+saved. If the planner ever failed it, the program would stop and write nothing.
+
+### What's proved of the week that's saved
 - It has every slot of the pattern, from `--from` on if that's given.
 - It was checked against all your rules, and against every play from `--after` or before `--from`.
 - Your rules are listed in your order, after any defaults, and a default is never firm.
@@ -238,30 +291,32 @@ slot is filled, or that a pin, a kept track or a premiere gets its slot.
 Of the note's list of changes, only the comparison is proved: it finds exactly the places where the old
 and new ids differ. Looking up those ids, giving the reasons and printing the list are only tested.
 
-**Only tested:**
-- Reading the files, slot times, which categories get a default rule, writing the CSV, the exit code,
-  which categories the note calls too thin, and whether it puts their empty slots down to held tracks
-  or firm rules. Two weeks of randomly drawn patterns and libraries are compared with a model that
-  shares no code with the program, and so, but for those causes, are two from 50,000 tracks.
-- Revising: which rows have aired and that they're copied unchanged, matching rows to slots, that pins
-  are placed, that a kept track moves only for the reason that's printed, and that revising again
-  with the same `--from` and pins changes nothing. Randomly drawn revisions are compared with the same
-  model, and the two weeks from 50,000 tracks are revised too. Rows that share a minute, and most
-  refusals, are tested on examples.
-- Premieres: reading their times, which have aired, which slot each of the others gets, and the two
-  reasons for a change. Randomly drawn ones are compared with the model, in new weeks and in
-  revisions, and so are some thousands among the 50,000 tracks. Where a mood rule reaches across open
-  slots, the slot that one gets is tested on examples alone.
-- Telling which names are the same performer or song, on examples and on randomly drawn spellings,
-  endings and suffixes. NOTES.md says where that stops.
-- The quality of the plan, against a slow model: that rules give way in the order of that list and by
-  as little as they can, that no other track would do in a slot that's empty or relaxed, that filling
-  the slots in order of time wouldn't do better, that a week with a few empty slots gets all 8 more
-  tries, that songs take turns in whatever order the slots are filled, and that none repeats in a slot
+### What's only tested
+- **Planning a week** is compared with a model that shares no code with the program, on two weeks of
+  randomly drawn patterns and libraries. That tests reading the files, slot times, which categories
+  get a default rule, writing the CSV and the exit code. It also tests which categories the note calls
+  too thin, and whether it puts their empty slots down to held tracks or firm rules. Two weeks from
+  50,000 tracks are compared with a model too, but not for those causes.
+- **Revising** is compared with the same model on randomly drawn revisions, and the two weeks from
+  50,000 tracks are revised too. The tests check which rows have aired, that those are copied
+  unchanged, that rows match their slots and that pins are placed. They check that a kept track moves
+  only for the reason that's printed, and that revising again with the same `--from` and pins changes
+  nothing. Rows that share a minute, and most refusals, are tested on examples.
+- **Premieres** are drawn at random and compared with the model, in new weeks and in revisions, and so
+  are some thousands among the 50,000 tracks. That tests reading their times, which have aired, which
+  slot each of the others gets, and the two reasons for a change. Where a mood rule reaches across
+  open slots, the slot that one gets is tested on examples alone.
+- **Names** are tested on examples, and on randomly drawn spellings, endings and suffixes, to see which
+  are the same performer or song. NOTES.md says where that stops.
+- **The quality of the plan** is compared with a slow model. Rules have to give way in their order and
+  by as little as they can, and no other track may do better in a slot that's empty or relaxed. Filling
+  the slots in order of time mustn't do better, and a week with a few empty slots has to get all 8 more
+  tries. Songs have to take turns in whatever order the slots are filled, and none may repeat in a slot
   that an unheard song could take at no cost.
-- That fillers such as "-" change neither the plan nor the note, on randomly drawn stations.
-- That splitting or repeating the earlier weeks' files changes nothing, and that the note asks for
+- **Fillers** such as "-" are tested on randomly drawn stations, where they must change neither the
+  plan nor the note.
+- **Earlier weeks' files** are split and repeated, which must change nothing. The note has to ask for
   more of them when a rule needs them.
-- On examples alone: that hard slots are filled first, that tracks are moved to make room, that the
-  morning's first song changes, the rest of the note, and that `--out` never replaces an input.
-  Failed saves and two runs at once are simulated.
+- **Examples alone** test that hard slots are filled first, that tracks are moved to make room, that
+  the morning's first song changes, and that `--out` never replaces an input. They also test the rest
+  of the note. Failed saves and two runs at once are simulated.
